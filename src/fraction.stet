@@ -1,0 +1,97 @@
+// Exact fractions of any size, none of them negative.
+import big { Nat }
+import system
+
+pub type Positive = Nat where not it.is_zero()
+
+// A fraction isn't kept in lowest terms, so use `compare` and not `==`.
+pub data Fraction { numerator: Nat, denominator: Positive }
+
+pub fn natural(n: Int) -> Nat {
+  require n >= 0
+  claim result.value() == n
+
+  Nat.from_u64(u64(n))
+}
+
+pub fn Fraction.whole(n: Int) -> Fraction {
+  require n >= 0
+  claim result.numerator.value() == n and result.denominator.value() == 1
+
+  Fraction { numerator: natural(n), denominator: natural(1) }
+}
+
+// Reads a plain decimal with no sign or exponent, such as 38.25, 7 or .5.
+pub fn Fraction.parse(text: Str) -> Fraction? {
+  (before_point, after_point) = text.cut('.')
+  places = after_point else ""
+  numerator = try Nat.parse_decimal("{before_point}{places}", system.no_limit)
+  Fraction { numerator, denominator: natural(10).pow(places.size) }
+}
+
+pub fn Fraction.is_zero(self) -> Bool { @numerator.is_zero() }
+
+// Returns -1, 0 or 1, as this fraction is less than, equal to or greater than the other.
+pub fn Fraction.compare(self, other: Fraction) -> Int {
+  @numerator.mul(other.denominator).compare(other.numerator.mul(@denominator))
+}
+
+pub fn Fraction.plus(self, other: Fraction) -> Fraction {
+  Fraction {
+    numerator: @numerator.mul(other.denominator).add(other.numerator.mul(@denominator)),
+    denominator: @denominator.mul(other.denominator),
+  }
+}
+
+pub fn Fraction.times(self, n: Int) -> Fraction {
+  require n >= 0
+
+  Fraction { numerator: @numerator.mul(natural(n)), denominator: @denominator }
+}
+
+pub fn Fraction.over(self, divisor: Fraction) -> Fraction {
+  require not divisor.is_zero()
+
+  Fraction {
+    numerator: @numerator.mul(divisor.denominator),
+    denominator: @denominator.mul(divisor.numerator),
+  }
+}
+
+pub fn total(fractions: [Fraction]) -> Fraction {
+  var sum = Fraction.whole(0)
+  for fraction in fractions { sum = sum.plus(fraction) }
+  sum
+}
+
+// Returns the fraction in lowest terms, as in 3/2, or 3 if it's whole.
+pub fn Fraction.exact_text(self) -> Text {
+  common = @numerator.gcd(@denominator)
+  numerator = quotient(@numerator, common)
+  denominator = quotient(@denominator, common)
+  if denominator == natural(1) { "{numerator}" } else { "{numerator}/{denominator}" }
+}
+
+// Rounds half up to this many places. A fraction that would look like zero gets as many more places
+// as it takes to show that it isn't, so that a small mismatch is never printed as 0.0000.
+pub fn Fraction.decimal_text(self, places: Size) -> Text {
+  require places > 0
+
+  var shown_places = places
+  while not @is_zero() and @rounded(shown_places).is_zero() { shown_places += 1 }
+
+  digits = @rounded(shown_places).decimal().pad_start(shown_places + 1, '0')
+  point = digits.size - shown_places
+  "{digits[..point]}.{digits[point..]}"
+}
+
+// Returns the fraction times 10^places, rounded half up.
+fn Fraction.rounded(self, places: Size) -> Nat {
+  shifted = @numerator.mul(natural(10).pow(places))
+  quotient(shifted.add(shifted).add(@denominator), @denominator.add(@denominator))
+}
+
+fn quotient(dividend: Nat, divisor: Positive) -> Nat {
+  division = dividend.div_rem(divisor) else panic("a positive divisor isn't zero")
+  division.quotient
+}
