@@ -1,0 +1,48 @@
+// Elements, ions and oxides, and how they're written.
+
+// No element gives up more than eight electrons to oxygen.
+pub type Charge = Int where 1 <= it <= 8
+pub type Subscript = Int where 1 <= it <= 9
+
+pub data Ion { element: Text, charge: Charge }
+
+pub data Oxide { ion: Ion, cations: Subscript, oxygens: Subscript }
+  where cations * ion.charge == 2 * oxygens
+
+pub const ferrous = Ion { element: "Fe", charge: 2 }
+pub const ferric = Ion { element: "Fe", charge: 3 }
+
+pub fn Ion.is_iron(self) -> Bool { @element == "Fe" }
+
+pub fn Ion.name(self) -> Text {
+  if @charge == 1 { "{@element}+" } else { "{@element}{@charge}+" }
+}
+
+// Splits an element's symbol off the front of the text, and returns it and the rest.
+pub fn cut_element(text: Str) -> (Str, Str)? {
+  if try text.get(0) is not 'A'..='Z' { return none }
+  size = if text.get(1) is some('a'..='z') { 2 } else { 1 }
+  (text[..size], text[size..])
+}
+
+pub fn is_element(text: Str) -> Bool { cut_element(text) is some((_, "")) }
+
+// Reads a formula such as SiO2 or Al2O3. Its cations must all have one charge, so Fe3O4 is refused,
+// and iron has to be FeO or Fe2O3.
+pub fn Oxide.parse(text: Str) -> Oxide? {
+  (element, rest) = try cut_element(text)
+  (before_oxygen, after_oxygen) = rest.cut('O')
+  cations = try parse_subscript(before_oxygen)
+  oxygens = try parse_subscript(try after_oxygen)
+  if element == "O" or 2 * oxygens % cations != 0 { return none }
+
+  ion = Ion { element, charge: try Charge.of(2 * oxygens / cations) }
+  if ion.is_iron() and ion != ferrous and ion != ferric { return none }
+  Oxide { ion, cations, oxygens }
+}
+
+fn parse_subscript(text: Str) -> Subscript? {
+  if text.is_empty() { return 1 }
+  if text.size > 1 { return none }
+  Subscript.of(try text.parse_digits(10))
+}
