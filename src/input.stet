@@ -7,7 +7,7 @@ import ./fraction { Fraction }
 pub data Mistake { line: Int? = none, message: Text }
 
 // A row of a CSV file, with its cells trimmed.
-pub data Row { line: Int, cells: List<Text> }
+pub data Row { line: Int, cells: List<Text> } where cells.size > 0
 
 // Reads a table that's separated by commas, semicolons or tabs, leaving out its empty rows.
 pub fn read_rows(text: Str) -> List<Row> {

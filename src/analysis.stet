@@ -1,0 +1,139 @@
+// The table of analyses, which has a row for each sample and a column for each oxide.
+import ./chemistry { Oxide }
+import ./fraction { Fraction }
+import ./input { Mistake, Row }
+import ./weights { Weights }
+
+pub data Sample {
+  name: Text,
+  readings: List<Reading>,  // the oxides that were detected
+  unused: List<Text>,       // cells that take no part in a formula, such as "H2O 2.1"
+} where readings.size > 0
+
+pub data Reading { column: OxideColumn, weight_percent: Fraction }
+  where not weight_percent.is_zero()
+
+pub data OxideColumn { heading: Text, oxide: Oxide, is_total_iron: Bool, molar_mass: Fraction }
+  where not molar_mass.is_zero()
+
+type Column = oxide(OxideColumn) | unused(heading: Text) | unnamed
+
+// Formulas are worked out without water or halogens, as is usual for microprobe analyses.
+const unused_headings: List<Text> = ["H2O", "H2O+", "H2O-", "F", "Cl", "LOI", "Total", "Sum"]
+const total_iron_suffixes: List<Text> = ["T", "t", "*"]
+
+const not_detected: List<Text> = [
+  "", "-", "nd", "n.d.", "na", "n.a.", "bd", "b.d.", "bdl", "b.d.l.",
+]
+
+// Returns the moles of this oxide's cation in 100 g of the sample.
+pub fn Reading.cation_moles(self) -> Fraction {
+  @weight_percent.times(@column.oxide.cations).over(@column.molar_mass)
+}
+
+pub fn Reading.oxygen_moles(self) -> Fraction {
+  @weight_percent.times(@column.oxide.oxygens).over(@column.molar_mass)
+}
+
+pub fn parse(text: Str, weights: Weights) -> List<Sample> {
+  rows = input.read_rows(text)
+  if rows.size < 2 {
+    fail Mistake { message: "expected a header and at least one sample" }
+  }
+
+  columns = parse_header(rows[0], weights)
+  rows[1..].map(row => parse_sample(row, columns))
+}
+
+// Returns the columns that come after the samples' names.
+fn parse_header(header: Row, weights: Weights) -> List<Column> {
+  line = header.line
+  if parse_oxide_heading(header.cells[0]) is not none {
+    fail Mistake { line, message: "the first column has to hold the samples' names" }
+  }
+
+  var columns = List<Column>(), seen = Set<(chemistry.Ion, Bool)>()
+  for heading in header.cells[1..] {
+    column = parse_column(heading, weights, line)
+    if column is :oxide(found) {
+      key = (found.oxide.ion, found.is_total_iron)
+      if seen.has(key) { fail Mistake { line, message: "{heading} has two columns" } }
+      seen.add(key)
+    }
+
+    columns.push(column)
+  }
+
+  columns
+}
+
+fn parse_column(heading: Str, weights: Weights, line: Int) -> Column {
+  if heading.is_empty() { return :unnamed }
+  if unused_headings.any(unused => unused.equals_no_case_ascii(heading)) { return :unused(heading) }
+
+  (oxide, is_total_iron) = parse_oxide_heading(heading) else fail Mistake {
+    line,
+    message: "\"{heading}\" isn't an oxide with one kind of cation, such as SiO2, FeO or Fe2O3",
+  }
+
+  molar_mass = weights.molar_mass(oxide)
+    else fail Mistake { line, message: "there's no atomic weight for {oxide.ion.element}" }
+  :oxide(OxideColumn { heading, oxide, is_total_iron, molar_mass })
+}
+
+// Also says whether the heading stands for all of the iron, as FeOT and Fe2O3* do.
+fn parse_oxide_heading(heading: Str) -> (Oxide, Bool)? {
+  if Oxide.parse(heading) is some(oxide) { return (oxide, false) }
+
+  suffix = try total_iron_suffixes.first_where(each => heading.ends_with(each))
+  oxide = try Oxide.parse(heading.trim_suffix(suffix))
+  if oxide.ion.is_iron() { (oxide, true) } else { none }
+}
+
+fn parse_sample(row: Row, columns: [Column]) -> Sample {
+  line = row.line
+  if row.cells.size != columns.size + 1 {
+    fail Mistake { line, message: "expected {columns.size + 1} cells, but found {row.cells.size}" }
+  }
+
+  var readings = List<Reading>(), unused = List<Text>()
+  for index, cell in row.cells[1..] {
+    if is_not_detected(cell) { continue }
+    match columns[index] {
+      :oxide(column) => {
+        weight_percent = input.parse_number(cell) else fail Mistake {
+          line,
+          message: "{column.heading} has to be a plain number, 0 or more, and not \"{cell}\"",
+        }
+
+        if not weight_percent.is_zero() { readings.push(Reading { column, weight_percent }) }
+      }
+      :unused(heading) => unused.push("{heading} {cell}")
+      :unnamed => fail Mistake { line, message: "\"{cell}\" is in a column with no heading" }
+    }
+  }
+
+  if readings.is_empty() {
+    fail Mistake { line, message: "the sample has no oxide above 0" }
+  }
+
+  if counts_iron_twice(readings) {
+    fail Mistake { line, message: "total iron is given beside other iron, so it would count twice" }
+  }
+
+  Sample {
+    name: if row.cells[0].is_empty() { "on line {line}" } else { row.cells[0] },
+    readings,
+    unused,
+  }
+}
+
+fn is_not_detected(cell: Str) -> Bool {
+  if cell.strip_prefix("<") is some(limit) { return input.parse_number(limit.trim()) is not none }
+  not_detected.any(mark => mark.equals_no_case_ascii(cell))
+}
+
+fn counts_iron_twice(readings: [Reading]) -> Bool {
+  readings.any(reading => reading.column.is_total_iron)
+    and readings.count(reading => reading.column.oxide.ion.is_iron()) > 1
+}

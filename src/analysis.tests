@@ -1,0 +1,61 @@
+fn read(text: Str) -> List<Sample> {
+  parse(text, weights.parse("O,16\nSi,28\nAl,27\nFe,56\nMg,24"))
+}
+
+// Lists each sample's name, and the exact moles of each of its cations.
+fn moles_in(text: Str) -> List<Text> {
+  read(text).map(sample => {
+    moles = sample.readings.map(each => "{each.column.heading}={each.cation_moles().exact_text()}")
+    "{sample.name}: {moles.join(" ")}"
+  })
+}
+
+fn mistake_in(text: Str) -> Text {
+  _ = read(text) catch mistake { return "{mistake.line else 0}: {mistake.message}" }
+  "none"
+}
+
+test "weights become exact moles" {
+  expect moles_in("sample,SiO2,Al2O3\na,40,20.4\n\"b, rim\",1,0\n")
+    == ["a: SiO2=2/3 Al2O3=2/5", "b, rim: SiO2=1/60"]
+  expect read("sample,Al2O3\na,20.4")[0].readings[0].oxygen_moles().exact_text() == "3/5"
+}
+
+test "semicolons, decimal commas and empty rows and columns are accepted" {
+  expect moles_in(";SiO2;Al2O3;\r\n;;;\r\n;40,0; 20,4;\r\n") == ["on line 3: SiO2=2/3 Al2O3=2/5"]
+}
+
+test "an oxide that wasn't detected counts as none" {
+  cell = each("", "-", "n.d.", "BDL", "<0.01", "< 0.01", "0.00")
+  expect moles_in("sample,SiO2,MgO\na,60,{cell}") == ["a: SiO2=1"]
+}
+
+test "water, halogens and totals are set aside" {
+  sample = read("sample,SiO2,H2O+,F,Cl,TOTAL\na,60,2.1,0.3,,62.4")[0]
+  expect sample.readings.size == 1
+  expect sample.unused == ["H2O+ 2.1", "F 0.3", "TOTAL 62.4"]
+}
+
+test "iron is given in parts or as a total, but never as both" {
+  expect moles_in("sample,FeO,Fe2O3,FeOT\na,36,40,\nb,,,72")
+    == ["a: FeO=1/2 Fe2O3=1/2", "b: FeOT=1"]
+  expect mistake_in("sample,{each("FeO", "Fe2O3", "Fe2O3t")},FeO*\na,1,1")
+    == "2: total iron is given beside other iron, so it would count twice"
+}
+
+test "a mistake in the header is refused" {
+  expect mistake_in("sample,SiO2") == "0: expected a header and at least one sample"
+  expect mistake_in("SiO2,MgO\n40,60") == "1: the first column has to hold the samples' names"
+  expect mistake_in("sample,SiO2,SiO2\na,1,1") == "1: SiO2 has two columns"
+  expect mistake_in("sample,CaO\na,1") == "1: there's no atomic weight for Ca"
+  heading = each("Si02", "Fe3O4", "MgOT")
+  expect mistake_in("sample,{heading}\na,1").starts_with("1: \"{heading}\" isn't an oxide")
+}
+
+test "a mistake in a sample is refused" {
+  expect mistake_in("sample,SiO2\na,1\nb,1,2") == "3: expected 2 cells, but found 3"
+  expect mistake_in("sample,SiO2,\na,1,2") == "2: \"2\" is in a column with no heading"
+  expect mistake_in("sample,SiO2\na,0") == "2: the sample has no oxide above 0"
+  expect mistake_in("sample,SiO2\na,-0.01")
+    == "2: SiO2 has to be a plain number, 0 or more, and not \"-0.01\""
+}
