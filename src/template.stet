@@ -1,0 +1,120 @@
+// Mineral templates, and the file that lists them:
+//
+//     mineral olivine
+//       oxygens 4
+//       site T 1: Si Al
+//       site M 2: Mg Fe2+ Mn
+import ./chemistry { Charge, Ion }
+import ./input { Mistake }
+
+// A number of atoms in a formula. It needn't be whole: epidote has 12.5 oxygens without its water.
+pub type Atoms = Decimal(3)
+pub type Count = Atoms where it > 0
+
+pub data Template { name: Text, oxygens: Count, sites: List<Site> } where sites.size > 0
+
+// A site takes its occupants in the order that they're listed.
+pub data Site { name: Text, capacity: Count, occupants: List<Occupant> }
+
+// With no charge, it stands for all of the element's ions.
+pub data Occupant { element: Text, charge: Charge? }
+
+pub fn Occupant.matches(self, ion: Ion) -> Bool {
+  @element == ion.element and (@charge is none or @charge == ion.charge)
+}
+
+// A line that isn't blank or a comment, split after its first word.
+data Line { number: Int, keyword: Text, rest: Text }
+
+pub fn parse(text: Str) -> List<Template> {
+  var blocks = List<List<Line>>()
+  for line in read_lines(text) {
+    if line.keyword == "mineral" { blocks.push([]) }
+    edit block = blocks.last() else fail line.mistake("expected \"mineral\" and a name first")
+    block.push(line)
+  }
+
+  if blocks.is_empty() { fail Mistake { message: "there are no templates" } }
+
+  var templates = List<Template>(), names = Set<Text>()
+  for block in blocks {
+    template = parse_template(block[0], block[1..])
+    if names.has(template.name) { fail block[0].mistake("{template.name} is listed twice") }
+    names.add(template.name)
+    templates.push(template)
+  }
+
+  templates
+}
+
+fn read_lines(text: Str) -> List<Line> {
+  var lines = List<Line>()
+  for index, line in text.trim_prefix("\u{feff}").lines() {
+    (content, _) = line.cut('#')
+    keyword = content.words().first() else continue
+    lines.push(Line {
+      number: index + 1,
+      keyword,
+      rest: content.trim().trim_prefix(keyword).trim(),
+    })
+  }
+
+  lines
+}
+
+fn Line.mistake(self, take message: Text) -> Mistake { Mistake { line: @number, message } }
+
+fn parse_template(title: Line, body: [Line]) -> Template {
+  name = title.rest
+  if name.is_empty() { fail title.mistake("the mineral needs a name") }
+
+  var oxygens: Count? = none, sites = List<Site>()
+  for line in body {
+    match line.keyword {
+      "oxygens" => {
+        if oxygens is not none { fail line.mistake("{name} already has an oxygen count") }
+        oxygens = parse_count(line.rest, line)
+      }
+      "site" => {
+        site = parse_site(line)
+        if sites.any(other => other.name == site.name) {
+          fail line.mistake("{name} already has a site {site.name}")
+        }
+
+        sites.push(site)
+      }
+      else => fail line.mistake("expected \"mineral\", \"oxygens\" or \"site\"")
+    }
+  }
+
+  if sites.is_empty() { fail title.mistake("{name} has no sites") }
+  Template { name, oxygens: oxygens else fail title.mistake("{name} has no oxygen count"), sites }
+}
+
+const site_usage = "expected a site's name, capacity and ions, as in \"site M 2: Mg Fe2+\""
+
+fn parse_site(line: Line) -> Site {
+  (head, some(ions)) = line.rest.cut(':') else fail line.mistake(site_usage)
+  [name, capacity] = head.words().list() else fail line.mistake(site_usage)
+  if ions.is_blank() { fail line.mistake(site_usage) }
+
+  occupants = ions.words().map(word => {
+    parse_occupant(word) else fail line.mistake("\"{word}\" isn't an ion, such as Mg or Fe3+")
+  })
+
+  Site { name, capacity: parse_count(capacity, line), occupants }
+}
+
+fn parse_count(text: Str, line: Line) -> Count {
+  if Atoms.read(text) is some(atoms) and atoms > 0 { return atoms }
+  fail line.mistake("\"{text}\" isn't a count of atoms, above 0 and with at most 3 decimal places")
+}
+
+fn parse_occupant(word: Str) -> Occupant? {
+  (element, rest) = try chemistry.cut_element(word)
+  if rest.is_empty() { return Occupant { element, charge: none } }
+
+  digits = try rest.strip_suffix("+")
+  charge = if digits.is_empty() { 1 } else { try digits.parse_digits(10) }
+  Occupant { element, charge: try Charge.of(charge) }
+}

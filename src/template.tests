@@ -1,0 +1,55 @@
+const quartz = "mineral quartz\noxygens 2\nsite T 1: Si\n"
+
+fn mistake_in(text: Str) -> Text {
+  _ = parse(text) catch mistake { return "{mistake.line else 0}: {mistake.message}" }
+  "none"
+}
+
+test "a template keeps the order of its sites and their ions" {
+  text =
+    "\u{feff}# Mine\r\n\r\nmineral odd one # note\r\n\tsite B 0.5 :Fe3+ Na+\r\n  oxygens 12.5\r\n"
+  templates = parse("{text}site A 2: Mn\n{quartz}")
+  expect templates.map(each => each.name) == ["odd one", "quartz"]
+  expect templates[0].oxygens == 12.5
+  expect templates[0].sites == [
+    Site {
+      name: "B",
+      capacity: 0.5,
+      occupants: [Occupant { element: "Fe", charge: 3 }, Occupant { element: "Na", charge: 1 }],
+    },
+    Site { name: "A", capacity: 2, occupants: [Occupant { element: "Mn", charge: none }] },
+  ]
+}
+
+test "an element with no charge stands for all its ions" {
+  expect Occupant { element: "Fe", charge: none }.matches(each(chemistry.ferrous, chemistry.ferric))
+  expect Occupant { element: "Fe", charge: 2 }.matches(chemistry.ferrous)
+  expect not Occupant { element: "Fe", charge: 2 }.matches(chemistry.ferric)
+  expect not Occupant { element: "F", charge: none }.matches(chemistry.ferric)
+}
+
+test "an incomplete or repeated template is refused" {
+  expect mistake_in("# nothing") == "0: there are no templates"
+  expect mistake_in("oxygens 2") == "1: expected \"mineral\" and a name first"
+  expect mistake_in("mineral") == "1: the mineral needs a name"
+  expect mistake_in("mineral a\noxygens 2") == "1: a has no sites"
+  expect mistake_in("mineral a\nsite T 1: Si") == "1: a has no oxygen count"
+  expect mistake_in(quartz + quartz) == "4: quartz is listed twice"
+  expect mistake_in("{quartz}oxygens 4") == "4: quartz already has an oxygen count"
+  expect mistake_in("{quartz}site T 1: Al") == "4: quartz already has a site T"
+  expect mistake_in("{quartz}sight M 1: Al") == "4: expected \"mineral\", \"oxygens\" or \"site\""
+}
+
+test "a site needs a name, a capacity and ions" {
+  expect mistake_in("{quartz}site {each("M 1 Al", "1: Al", "M 1:", "")}") == "4: {site_usage}"
+}
+
+test "a capacity is a number above 0, and is never rounded" {
+  count = each("0", "-1", "two", "0.3333", "99999999999999999999")
+  expect mistake_in("{quartz}site M {count}: Al").starts_with("4: \"{count}\" isn't a count")
+}
+
+test "a misspelled ion is refused" {
+  ion = each("mg", "Fe3", "Fe0+", "Fe9+", "Mg,", "OH")
+  expect mistake_in("{quartz}site M 1: {ion}") == "4: \"{ion}\" isn't an ion, such as Mg or Fe3+"
+}
