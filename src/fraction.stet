@@ -7,6 +7,10 @@ pub type Positive = Nat where not it.is_zero()
 // A fraction isn't kept in lowest terms, so use `compare` and not `==`.
 pub data Fraction { numerator: Nat, denominator: Positive }
 
+pub spec fn Fraction.equals(self, numerator: Int, denominator: Int) -> Bool {
+  @numerator.value() * denominator == numerator * @denominator.value()
+}
+
 pub fn natural(n: Int) -> Nat {
   require n >= 0
   claim result.value() == n
