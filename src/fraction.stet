@@ -18,6 +18,13 @@ pub fn natural(n: Int) -> Nat {
   Nat.from_u64(u64(n))
 }
 
+pub fn minus(larger: Nat, smaller: Nat) -> Nat {
+  proved require smaller.value() <= larger.value()
+  claim result.value() == larger.value() - smaller.value()
+
+  larger.checked_sub(smaller) else panic("callers prove that the difference isn't negative")
+}
+
 pub fn Fraction.whole(n: Int) -> Fraction {
   require n >= 0
   claim result.numerator.value() == n and result.denominator.value() == 1

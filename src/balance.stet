@@ -1,0 +1,160 @@
+// Normalizes a sample to a template, and solves charge balance for Fe2+ and Fe3+ (Droop, 1987).
+//
+// The cations are scaled to fill the template's sites, with all iron counted as Fe2+. Whatever
+// charge the oxygens still need is then made up by turning that much iron into Fe3+.
+import big { Nat }
+import ./amounts { Amount, all_charge, all_parts, parts_of }
+import ./chemistry { ferric, ferrous }
+import ./fraction { Fraction, Positive, minus, natural }
+import ./template { Site, Template }
+
+// A template counts in thousandths of an atom, and `scale` is the number of parts in a thousandth.
+pub data Formula { amounts: List<Amount>, scale: Positive }
+
+// A negative case holds how many atoms below zero that kind of iron would have to be.
+pub type Outcome = solved | negative_ferric(Fraction) | negative_ferrous(Fraction)
+
+pub data Balance { outcome: Outcome, formula: Formula }
+
+pub fn Formula.atoms(self, parts: Nat) -> Fraction { as_atoms(parts, @scale) }
+
+fn as_atoms(parts: Nat, scale: Positive) -> Fraction {
+  claim result.equals(parts.value(), 1000 * scale.value())
+
+  Fraction { numerator: parts, denominator: scale.mul(natural(1000)) }
+}
+
+pub fn Outcome.is_flagged(self) -> Bool { self is :negative_ferric(_) | :negative_ferrous(_) }
+
+pub spec fn all_room(sites: [Site]) -> Int { sites.sum(site => site.capacity.units) }
+
+pub spec fn iron_parts(cations: [Amount]) -> Int {
+  cations.sum(cation => if cation.ion.is_iron() { cation.parts.value() } else { 0 })
+}
+
+// The cations' charge, if all the iron has this one.
+spec fn charge_with_iron_as(iron_charge: Int, cations: [Amount]) -> Int {
+  all_charge(cations.filter(cation => not cation.ion.is_iron())) + iron_charge * iron_parts(cations)
+}
+
+// Returns the sites' total capacity, in thousandths of an atom.
+pub fn room(sites: [Site]) -> Nat {
+  claim result.value() == all_room(sites)
+
+  var sum = Nat.zero()
+  for at, site in sites {
+    invariant sum.value() == all_room(sites[..at])
+
+    sum = sum.add(natural(site.capacity.units))
+  }
+
+  sum
+}
+
+pub fn solve(cations: [Amount], template: Template) -> Balance {
+  proved require all_parts(cations) > 0
+  spec count = all_parts(cations)
+  spec formula = result.formula
+
+  // The formula's charge balances its oxygens, whether or not it's flagged.
+  claim all_charge(formula.amounts) == 2 * template.oxygens.units * formula.scale.value()
+
+  // Every element keeps its share of the cations.
+  claim iron_parts(formula.amounts) * count == iron_parts(cations) * all_parts(formula.amounts)
+  claim every ion: chemistry.Ion {
+    if not ion.is_iron() {
+      parts_of(formula.amounts, ion) * count == parts_of(cations, ion) * all_parts(formula.amounts)
+    }
+  }
+
+  // A template is flagged exactly when full sites would have too much charge with only Fe2+, or too
+  // little with only Fe3+, and the mismatch is that difference.
+  spec needed = 2 * template.oxygens.units * count
+  spec least = charge_with_iron_as(2, cations) * all_room(template.sites)
+  spec most = charge_with_iron_as(3, cations) * all_room(template.sites)
+  claim match result.outcome {
+    :solved => least <= needed <= most
+    :negative_ferric(gap) => needed < least and gap.equals(least - needed, 1000 * count)
+    :negative_ferrous(gap) => needed > most and gap.equals(needed - most, 1000 * count)
+  }
+
+  // A mismatch is never hidden: with no flag, there are just enough cations to fill the sites.
+  claim result.outcome.is_flagged()
+    == (all_parts(formula.amounts) != all_room(template.sites) * formula.scale.value())
+
+  cation_count = amounts.total(cations)
+  oxygen_charge = natural(template.oxygens.units).mul(natural(2))
+  capacity = room(template.sites)
+  all_ferrous = charge_as_ferrous(cations)
+  all_ferric = all_ferrous.add(total_iron(cations))
+
+  // These three are on a scale of `cation_count`.
+  needed_charge = oxygen_charge.mul(cation_count)
+  least_charge = all_ferrous.mul(capacity)
+  most_charge = all_ferric.mul(capacity)
+
+  prove least_charge.value() == least
+    and most_charge.value() == most
+    and needed_charge.value() == needed
+
+  // If the iron can't balance full sites, the cations are scaled to the oxygens instead.
+  if needed_charge.compare(least_charge) < 0 {
+    return Balance {
+      outcome: :negative_ferric(as_atoms(minus(least_charge, needed_charge), cation_count)),
+      formula: normalize(cations, oxygen_charge, oxygen_charge, all_ferrous),
+    }
+  }
+
+  if needed_charge.compare(most_charge) > 0 {
+    return Balance {
+      outcome: :negative_ferrous(as_atoms(minus(needed_charge, most_charge), cation_count)),
+      formula: normalize(cations, oxygen_charge, oxygen_charge, all_ferric),
+    }
+  }
+
+  Balance { outcome: :solved, formula: normalize(cations, oxygen_charge, capacity, cation_count) }
+}
+
+// Multiplies the cations by factor/scale, and splits their iron so that they have this charge.
+fn normalize(cations: [Amount], charge: Nat, factor: Nat, scale: Positive) -> Formula {
+  proved require charge_with_iron_as(2, cations) * factor.value() <= charge.value() * scale.value()
+  proved require charge.value() * scale.value() <= charge_with_iron_as(3, cations) * factor.value()
+  claim result.scale == scale
+  claim all_charge(result.amounts) == charge.value() * scale.value()
+  claim all_parts(result.amounts) == all_parts(cations) * factor.value()
+  claim iron_parts(result.amounts) == iron_parts(cations) * factor.value()
+  claim every ion: chemistry.Ion {
+    if not ion.is_iron() {
+      parts_of(result.amounts, ion) == parts_of(cations, ion) * factor.value()
+    }
+  }
+
+  ferric_parts = minus(charge.mul(scale), charge_as_ferrous(cations).mul(factor))
+  ferrous_parts = minus(total_iron(cations).mul(factor), ferric_parts)
+
+  others = cations.filter(cation => not cation.ion.is_iron())
+  prove all_parts(cations) == all_parts(others) + iron_parts(cations)
+  prove every ion: chemistry.Ion {
+    if not ion.is_iron() { parts_of(others, ion) == parts_of(cations, ion) }
+  }
+
+  var normalized = amounts.scaled(others, factor)
+  prove every amount in normalized { not amount.ion.is_iron() }
+  prove iron_parts(normalized) == 0
+  normalized.push(Amount { ion: ferric, parts: ferric_parts })
+  normalized.push(Amount { ion: ferrous, parts: ferrous_parts })
+  Formula { amounts: normalized, scale }
+}
+
+fn total_iron(cations: [Amount]) -> Nat {
+  claim result.value() == iron_parts(cations)
+
+  amounts.total(cations.filter(cation => cation.ion.is_iron()))
+}
+
+fn charge_as_ferrous(cations: [Amount]) -> Nat {
+  claim result.value() == charge_with_iron_as(2, cations)
+
+  others = cations.filter(cation => not cation.ion.is_iron())
+  amounts.charge(others).add(total_iron(cations).mul(natural(2)))
+}

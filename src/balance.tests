@@ -1,0 +1,49 @@
+import ./fixtures
+
+const olivine = "oxygens 4; site T 1: Si; site M 2: Mg Fe2+"
+const spinel = "oxygens 4; site B 2: Al Fe3+; site A 1: Mg Fe2+"
+
+fn solved(cations: Str, lines: Str) -> Text {
+  balance = solve(fixtures.cations(cations), fixtures.mineral("test", lines))
+  atoms = balance.formula.amounts.filter(amount => not amount.parts.is_zero()).map(amount => {
+    "{amount.ion.name()} {balance.formula.atoms(amount.parts).exact_text()}"
+  })
+
+  flag = match balance.outcome {
+    :solved => ""
+    :negative_ferric(gap) => "; needs Fe3+ -{gap.exact_text()}"
+    :negative_ferrous(gap) => "; needs Fe2+ -{gap.exact_text()}"
+  }
+
+  atoms.join(", ") + flag
+}
+
+test "magnetite is two thirds ferric, however its iron was reported" {
+  expect solved(each("FeO=7", "Fe2O3=7", "FeO=6 Fe2O3=1"), spinel) == "Fe3+ 2, Fe2+ 1"
+}
+
+test "iron makes up just the charge that the other cations lack" {
+  expect solved("Al2O3=3 MgO=1 FeO=2", spinel) == "Al3+ 3/2, Mg2+ 1/2, Fe3+ 1/2, Fe2+ 1/2"
+}
+
+test "exactly none of one kind of iron isn't flagged" {
+  expect solved("SiO2=1 FeO=2", olivine) == "Si4+ 1, Fe2+ 2"
+  expect solved("SiO2=1 MgO=2", olivine) == "Si4+ 1, Mg2+ 2"
+  expect solved("MgO=1 FeO=2", spinel) == "Mg2+ 1, Fe3+ 2"
+}
+
+test "too much charge needs negative Fe3+" {
+  expect solved("SiO2=1 FeO=1", olivine) == "Si4+ 4/3, Fe2+ 4/3; needs Fe3+ -1"
+  expect solved("SiO2=1", olivine) == "Si4+ 2; needs Fe3+ -4"
+  expect solved("SiO2=1000000000001 FeO=1999999999999", olivine)
+    .ends_with("needs Fe3+ -1/500000000000")
+}
+
+test "too little charge needs negative Fe2+" {
+  expect solved("MgO=2 FeO=1", spinel) == "Mg2+ 16/7, Fe3+ 8/7; needs Fe2+ -1"
+  expect solved("MgO=1", spinel) == "Mg2+ 4; needs Fe2+ -2"
+}
+
+test "counts needn't be whole" {
+  expect solved("FeO=1", "oxygens 1.5; site A 0.25: Fe; site B 1: Fe") == "Fe3+ 1/2, Fe2+ 3/4"
+}
