@@ -1,0 +1,165 @@
+// Shares a formula's atoms out among a template's sites.
+import big { Nat }
+import ./amounts { Amount, all_parts, parts_of }
+import ./balance { Formula }
+import ./chemistry { Ion }
+import ./fraction { minus, natural }
+import ./template { Occupant, Site }
+
+// All the amounts here are on the scale of the formula that they came from.
+pub data FilledSite { held: List<Amount>, empty: Nat }
+pub data Filling { sites: List<FilledSite>, left_over: List<Amount> }
+
+spec fn lists(occupants: [Occupant], ion: Ion) -> Bool {
+  any occupant in occupants { stands_for(occupant, ion) }
+}
+
+spec fn stands_for(occupant: Occupant, ion: Ion) -> Bool {
+  occupant.element == ion.element
+    and if occupant.charge is some(charge) { charge == ion.charge } else { true }
+}
+
+// A site only passes over an ion that it lists if it's full, and holds nothing that it lists later.
+spec fn may_pass_over(occupants: [Occupant], filled: FilledSite, ion: Ion) -> Bool {
+  every at, occupant in occupants {
+    if stands_for(occupant, ion) {
+      filled.empty.value() == 0
+        and every amount in filled.held { lists(occupants[..=at], amount.ion) }
+    }
+  }
+}
+
+pub fn fill(formula: Formula, sites: [Site]) -> Filling {
+  claim result.sites.size == sites.size
+
+  // Every atom of every ion is either in a site or left over.
+  claim every ion: Ion {
+    parts_of(formula.amounts, ion)
+      == result.sites.sum(filled => parts_of(filled.held, ion)) + parts_of(result.left_over, ion)
+  }
+
+  // No site holds more than its capacity, and `empty` is the room that's left.
+  claim every at, filled in result.sites {
+    all_parts(filled.held) + filled.empty.value()
+      == sites[at].capacity.units * formula.scale.value()
+  }
+
+  // A site only holds ions that it lists.
+  claim every at, filled in result.sites {
+    every amount in filled.held { lists(sites[at].occupants, amount.ion) }
+  }
+
+  // An ion only reaches a later site, or is left over, if each site before could pass it over.
+  claim every ion: Ion {
+    every at, filled in result.sites {
+      if parts_of(result.left_over, ion) > 0
+          or any later in at + 1..sites.size { parts_of(result.sites[later].held, ion) > 0 } {
+        may_pass_over(sites[at].occupants, filled, ion)
+      }
+    }
+  }
+
+  var filled_sites = List<FilledSite>(), remaining = formula.amounts
+  for done, site in sites {
+    invariant filled_sites.size == done
+    invariant every ion: Ion {
+      parts_of(formula.amounts, ion)
+        == filled_sites.sum(filled => parts_of(filled.held, ion)) + parts_of(remaining, ion)
+    }
+
+    invariant every at, filled in filled_sites {
+      all_parts(filled.held) + filled.empty.value()
+        == sites[at].capacity.units * formula.scale.value()
+    }
+
+    invariant every at, filled in filled_sites {
+      every amount in filled.held { lists(sites[at].occupants, amount.ion) }
+    }
+
+    invariant every ion: Ion {
+      every at, filled in filled_sites {
+        if parts_of(remaining, ion) > 0
+            or any later in at + 1..done { parts_of(filled_sites[later].held, ion) > 0 } {
+          may_pass_over(sites[at].occupants, filled, ion)
+        }
+      }
+    }
+
+    capacity = natural(site.capacity.units).mul(formula.scale)
+    filled_sites.push(fill_site(site.occupants, capacity, edit remaining))
+  }
+
+  Filling { sites: filled_sites, left_over: remaining }
+}
+
+fn fill_site(occupants: [Occupant], capacity: Nat, edit remaining: List<Amount>) -> FilledSite {
+  claim every ion: Ion {
+    parts_of(result.held, ion) + parts_of(remaining, ion) == parts_of(old remaining, ion)
+  }
+
+  claim all_parts(result.held) + result.empty.value() == capacity.value()
+  claim every amount in result.held { lists(occupants, amount.ion) }
+  claim every ion: Ion {
+    if parts_of(remaining, ion) > 0 { may_pass_over(occupants, result, ion) }
+  }
+
+  var filled = FilledSite { held: [], empty: capacity }
+  for done, occupant in occupants {
+    invariant every ion: Ion {
+      parts_of(filled.held, ion) + parts_of(remaining, ion) == parts_of(old remaining, ion)
+    }
+
+    invariant all_parts(filled.held) + filled.empty.value() == capacity.value()
+    invariant every amount in filled.held { lists(occupants[..done], amount.ion) }
+    invariant every ion: Ion {
+      if parts_of(remaining, ion) > 0 { may_pass_over(occupants[..done], filled, ion) }
+    }
+
+    if not filled.empty.is_zero() { remaining = filled.admit(occupant, remaining) }
+  }
+
+  filled
+}
+
+// Moves in as much of this occupant as there's room for, and returns what remains on offer.
+fn FilledSite.admit(edit self, occupant: Occupant, offered: [Amount]) -> List<Amount> {
+  claim every ion: Ion {
+    parts_of(@held, ion) + parts_of(result, ion)
+      == parts_of(old @held, ion) + parts_of(offered, ion)
+  }
+
+  claim all_parts(@held) + @empty.value() == all_parts(old @held) + (old @empty).value()
+  claim every amount in @held { (old @held).has(amount) or stands_for(occupant, amount.ion) }
+  claim every ion: Ion {
+    parts_of(result, ion) <= parts_of(offered, ion)
+      and if stands_for(occupant, ion) and @empty.value() > 0 { parts_of(result, ion) == 0 }
+  }
+
+  var remaining = List<Amount>()
+  for done, amount in offered {
+    invariant every ion: Ion {
+      parts_of(@held, ion) + parts_of(remaining, ion)
+        == parts_of(old @held, ion) + parts_of(offered[..done], ion)
+    }
+
+    invariant all_parts(@held) + @empty.value() == all_parts(old @held) + (old @empty).value()
+    invariant every each in @held { (old @held).has(each) or stands_for(occupant, each.ion) }
+    invariant every ion: Ion {
+      parts_of(remaining, ion) <= parts_of(offered[..done], ion)
+        and if stands_for(occupant, ion) and @empty.value() > 0 { parts_of(remaining, ion) == 0 }
+    }
+
+    if not occupant.matches(amount.ion) {
+      remaining.push(amount)
+    } else if amount.parts.compare(@empty) <= 0 {
+      @held.push(amount)
+      @empty = minus(@empty, amount.parts)
+    } else {
+      @held.push(Amount { ion: amount.ion, parts: @empty })
+      remaining.push(Amount { ion: amount.ion, parts: minus(amount.parts, @empty) })
+      @empty = Nat.zero()
+    }
+  }
+
+  remaining
+}
