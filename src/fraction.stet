@@ -11,6 +11,10 @@ pub spec fn Fraction.equals(self, numerator: Int, denominator: Int) -> Bool {
   @numerator.value() * denominator == numerator * @denominator.value()
 }
 
+pub spec fn Fraction.is_below(self, other: Fraction) -> Bool {
+  @numerator.value() * other.denominator.value() < other.numerator.value() * @denominator.value()
+}
+
 pub fn natural(n: Int) -> Nat {
   require n >= 0
   claim result.value() == n
@@ -44,6 +48,8 @@ pub fn Fraction.is_zero(self) -> Bool { @numerator.is_zero() }
 
 // Returns -1, 0 or 1, as this fraction is less than, equal to or greater than the other.
 pub fn Fraction.compare(self, other: Fraction) -> Int {
+  claim (result < 0) == @is_below(other) and (result > 0) == other.is_below(self)
+
   @numerator.mul(other.denominator).compare(other.numerator.mul(@denominator))
 }
 

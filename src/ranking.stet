@@ -1,0 +1,113 @@
+// Tries every template on a sample, and ranks them.
+import big { Nat }
+import ./amounts { Amount, all_parts }
+import ./balance { Balance }
+import ./fraction { Fraction }
+import ./sites { Filling }
+import ./template { Template }
+
+pub data Fit { template: Template, balance: Balance, filling: Filling, score: Score }
+
+// The first two are in atoms, and the misfit is their sum as a share of the sites' capacity.
+pub data Score { left_over: Fraction, unfilled: Fraction, misfit: Fraction }
+
+// Returns the best fit first. Templates that tie stay in the order that they were given.
+pub fn rank(cations: [Amount], templates: [Template]) -> List<Fit> {
+  proved require all_parts(cations) > 0
+
+  // Every template is ranked, and none comes straight after one that fits worse.
+  claim result.size == templates.size
+  claim every template in templates {
+    any fit in result { fit.template == template }
+  }
+
+  claim is_best_first(result)
+
+  var fits = List<Fit>()
+  for done, template in templates {
+    invariant fits.size == done and is_best_first(fits)
+    invariant every tried in templates[..done] {
+      any fit in fits { fit.template == tried }
+    }
+
+    fit = try_template(cations, template)
+    fits.insert(position_for(fit, fits), fit)
+  }
+
+  fits
+}
+
+spec fn is_best_first(fits: [Fit]) -> Bool {
+  every at in 1..fits.size {
+    not fits[at].score.misfit.is_below(fits[at - 1].score.misfit)
+  }
+}
+
+// Finds the position after every fit that's at least as good. This is a binary search of our own
+// because a proof can't follow std's searches and sorts through a comparison of big numbers.
+fn position_for(fit: Fit, fits: [Fit]) -> Int {
+  claim 0 <= result <= fits.size
+  claim result == 0 or not fit.score.misfit.is_below(fits[result - 1].score.misfit)
+  claim result == fits.size or not fits[result].score.misfit.is_below(fit.score.misfit)
+
+  var low = 0, high = fits.size
+  while low < high {
+    invariant 0 <= low <= high <= fits.size
+    invariant low == 0 or not fit.score.misfit.is_below(fits[low - 1].score.misfit)
+    invariant high == fits.size or not fits[high].score.misfit.is_below(fit.score.misfit)
+
+    middle = (low + high) / 2
+    if is_better(fit, fits[middle]) { high = middle } else { low = middle + 1 }
+  }
+
+  low
+}
+
+// Numbers ranked fits from 1, giving the same place to those that tie.
+pub fn places(fits: [Fit]) -> List<Int> {
+  var numbers = List<Int>(), place = 1
+  for at, fit in fits {
+    if at > 0 and is_better(fits[at - 1], fit) { place = at + 1 }
+    numbers.push(place)
+  }
+
+  numbers
+}
+
+// A flag only breaks a tie, since analytical error is enough to flag the right mineral.
+fn is_better(a: Fit, b: Fit) -> Bool {
+  order = a.score.misfit.compare(b.score.misfit)
+  order < 0
+    or (order == 0 and b.balance.outcome.is_flagged() and not a.balance.outcome.is_flagged())
+}
+
+fn try_template(cations: [Amount], template: Template) -> Fit {
+  proved require all_parts(cations) > 0
+  claim result.template == template
+
+  balanced = balance.solve(cations, template)
+  filling = sites.fill(balanced.formula, template.sites)
+  Fit { template, balance: balanced, score: score(template, balanced.formula, filling), filling }
+}
+
+fn score(template: Template, formula: balance.Formula, filling: Filling) -> Score {
+  claim result.misfit.equals(
+    all_parts(filling.left_over) + filling.sites.sum(filled => filled.empty.value()),
+    balance.all_room(template.sites) * formula.scale.value(),
+  )
+
+  left_over = amounts.total(filling.left_over)
+  var unfilled = Nat.zero()
+  for done, filled in filling.sites {
+    invariant unfilled.value() == filling.sites[..done].sum(each => each.empty.value())
+
+    unfilled = unfilled.add(filled.empty)
+  }
+
+  capacity = balance.room(template.sites).mul(formula.scale)
+  Score {
+    left_over: formula.atoms(left_over),
+    unfilled: formula.atoms(unfilled),
+    misfit: Fraction { numerator: left_over.add(unfilled), denominator: capacity },
+  }
+}

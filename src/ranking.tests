@@ -1,0 +1,45 @@
+import ./fixtures { mineral }
+
+fn candidates() -> List<Template> {
+  [
+    mineral("quartz", "oxygens 2; site T 1: Si"),
+    mineral("enstatite", "oxygens 6; site T 2: Si; site M 2: Mg"),
+    mineral("olivine", "oxygens 4; site T 1: Si; site M 2: Mg Fe2+"),
+    mineral("coesite", "oxygens 8; site T 4: Si"),
+  ]
+}
+
+// Lists each template's place, name and misfit.
+fn ranked(cations: Str, templates: [Template]) -> Text {
+  fits = rank(fixtures.cations(cations), templates)
+  numbers = places(fits)
+  List
+    .filled_by(fits.size, at => {
+      "{numbers[at]} {fits[at].template.name} {fits[at].score.misfit.exact_text()}"
+    })
+    .join(", ")
+}
+
+test "the misfit counts both left-over atoms and empty room" {
+  expect ranked("SiO2=1 MgO=2", candidates())
+    == "1 olivine 0, 2 enstatite 3/8, 3 quartz 3/2, 3 coesite 3/2"
+}
+
+test "templates that tie share a place, whatever the size of their formulas" {
+  expect ranked("SiO2=1", candidates()) == "1 quartz 0, 1 coesite 0, 3 enstatite 3/4, 4 olivine 1"
+}
+
+test "a flagged template still beats one that fits worse" {
+  ilmenite = mineral("ilmenite", "oxygens 3; site B 1: Ti; site A 1: Fe")
+  unflagged = mineral("unflagged", "oxygens 5; site M 3: Fe")
+  expect ranked("TiO2=2 FeO=1", [unflagged, ilmenite]) == "1 ilmenite 3/10, 2 unflagged 4/3"
+  expect rank(fixtures.cations("TiO2=2 FeO=1"), [unflagged, ilmenite])
+      .map(fit => fit.balance.outcome.is_flagged())
+    == [true, false]
+}
+
+test "a flag breaks a tie" {
+  flagged = mineral("flagged", "oxygens 1; site A 0.5: Mg")
+  balanced = mineral("balanced", "oxygens 2; site A 1: Mg; site B 1: Ca")
+  expect ranked("MgO=1", [flagged, balanced]) == "1 balanced 1, 2 flagged 1"
+}
