@@ -53,15 +53,21 @@ pub fn scaled(amounts: [Amount], factor: Nat) -> List<Amount> {
     result[at].ion == amount.ion
       and result[at].parts.value() == amount.parts.value() * factor.value()
   }
+
   claim all_parts(result) == all_parts(amounts) * factor.value()
   claim all_charge(result) == all_charge(amounts) * factor.value()
-  claim every ion: Ion { parts_of(result, ion) == parts_of(amounts, ion) * factor.value() }
+  claim every ion: Ion {
+    parts_of(result, ion) == parts_of(amounts, ion) * factor.value()
+  }
 
   var products = List<Amount>()
   for done, amount in amounts {
     invariant all_parts(products) == all_parts(amounts[..done]) * factor.value()
     invariant all_charge(products) == all_charge(amounts[..done]) * factor.value()
-    invariant every ion: Ion { parts_of(products, ion) == parts_of(amounts[..done], ion) * factor.value() }
+    invariant every ion: Ion {
+      parts_of(products, ion) == parts_of(amounts[..done], ion) * factor.value()
+    }
+
     products.push(Amount { ion: amount.ion, parts: amount.parts.mul(factor) })
   }
 

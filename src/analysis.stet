@@ -1,4 +1,5 @@
 // The table of analyses, which has a row for each sample and a column for each oxide.
+import ./amounts { Amount, Moles }
 import ./chemistry { Oxide }
 import ./fraction { Fraction }
 import ./input { Mistake, Row }
@@ -28,11 +29,27 @@ const not_detected: List<Text> = [
 
 // Returns the moles of this oxide's cation in 100 g of the sample.
 pub fn Reading.cation_moles(self) -> Fraction {
+  claim result.numerator.value() > 0
+  claim result.equals(
+    @weight_percent.numerator.value() * @column.oxide.cations
+      * @column.molar_mass.denominator.value(),
+    @weight_percent.denominator.value() * @column.molar_mass.numerator.value(),
+  )
+
   @weight_percent.times(@column.oxide.cations).over(@column.molar_mass)
 }
 
 pub fn Reading.oxygen_moles(self) -> Fraction {
   @weight_percent.times(@column.oxide.oxygens).over(@column.molar_mass)
+}
+
+// Returns whole numbers in the proportions of the sample's cation moles.
+pub fn Sample.cations(self) -> List<Amount> {
+  claim amounts.all_parts(result) > 0
+
+  moles =
+    @readings.map(reading => Moles { ion: reading.column.oxide.ion, moles: reading.cation_moles() })
+  amounts.proportions(moles).amounts
 }
 
 pub fn parse(text: Str, weights: Weights) -> List<Sample> {

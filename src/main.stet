@@ -4,17 +4,22 @@ import io
 import system
 import ./analysis
 import ./input { Mistake }
+import ./ranking
 import ./report
+import ./template
 import ./weights
 
 // Turns oxide analyses into atoms per formula, and ranks mineral templates by how well they fit.
 data Options {
   analyses: cli.File,
-  weights: cli.File,  // a CSV file of elements and their atomic weights
-  exact: Bool,        // print fractions in place of rounded decimals
+  weights: cli.File,    // a CSV file of elements and their atomic weights
+  templates: cli.File,  // a text file of minerals, with their oxygen counts and sites
+  exact: Bool,          // print fractions in place of rounded decimals
 }
 
-Options is cli.Cli { analyses as "ANALYSES", weights as "-w --weights FILE" }
+Options is cli.Cli {
+  analyses as "ANALYSES", weights as "-w --weights FILE", templates as "-t --templates FILE"
+}
 
 // The ways that a run can fail. Each one holds the message for the user.
 type Failure = bad_input(Text) | read_failed(Text) | write_failed(Text)
@@ -31,12 +36,13 @@ fn load<T: Owned>(file: cli.File, parse: fn(Str) -> T fails Mistake) -> T {
 fn run(options: Options) {
   atomic_weights = load(options.weights, text => weights.parse(text))
   samples = load(options.analyses, text => analysis.parse(text, atomic_weights))
+  templates = load(options.templates, text => template.parse(text))
   style: report.Style = if options.exact { :exact } else { :rounded }
 
   io.with_stdout(
     print => for index, sample in samples {
       if index > 0 { print("\n") }
-      print(report.for_sample(sample, style))
+      print(report.for_sample(sample, ranking.rank(sample.cations(), templates), style))
     }
   ) catch e {
     fail Failure.write_failed("the output is incomplete: {e.text()}")

@@ -2,11 +2,30 @@
 // that the working can be checked by hand.
 import server/scenarios { CommandResult, run_command, start_command }
 
-const command = "analyses -w weights"
+const command = "analyses -w weights -t templates"
+
+const templates = """
+  mineral spinel
+    oxygens 4
+    site B 2: Fe3+
+    site A 1: Mg Fe2+
+  mineral olivine
+    oxygens 4
+    site T 1: Si
+    site M 2: Mg Fe2+
+  """
 
 fn with_analyses(analyses: Str, scene: fn()) {
-  files: List<(Str, Str)> = [("analyses", analyses), ("weights", "O,16\nMg,24\nSi,28\nFe,56\n")]
-  scenarios.run(main, autostart: false, files: files.map(x => (x.0, x.1.bytes)), scene)
+  scenarios.run(
+    main,
+    autostart: false,
+    files: [
+      ("analyses", analyses),
+      ("weights", "O,16\nMg,24\nSi,28\nFe,56\n"),
+      ("templates", templates),
+    ],
+    scene,
+  )
 }
 
 fn refusal(exit_code: u8, message: Str) -> CommandResult {
@@ -28,6 +47,25 @@ test "the working starts with each oxide's moles" with scenarios {
       SiO2         40          60           2/3           4/3
       MgO          56          40           7/5           7/5
       Total        96                     31/15         41/15
+      """)
+  })
+}
+
+test "the ranking shows each flag and its mismatch" with scenarios {
+  with_analyses("sample,SiO2,MgO,FeO\na,42,56,\nb,60,,72\nc,,100,\n", () => {
+    output = run_command(command).stdout
+    expect output.contains("""
+      Rank  Template   Misfit  Left over  Unfilled  Charge balance
+         1  olivine     0.00%     0.0000    0.0000  solved
+         2  spinel    133.33%     2.0000    2.0000  solved
+      """)
+    expect output.contains("""
+         1  olivine    33.33%     0.3333    0.6667  FLAGGED: needs Fe3+ = -1.0000
+         2  spinel    122.22%     1.6667    2.0000  FLAGGED: needs Fe3+ = -1.0000
+      """)
+    expect output.contains("""
+         1  olivine   100.00%     2.0000    1.0000  FLAGGED: needs Fe2+ = -2.0000
+         2  spinel    166.67%     3.0000    2.0000  FLAGGED: needs Fe2+ = -2.0000
       """)
   })
 }

@@ -2,7 +2,9 @@
 import printf
 import unicode
 import ./analysis { Sample }
+import ./balance { Outcome }
 import ./fraction { Fraction }
+import ./ranking { Fit }
 
 // How numbers are printed. Nothing is rounded before this.
 pub type Style = rounded | exact
@@ -14,8 +16,16 @@ fn Style.number(self, value: Fraction, places: Size = 4) -> Text {
   }
 }
 
-pub fn for_sample(sample: Sample, style: Style) -> Text {
-  "== Sample {printable(sample.name)} ==\n\n{moles_table(sample, style)}"
+fn Style.percent(self, share: Fraction) -> Text { "{@number(share.times(100), 2)}%" }
+
+// The fits have to be ranked already.
+pub fn for_sample(sample: Sample, fits: [Fit], style: Style) -> Text {
+  sections: List<Text> = [
+    "== Sample {printable(sample.name)} ==\n",
+    moles_table(sample, style),
+    ranking_table(fits, style),
+  ]
+  sections.join("\n")
 }
 
 fn moles_table(sample: Sample, style: Style) -> Text {
@@ -44,6 +54,33 @@ fn moles_table(sample: Sample, style: Style) -> Text {
   }
 
   text
+}
+
+fn ranking_table(fits: [Fit], style: Style) -> Text {
+  var rows: List<List<Text>> = [
+    ["Rank", "Template", "Misfit", "Left over", "Unfilled", "Charge balance"],
+  ]
+  places = ranking.places(fits)
+  for at, fit in fits {
+    rows.push([
+      "{places[at]}",
+      fit.template.name,
+      style.percent(fit.score.misfit),
+      style.number(fit.score.left_over),
+      style.number(fit.score.unfilled),
+      verdict(fit.balance.outcome, style),
+    ])
+  }
+
+  unicode.format_table(rows, [:right, :left, :right, :right, :right, :left])
+}
+
+fn verdict(outcome: Outcome, style: Style) -> Text {
+  match outcome {
+    :solved => "solved"
+    :negative_ferric(gap) => "FLAGGED: needs Fe3+ = -{style.number(gap)}"
+    :negative_ferrous(gap) => "FLAGGED: needs Fe2+ = -{style.number(gap)}"
+  }
 }
 
 // Lines up a table whose first column has labels, and whose others have numbers.

@@ -21,11 +21,11 @@ expect_text() {
 examples=$(dirname "$0")/../examples
 
 run() {
-  "$PROGRAM" "$@" --weights "$examples/weights.csv"
+  "$PROGRAM" "$@" --weights "$examples/weights.csv" --templates "$examples/templates.txt"
 }
 
 expect_exit 0 run "$examples/analyses.csv"
-expect_text out '== Sample red grain =='
+expect_text out '   1  garnet '
 
 expect_exit 2 run missing
 expect_text err 'no such file or folder'

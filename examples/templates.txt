@@ -1,0 +1,46 @@
+# Oxygen counts are on a water-free basis. Sites fill from the top down, and each takes its ions
+# from left to right.
+
+mineral olivine
+  oxygens 4
+  site T 1: Si P Al
+  site M 2: Mg Fe2+ Mn Ni Ca Fe3+ Cr Ti Al
+
+# The tetrahedral site is split to limit its Al. Otherwise every garnet would fit a pyroxene too.
+mineral pyroxene
+  oxygens 6
+  site T1 1.7: Si
+  site T2 0.3: Si Al Fe3+
+  site M1 1: Al Fe3+ Ti Cr V Mg Fe2+ Mn
+  site M2 1: Mg Fe2+ Mn Li Ca Na
+
+mineral garnet
+  oxygens 12
+  site Z 3: Si Al
+  site Y 2: Al Ti Cr V Fe3+
+  site X 3: Ca Mn Mg Fe2+ Na
+
+mineral feldspar
+  oxygens 8
+  site T 4: Si Al Fe3+
+  site A 1: K Na Ca Ba Sr
+
+mineral spinel
+  oxygens 4
+  site B 2: Al Cr V Ti Fe3+ Fe2+
+  site A 1: Mg Zn Ni Mn Fe2+
+
+mineral ilmenite
+  oxygens 3
+  site B 1: Ti Fe3+
+  site A 1: Fe2+ Mg Mn Fe3+
+
+mineral epidote
+  oxygens 12.5
+  site T 3: Si Al
+  site M 3: Al Fe3+ Cr Mn3+
+  site A 2: Ca Sr Mn2+ Fe2+
+
+mineral quartz
+  oxygens 2
+  site T 1: Si Al Ti
