@@ -4,7 +4,7 @@
 // charge the oxygens still need is then made up by turning that much iron into Fe3+.
 import big { Nat }
 import ./amounts { Amount, all_charge, all_parts, parts_of }
-import ./chemistry { ferric, ferrous }
+import ./chemistry { Ion, ferric, ferrous }
 import ./fraction { Fraction, Positive, minus, natural }
 import ./template { Site, Template }
 
@@ -14,7 +14,15 @@ pub data Formula { amounts: List<Amount>, scale: Positive }
 // A negative case holds how many atoms below zero that kind of iron would have to be.
 pub type Outcome = solved | negative_ferric(Fraction) | negative_ferrous(Fraction)
 
-pub data Balance { outcome: Outcome, formula: Formula }
+pub data Balance { working: Working, outcome: Outcome, formula: Formula }
+
+// The steps on the way to a formula, with all the iron counted as Fe2+.
+pub data Working {
+  cations_on_oxygens: Fraction,  // the cations that would balance the template's oxygens
+  site_cations: Fraction,        // the cations that the sites hold
+  charge: Fraction,              // the charge of that many cations
+  iron: Fraction,                // and the iron among them
+}
 
 pub fn Formula.atoms(self, parts: Nat) -> Fraction { as_atoms(parts, @scale) }
 
@@ -22,6 +30,12 @@ fn as_atoms(parts: Nat, scale: Positive) -> Fraction {
   claim result.equals(parts.value(), 1000 * scale.value())
 
   Fraction { numerator: parts, denominator: scale.mul(natural(1000)) }
+}
+
+pub fn Formula.atoms_of(self, ion: Ion, among: [Amount]) -> Fraction {
+  claim result.equals(parts_of(among, ion), 1000 * @scale.value())
+
+  @atoms(amounts.total(among.filter(amount => amount.ion == ion)))
 }
 
 pub fn Outcome.is_flagged(self) -> Bool { self is :negative_ferric(_) | :negative_ferrous(_) }
@@ -61,7 +75,7 @@ pub fn solve(cations: [Amount], template: Template) -> Balance {
 
   // Every element keeps its share of the cations.
   claim iron_parts(formula.amounts) * count == iron_parts(cations) * all_parts(formula.amounts)
-  claim every ion: chemistry.Ion {
+  claim every ion: Ion {
     if not ion.is_iron() {
       parts_of(formula.amounts, ion) * count == parts_of(cations, ion) * all_parts(formula.amounts)
     }
@@ -97,9 +111,17 @@ pub fn solve(cations: [Amount], template: Template) -> Balance {
     and most_charge.value() == most
     and needed_charge.value() == needed
 
+  working = Working {
+    cations_on_oxygens: as_atoms(needed_charge, all_ferrous),
+    site_cations: as_atoms(capacity, natural(1)),
+    charge: as_atoms(least_charge, cation_count),
+    iron: as_atoms(minus(most_charge, least_charge), cation_count),
+  }
+
   // If the iron can't balance full sites, the cations are scaled to the oxygens instead.
   if needed_charge.compare(least_charge) < 0 {
     return Balance {
+      working,
       outcome: :negative_ferric(as_atoms(minus(least_charge, needed_charge), cation_count)),
       formula: normalize(cations, oxygen_charge, oxygen_charge, all_ferrous),
     }
@@ -107,12 +129,17 @@ pub fn solve(cations: [Amount], template: Template) -> Balance {
 
   if needed_charge.compare(most_charge) > 0 {
     return Balance {
+      working,
       outcome: :negative_ferrous(as_atoms(minus(needed_charge, most_charge), cation_count)),
       formula: normalize(cations, oxygen_charge, oxygen_charge, all_ferric),
     }
   }
 
-  Balance { outcome: :solved, formula: normalize(cations, oxygen_charge, capacity, cation_count) }
+  Balance {
+    working,
+    outcome: :solved,
+    formula: normalize(cations, oxygen_charge, capacity, cation_count),
+  }
 }
 
 // Multiplies the cations by factor/scale, and splits their iron so that they have this charge.
@@ -123,7 +150,7 @@ fn normalize(cations: [Amount], charge: Nat, factor: Nat, scale: Positive) -> Fo
   claim all_charge(result.amounts) == charge.value() * scale.value()
   claim all_parts(result.amounts) == all_parts(cations) * factor.value()
   claim iron_parts(result.amounts) == iron_parts(cations) * factor.value()
-  claim every ion: chemistry.Ion {
+  claim every ion: Ion {
     if not ion.is_iron() {
       parts_of(result.amounts, ion) == parts_of(cations, ion) * factor.value()
     }
@@ -134,7 +161,7 @@ fn normalize(cations: [Amount], charge: Nat, factor: Nat, scale: Positive) -> Fo
 
   others = cations.filter(cation => not cation.ion.is_iron())
   prove all_parts(cations) == all_parts(others) + iron_parts(cations)
-  prove every ion: chemistry.Ion {
+  prove every ion: Ion {
     if not ion.is_iron() { parts_of(others, ion) == parts_of(cations, ion) }
   }
 

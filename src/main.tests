@@ -70,6 +70,63 @@ test "the ranking shows each flag and its mismatch" with scenarios {
   })
 }
 
+test "the working shows the iron's split and each site" with scenarios {
+  with_analyses("sample,FeOT,MgO\na,90,10\n", () => {
+    expect run_command("{command} --exact").stdout.contains("""
+      -- spinel --
+
+      With all iron as Fe2+, 4 oxygens balance 4 cations.
+      Scaled to the sites' 3 cations, the charge is 6 and the iron is 5/2.
+      Fe3+ = the oxygens' charge of 8 - 6 = 2
+      Fe2+ = 5/2 - Fe3+ = 1/2
+      Atoms = cation moles x 2
+
+      Ion       Atoms  B    A  Left over
+      Fe3+          2  2    -          -
+      Mg2+        1/2  -  1/2          -
+      Fe2+        1/2  -  1/2          -
+      Total         3  2    1          -
+      Empty            -    -
+      Capacity         2    1
+
+      Formula: B(Fe3+ 2) A(Mg2+ 1/2, Fe2+ 1/2) O4
+
+      -- olivine --
+      """)
+  })
+}
+
+test "the working of a flagged template shows the mismatch and what's left over" with scenarios {
+  with_analyses("sample,SiO2,MgO,FeO\na,60,,72\nb,,100,\n", () => {
+    output = run_command(command).stdout
+    expect output.contains("""
+      With all iron as Fe2+, 4 oxygens balance 2.6667 cations.
+      Scaled to the sites' 3.0000 cations, the charge is 9.0000 and the iron is 1.5000.
+      Fe3+ = the oxygens' charge of 8.0000 - 9.0000 = -1.0000
+      Fe2+ = 1.5000 - Fe3+ = 2.5000
+      FLAGGED: iron can't be negative. Even with no Fe3+, the charge is 1.0000 too high.
+      The formula is scaled to the oxygens instead, and has 2.6667 cations.
+      Atoms = cation moles x 1.3333
+
+      Ion        Atoms       T       M  Left over
+      Si4+      1.3333  1.0000       -     0.3333
+      Fe2+      1.3333       -  1.3333          -
+      Total     2.6667  1.0000  1.3333     0.3333
+      Empty                  -  0.6667
+      Capacity          1.0000  2.0000
+
+      Formula: T(Si4+ 1.0000) M(Fe2+ 1.3333) O4
+      Left over: Si4+ 0.3333
+      """)
+    expect output.contains("""
+      Fe3+ = the oxygens' charge of 8.0000 - 6.0000 = 2.0000
+      Fe2+ = 0.0000 - Fe3+ = -2.0000
+      FLAGGED: iron can't be negative. Even with no Fe2+, the charge is 2.0000 too low.
+      """)
+    expect output.contains("Formula: T(empty) M(Mg2+ 2.0000) O4\nLeft over: Mg2+ 2.0000\n")
+  })
+}
+
 test "a sample's name can't send codes to the terminal" with scenarios {
   with_analyses("sample,SiO2,LOI\n\"a\u{1b}[2J\nb\",100,\u{1b}\n", () => {
     output = run_command(command).stdout

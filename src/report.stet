@@ -1,10 +1,13 @@
 // Lays out the working as text.
 import printf
 import unicode
+import ./amounts { Amount }
 import ./analysis { Sample }
-import ./balance { Outcome }
+import ./balance { Formula, Outcome }
+import ./chemistry { Ion }
 import ./fraction { Fraction }
 import ./ranking { Fit }
+import ./template { Count }
 
 // How numbers are printed. Nothing is rounded before this.
 pub type Style = rounded | exact
@@ -20,11 +23,19 @@ fn Style.percent(self, share: Fraction) -> Text { "{@number(share.times(100), 2)
 
 // The fits have to be ranked already.
 pub fn for_sample(sample: Sample, fits: [Fit], style: Style) -> Text {
-  sections: List<Text> = [
+  var sections: List<Text> = [
     "== Sample {printable(sample.name)} ==\n",
     moles_table(sample, style),
     ranking_table(fits, style),
   ]
+  moles = fraction.total(sample.readings.map(reading => reading.cation_moles()))
+  for fit in fits {
+    sections.push("-- {printable(fit.template.name)} --\n")
+    sections.push(balance_steps(fit, moles, style))
+    sections.push(site_table(fit, style))
+    sections.push(formula_line(fit, style))
+  }
+
   sections.join("\n")
 }
 
@@ -82,6 +93,120 @@ fn verdict(outcome: Outcome, style: Style) -> Text {
     :negative_ferrous(gap) => "FLAGGED: needs Fe2+ = -{style.number(gap)}"
   }
 }
+
+fn balance_steps(fit: Fit, sample_moles: Fraction, style: Style) -> Text {
+  working = fit.balance.working
+  formula = fit.balance.formula
+  oxygens = count_text(fit.template.oxygens)
+  needed = style.number(template.as_fraction(fit.template.oxygens).times(2))
+  charge = style.number(working.charge)
+  iron = style.number(working.iron)
+  (ferric, ferrous) = iron_split(fit, style)
+  cations = formula.atoms(amounts.total(formula.amounts))
+
+  var lines: List<Text> = [
+    "With all iron as Fe2+, {oxygens} oxygens balance {style.number(working.cations_on_oxygens)} cations.",
+    "Scaled to the sites' {style.number(working.site_cations)} cations, the charge is {charge} and the iron is {iron}.",
+    "Fe3+ = the oxygens' charge of {needed} - {charge} = {ferric}",
+    "Fe2+ = {iron} - Fe3+ = {ferrous}",
+  ]
+  if flag_reason(fit.balance.outcome, style) is some(reason) {
+    lines.push("FLAGGED: iron can't be negative. {reason}")
+    lines.push(
+      "The formula is scaled to the oxygens instead, and has {style.number(cations)} cations."
+    )
+  }
+
+  lines.push("Atoms = cation moles x {style.number(cations.over(sample_moles))}\n")
+  lines.join("\n")
+}
+
+// Returns the Fe3+ and Fe2+ that charge balance asks for, even if one of them is negative.
+fn iron_split(fit: Fit, style: Style) -> (Text, Text) {
+  formula = fit.balance.formula
+  iron = fit.balance.working.iron
+  match fit.balance.outcome {
+    :solved => (
+      style.number(formula.atoms_of(chemistry.ferric, formula.amounts)),
+      style.number(formula.atoms_of(chemistry.ferrous, formula.amounts)),
+    )
+    :negative_ferric(gap) => ("-{style.number(gap)}", style.number(iron.plus(gap)))
+    :negative_ferrous(gap) => (style.number(iron.plus(gap)), "-{style.number(gap)}")
+  }
+}
+
+fn flag_reason(outcome: Outcome, style: Style) -> Text? {
+  match outcome {
+    :solved => none
+    :negative_ferric(gap) => "Even with no Fe3+, the charge is {style.number(gap)} too high."
+    :negative_ferrous(gap) => "Even with no Fe2+, the charge is {style.number(gap)} too low."
+  }
+}
+
+// Has a row for each ion, whose cells add up to its atoms.
+fn site_table(fit: Fit, style: Style) -> Text {
+  formula = fit.balance.formula
+  sites = fit.template.sites
+  filling = fit.filling
+
+  // What's in each column of numbers.
+  var columns: List<List<Amount>> = [formula.amounts]
+  for filled in filling.sites { columns.push(filled.held) }
+  columns.push(filling.left_over)
+
+  var rows = List<List<Text>>()
+  rows.push(row(["Ion", "Atoms"], sites.map(site => site.name) + ["Left over"]))
+  for ion in ions_in(formula.amounts).sorted_by(each => -each.charge) {
+    rows.push(row([ion.name()], columns.map(column => style.cell(formula.atoms_of(ion, column)))))
+  }
+
+  rows.push(row(["Total"], columns.map(column => style.cell(formula.atoms(amounts.total(column))))))
+  rows.push(
+    row(["Empty", ""], filling.sites.map(filled => style.cell(formula.atoms(filled.empty))))
+  )
+  rows.push(
+    row(["Capacity", ""], sites.map(site => style.cell(template.as_fraction(site.capacity))))
+  )
+  number_table(rows)
+}
+
+fn row(labels: List<Text>, cells: List<Text>) -> List<Text> { labels + cells }
+
+fn Style.cell(self, atoms: Fraction) -> Text {
+  if atoms.is_zero() { "-" } else { @number(atoms) }
+}
+
+fn formula_line(fit: Fit, style: Style) -> Text {
+  formula = fit.balance.formula
+  var text = "Formula:"
+  for at, filled in fit.filling.sites {
+    text.add(" {printable(fit.template.sites[at].name)}({ion_list(formula, filled.held, style)})")
+  }
+
+  text.add(" O{count_text(fit.template.oxygens)}\n")
+  if not fit.score.left_over.is_zero() {
+    text.add("Left over: {ion_list(formula, fit.filling.left_over, style)}\n")
+  }
+
+  text
+}
+
+fn ion_list(formula: Formula, held: [Amount], style: Style) -> Text {
+  ions = ions_in(held)
+  if ions.is_empty() { return "empty" }
+  ions.map(ion => "{ion.name()} {style.number(formula.atoms_of(ion, held))}").join(", ")
+}
+
+fn ions_in(held: [Amount]) -> List<Ion> {
+  var ions = List<Ion>()
+  for amount in held {
+    if not amount.parts.is_zero() { ions.push_unique(amount.ion) }
+  }
+
+  ions
+}
+
+fn count_text(count: Count) -> Text { count.text().without_trailing_zeros() }
 
 // Lines up a table whose first column has labels, and whose others have numbers.
 fn number_table(rows: [List<Text>]) -> Text {

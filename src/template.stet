@@ -5,6 +5,7 @@
 //       site T 1: Si Al
 //       site M 2: Mg Fe2+ Mn
 import ./chemistry { Charge, Ion }
+import ./fraction { Fraction }
 import ./input { Mistake }
 
 // A number of atoms in a formula. It needn't be whole: epidote has 12.5 oxygens without its water.
@@ -21,6 +22,10 @@ pub data Occupant { element: Text, charge: Charge? }
 
 pub fn Occupant.matches(self, ion: Ion) -> Bool {
   @element == ion.element and (@charge is none or @charge == ion.charge)
+}
+
+pub fn as_fraction(count: Count) -> Fraction {
+  Fraction.whole(count.units).over(Fraction.whole(1000))
 }
 
 // A line that isn't blank or a comment, split after its first word.
