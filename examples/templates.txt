@@ -41,6 +41,23 @@ mineral epidote
   site M 3: Al Fe3+ Cr Mn3+
   site A 2: Ca Sr Mn2+ Fe2+
 
+# Its Al is limited for the same reason as pyroxene's.
+mineral amphibole
+  oxygens 23
+  site T1 6: Si
+  site T2 2: Si Al
+  site C 5: Al Ti Cr Fe3+ Mg Fe2+ Mn
+  site B 2: Mg Fe2+ Mn Ca Na
+  optional A 1: Na K Ca
+
+mineral biotite
+  oxygens 11
+  site T 4: Si Al Fe3+
+  site M 2.7: Al Ti Cr Fe3+ Mg Fe2+ Mn
+  optional M' 0.3: Mg Fe2+ Mn
+  site I 0.85: K Na Ba Ca
+  optional I' 0.15: K Na Ba Ca
+
 mineral quartz
   oxygens 2
   site T 1: Si Al Ti

@@ -11,15 +11,16 @@ import ./template { Site, Template }
 // A template counts in thousandths of an atom, and `scale` is the number of parts in a thousandth.
 pub data Formula { amounts: List<Amount>, scale: Positive }
 
-// A negative case holds how many atoms below zero that kind of iron would have to be.
-pub type Outcome = solved | negative_ferric(Fraction) | negative_ferrous(Fraction)
+// A negative case holds how many atoms below zero that kind of iron would have to be. The split is
+// undetermined if optional sites are partly empty with only Fe2+, so that no Fe3+ is needed.
+pub type Outcome = solved | undetermined | negative_ferric(Fraction) | negative_ferrous(Fraction)
 
 pub data Balance { working: Working, outcome: Outcome, formula: Formula }
 
 // The steps on the way to a formula, with all the iron counted as Fe2+.
 pub data Working {
   cations_on_oxygens: Fraction,  // the cations that would balance the template's oxygens
-  site_cations: Fraction,        // the cations that the sites hold
+  site_cations: Fraction,        // the cations that the sites hold, or need if there are too few
   charge: Fraction,              // the charge of that many cations
   iron: Fraction,                // and the iron among them
 }
@@ -41,6 +42,10 @@ pub fn Formula.atoms_of(self, ion: Ion, among: [Amount]) -> Fraction {
 pub fn Outcome.is_flagged(self) -> Bool { self is :negative_ferric(_) | :negative_ferrous(_) }
 
 pub spec fn all_room(sites: [Site]) -> Int { sites.sum(site => site.capacity.units) }
+
+spec fn required_room(sites: [Site]) -> Int {
+  sites.sum(site => if site.is_optional { 0 } else { site.capacity.units })
+}
 
 pub spec fn iron_parts(cations: [Amount]) -> Int {
   cations.sum(cation => if cation.ion.is_iron() { cation.parts.value() } else { 0 })
@@ -81,35 +86,45 @@ pub fn solve(cations: [Amount], template: Template) -> Balance {
     }
   }
 
-  // A template is flagged exactly when full sites would have too much charge with only Fe2+, or too
-  // little with only Fe3+, and the mismatch is that difference.
+  // A template is flagged exactly when its required sites would have too much charge with only
+  // Fe2+, or all its sites would have too little with only Fe3+. The mismatch is that difference.
   spec needed = 2 * template.oxygens.units * count
-  spec least = charge_with_iron_as(2, cations) * all_room(template.sites)
+  spec least = charge_with_iron_as(2, cations) * required_room(template.sites)
   spec most = charge_with_iron_as(3, cations) * all_room(template.sites)
   claim match result.outcome {
-    :solved => least <= needed <= most
+    :solved | :undetermined => least <= needed <= most
     :negative_ferric(gap) => needed < least and gap.equals(least - needed, 1000 * count)
     :negative_ferrous(gap) => needed > most and gap.equals(needed - most, 1000 * count)
   }
 
-  // A mismatch is never hidden: with no flag, there are just enough cations to fill the sites.
+  // A mismatch is never hidden: with no flag, the cations are enough for the required sites, and
+  // not too many for all of them.
   claim result.outcome.is_flagged()
-    == (all_parts(formula.amounts) != all_room(template.sites) * formula.scale.value())
+    == not (required_room(template.sites) * formula.scale.value() <= all_parts(formula.amounts)
+      and all_parts(formula.amounts) <= all_room(template.sites) * formula.scale.value())
+  claim if result.outcome is :solved {
+    all_parts(formula.amounts) == all_room(template.sites) * formula.scale.value()
+  }
 
   cation_count = amounts.total(cations)
   oxygen_charge = natural(template.oxygens.units).mul(natural(2))
-  capacity = room(template.sites)
   all_ferrous = charge_as_ferrous(cations)
   all_ferric = all_ferrous.add(total_iron(cations))
 
-  // These three are on a scale of `cation_count`.
+  // The three charges below are on a scale of `cation_count`.
   needed_charge = oxygen_charge.mul(cation_count)
+  required = room(template.sites.filter(site => not site.is_optional))
+  prove required.value() == required_room(template.sites)
+    and required.value() <= all_room(template.sites)
+  has_too_few = needed_charge.compare(all_ferrous.mul(required)) < 0
+  capacity = if has_too_few { required } else { room(template.sites) }
   least_charge = all_ferrous.mul(capacity)
   most_charge = all_ferric.mul(capacity)
 
-  prove least_charge.value() == least
-    and most_charge.value() == most
-    and needed_charge.value() == needed
+  prove needed_charge.value() == needed and has_too_few == (needed < least)
+  prove all_ferric.value() == charge_with_iron_as(3, cations)
+  prove least <= least_charge.value() and most_charge.value() <= most
+  prove if has_too_few { least_charge.value() == least } else { most_charge.value() == most }
 
   working = Working {
     cations_on_oxygens: as_atoms(needed_charge, all_ferrous),
@@ -120,9 +135,10 @@ pub fn solve(cations: [Amount], template: Template) -> Balance {
 
   // If the iron can't balance full sites, the cations are scaled to the oxygens instead.
   if needed_charge.compare(least_charge) < 0 {
+    excess = as_atoms(minus(least_charge, needed_charge), cation_count)
     return Balance {
       working,
-      outcome: :negative_ferric(as_atoms(minus(least_charge, needed_charge), cation_count)),
+      outcome: if has_too_few { :negative_ferric(excess) } else { :undetermined },
       formula: normalize(cations, oxygen_charge, oxygen_charge, all_ferrous),
     }
   }

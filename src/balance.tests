@@ -11,6 +11,7 @@ fn solved(cations: Str, lines: Str) -> Text {
 
   flag = match balance.outcome {
     :solved => ""
+    :undetermined => "; undetermined"
     :negative_ferric(gap) => "; needs Fe3+ -{gap.exact_text()}"
     :negative_ferrous(gap) => "; needs Fe2+ -{gap.exact_text()}"
   }
@@ -42,6 +43,17 @@ test "too much charge needs negative Fe3+" {
 test "too little charge needs negative Fe2+" {
   expect solved("MgO=2 FeO=1", spinel) == "Mg2+ 16/7, Fe3+ 8/7; needs Fe2+ -1"
   expect solved("MgO=1", spinel) == "Mg2+ 4; needs Fe2+ -2"
+}
+
+test "an optional site may hold anything from nothing to its capacity" {
+  lines = "oxygens 4; site T 1: Si; site M 1.5: Mg Fe; optional A 0.5: Mg Fe"
+  expect solved("SiO2=1 FeO=1", lines) == "Si4+ 4/3, Fe2+ 4/3; undetermined"
+  expect solved("SiO2=3 FeO=2", lines) == "Si4+ 3/2, Fe2+ 1; undetermined"
+  expect solved("SiO2=1 FeO=2", lines) == "Si4+ 1, Fe2+ 2"
+  expect solved("SiO2=1 FeO=5", lines) == "Si4+ 1/2, Fe3+ 1, Fe2+ 3/2"
+  expect solved("SiO2=1", lines) == "Si4+ 2; needs Fe3+ -2"
+  expect solved("MgO=1", lines) == "Mg2+ 4; needs Fe2+ -2"
+  expect solved("SiO2=1", "oxygens 4; optional T 3: Si") == "Si4+ 2; undetermined"
 }
 
 test "counts needn't be whole" {

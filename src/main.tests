@@ -1,6 +1,6 @@
 // These tests run the real main on a simulated machine. The atomic weights are whole numbers, so
 // that the working can be checked by hand.
-import server/scenarios { CommandResult, run_command, start_command }
+import server/scenarios { CommandResult, run_command, start_command, write_file }
 
 const command = "analyses -w weights -t templates"
 
@@ -124,6 +124,21 @@ test "the working of a flagged template shows the mismatch and what's left over"
       FLAGGED: iron can't be negative. Even with no Fe2+, the charge is 2.0000 too low.
       """)
     expect output.contains("Formula: T(empty) M(Mg2+ 2.0000) O4\nLeft over: Mg2+ 2.0000\n")
+  })
+}
+
+test "the working says when optional sites leave Fe3+ unknown" with scenarios {
+  with_analyses("sample,SiO2,FeO\na,60,72\n", () => {
+    write_file("templates", "mineral roomy\noxygens 3\nsite T 1: Si\noptional A 2: Fe")
+    output = run_command("{command} --exact").stdout
+    expect output.contains("1  roomy         0%          0         0  balanced with no Fe3+")
+    expect output.contains("""
+      With all iron as Fe2+, 3 oxygens balance 2 cations.
+      That leaves room in the optional sites, so Fe3+ can't be found, and is taken as 0.
+      Atoms = cation moles x 1
+
+      Ion       Atoms  T  A (optional)  Left over
+      """)
   })
 }
 

@@ -9,6 +9,7 @@ import ./template { Template }
 pub data Fit { template: Template, balance: Balance, filling: Filling, score: Score }
 
 // The first two are in atoms, and the misfit is their sum as a share of the sites' capacity.
+// Room in an optional site doesn't count as unfilled.
 pub data Score { left_over: Fraction, unfilled: Fraction, misfit: Fraction }
 
 // Returns the best fit first. Templates that tie stay in the order that they were given.
@@ -90,18 +91,27 @@ fn try_template(cations: [Amount], template: Template) -> Fit {
   Fit { template, balance: balanced, score: score(template, balanced.formula, filling), filling }
 }
 
+// The room that's left in the required sites among the first `count`.
+spec fn unfilled_parts(template: Template, filling: Filling, count: Int) -> Int {
+  require 0 <= count <= template.sites.size and count <= filling.sites.size
+
+  range_list(0, count)
+    .sum(at => if template.sites[at].is_optional { 0 } else { filling.sites[at].empty.value() })
+}
+
 fn score(template: Template, formula: balance.Formula, filling: Filling) -> Score {
+  proved require filling.sites.size == template.sites.size
   claim result.misfit.equals(
-    all_parts(filling.left_over) + filling.sites.sum(filled => filled.empty.value()),
+    all_parts(filling.left_over) + unfilled_parts(template, filling, filling.sites.size),
     balance.all_room(template.sites) * formula.scale.value(),
   )
 
   left_over = amounts.total(filling.left_over)
   var unfilled = Nat.zero()
   for done, filled in filling.sites {
-    invariant unfilled.value() == filling.sites[..done].sum(each => each.empty.value())
+    invariant unfilled.value() == unfilled_parts(template, filling, done)
 
-    unfilled = unfilled.add(filled.empty)
+    if not template.sites[done].is_optional { unfilled = unfilled.add(filled.empty) }
   }
 
   capacity = balance.room(template.sites).mul(formula.scale)

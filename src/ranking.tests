@@ -38,6 +38,12 @@ test "a flagged template still beats one that fits worse" {
     == [true, false]
 }
 
+test "room in an optional site isn't a misfit" {
+  roomy = mineral("roomy", "oxygens 2; optional A 1: Na; site T 1: Si")
+  strict = mineral("strict", "oxygens 2; site A 1: Na; site T 1: Si")
+  expect ranked("SiO2=1", [strict, roomy]) == "1 roomy 0, 2 strict 1/2"
+}
+
 test "a flag breaks a tie" {
   flagged = mineral("flagged", "oxygens 1; site A 0.5: Mg")
   balanced = mineral("balanced", "oxygens 2; site A 1: Mg; site B 1: Ca")

@@ -89,58 +89,66 @@ fn ranking_table(fits: [Fit], style: Style) -> Text {
 fn verdict(outcome: Outcome, style: Style) -> Text {
   match outcome {
     :solved => "solved"
+    :undetermined => "balanced with no Fe3+"
     :negative_ferric(gap) => "FLAGGED: needs Fe3+ = -{style.number(gap)}"
     :negative_ferrous(gap) => "FLAGGED: needs Fe2+ = -{style.number(gap)}"
   }
 }
 
 fn balance_steps(fit: Fit, sample_moles: Fraction, style: Style) -> Text {
-  working = fit.balance.working
   formula = fit.balance.formula
   oxygens = count_text(fit.template.oxygens)
-  needed = style.number(template.as_fraction(fit.template.oxygens).times(2))
-  charge = style.number(working.charge)
-  iron = style.number(working.iron)
-  (ferric, ferrous) = iron_split(fit, style)
+  trial_cations = style.number(fit.balance.working.cations_on_oxygens)
   cations = formula.atoms(amounts.total(formula.amounts))
 
-  var lines: List<Text> = [
-    "With all iron as Fe2+, {oxygens} oxygens balance {style.number(working.cations_on_oxygens)} cations.",
-    "Scaled to the sites' {style.number(working.site_cations)} cations, the charge is {charge} and the iron is {iron}.",
-    "Fe3+ = the oxygens' charge of {needed} - {charge} = {ferric}",
-    "Fe2+ = {iron} - Fe3+ = {ferrous}",
-  ]
-  if flag_reason(fit.balance.outcome, style) is some(reason) {
-    lines.push("FLAGGED: iron can't be negative. {reason}")
-    lines.push(
-      "The formula is scaled to the oxygens instead, and has {style.number(cations)} cations."
+  var text = "With all iron as Fe2+, {oxygens} oxygens balance {trial_cations} cations.\n"
+  text.add(iron_steps(fit, style))
+  if fit.balance.outcome.is_flagged() {
+    text.add(
+      "The formula is scaled to the oxygens instead, and has {style.number(cations)} cations.\n"
     )
   }
 
-  lines.push("Atoms = cation moles x {style.number(cations.over(sample_moles))}\n")
-  lines.join("\n")
+  text.add("Atoms = cation moles x {style.number(cations.over(sample_moles))}\n")
+  text
 }
 
-// Returns the Fe3+ and Fe2+ that charge balance asks for, even if one of them is negative.
-fn iron_split(fit: Fit, style: Style) -> (Text, Text) {
+fn iron_steps(fit: Fit, style: Style) -> Text {
   formula = fit.balance.formula
   iron = fit.balance.working.iron
   match fit.balance.outcome {
-    :solved => (
-      style.number(formula.atoms_of(chemistry.ferric, formula.amounts)),
-      style.number(formula.atoms_of(chemistry.ferrous, formula.amounts)),
-    )
-    :negative_ferric(gap) => ("-{style.number(gap)}", style.number(iron.plus(gap)))
-    :negative_ferrous(gap) => (style.number(iron.plus(gap)), "-{style.number(gap)}")
+    :solved => {
+      ferric = style.number(formula.atoms_of(chemistry.ferric, formula.amounts))
+      ferrous = style.number(formula.atoms_of(chemistry.ferrous, formula.amounts))
+      split_steps(fit, ferric, ferrous, style)
+    }
+    :undetermined =>
+      "That leaves room in the optional sites, so Fe3+ can't be found, and is taken as 0.\n"
+    :negative_ferric(gap) => {
+      split_steps(fit, "-{style.number(gap)}", style.number(iron.plus(gap)), style)
+        + "{flag} Even with no Fe3+, the charge is {style.number(gap)} too high.\n"
+    }
+    :negative_ferrous(gap) => {
+      split_steps(fit, style.number(iron.plus(gap)), "-{style.number(gap)}", style)
+        + "{flag} Even with no Fe2+, the charge is {style.number(gap)} too low.\n"
+    }
   }
 }
 
-fn flag_reason(outcome: Outcome, style: Style) -> Text? {
-  match outcome {
-    :solved => none
-    :negative_ferric(gap) => "Even with no Fe3+, the charge is {style.number(gap)} too high."
-    :negative_ferrous(gap) => "Even with no Fe2+, the charge is {style.number(gap)} too low."
-  }
+const flag = "FLAGGED: iron can't be negative."
+
+// Shows the Fe3+ and Fe2+ that charge balance asks for, even if one of them is negative.
+fn split_steps(fit: Fit, ferric: Str, ferrous: Str, style: Style) -> Text {
+  cations = style.number(fit.balance.working.site_cations)
+  charge = style.number(fit.balance.working.charge)
+  iron = style.number(fit.balance.working.iron)
+  needed = style.number(template.as_fraction(fit.template.oxygens).times(2))
+  """
+    Scaled to the sites' {cations} cations, the charge is {charge} and the iron is {iron}.
+    Fe3+ = the oxygens' charge of {needed} - {charge} = {ferric}
+    Fe2+ = {iron} - Fe3+ = {ferrous}
+
+    """
 }
 
 // Has a row for each ion, whose cells add up to its atoms.
@@ -155,7 +163,13 @@ fn site_table(fit: Fit, style: Style) -> Text {
   columns.push(filling.left_over)
 
   var rows = List<List<Text>>()
-  rows.push(row(["Ion", "Atoms"], sites.map(site => site.name) + ["Left over"]))
+  rows.push(
+    row(
+      ["Ion", "Atoms"],
+      sites.map(site => if site.is_optional { "{site.name} (optional)" } else { site.name })
+        + ["Left over"],
+    )
+  )
   for ion in ions_in(formula.amounts).sorted_by(each => -each.charge) {
     rows.push(row([ion.name()], columns.map(column => style.cell(formula.atoms_of(ion, column)))))
   }

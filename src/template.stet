@@ -14,8 +14,9 @@ pub type Count = Atoms where it > 0
 
 pub data Template { name: Text, oxygens: Count, sites: List<Site> } where sites.size > 0
 
-// A site takes its occupants in the order that they're listed.
-pub data Site { name: Text, capacity: Count, occupants: List<Occupant> }
+// A site takes its occupants in the order that they're listed. An optional one may be partly or
+// wholly empty in a real crystal, as an amphibole's A site may.
+pub data Site { name: Text, capacity: Count, occupants: List<Occupant>, is_optional: Bool = false }
 
 // With no charge, it stands for all of the element's ions.
 pub data Occupant { element: Text, charge: Charge? }
@@ -80,7 +81,7 @@ fn parse_template(title: Line, body: [Line]) -> Template {
         if oxygens is not none { fail line.mistake("{name} already has an oxygen count") }
         oxygens = parse_count(line.rest, line)
       }
-      "site" => {
+      "site" | "optional" => {
         site = parse_site(line)
         if sites.any(other => other.name == site.name) {
           fail line.mistake("{name} already has a site {site.name}")
@@ -88,7 +89,7 @@ fn parse_template(title: Line, body: [Line]) -> Template {
 
         sites.push(site)
       }
-      else => fail line.mistake("expected \"mineral\", \"oxygens\" or \"site\"")
+      else => fail line.mistake("expected \"mineral\", \"oxygens\", \"site\" or \"optional\"")
     }
   }
 
@@ -107,7 +108,12 @@ fn parse_site(line: Line) -> Site {
     parse_occupant(word) else fail line.mistake("\"{word}\" isn't an ion, such as Mg or Fe3+")
   })
 
-  Site { name, capacity: parse_count(capacity, line), occupants }
+  Site {
+    name,
+    capacity: parse_count(capacity, line),
+    occupants,
+    is_optional: line.keyword == "optional",
+  }
 }
 
 fn parse_count(text: Str, line: Line) -> Count {

@@ -21,6 +21,10 @@ test "a template keeps the order of its sites and their ions" {
   ]
 }
 
+test "a site may be optional" {
+  expect parse("{quartz}optional A 1: Na")[0].sites.map(site => site.is_optional) == [false, true]
+}
+
 test "an element with no charge stands for all its ions" {
   expect Occupant { element: "Fe", charge: none }.matches(each(chemistry.ferrous, chemistry.ferric))
   expect Occupant { element: "Fe", charge: 2 }.matches(chemistry.ferrous)
@@ -37,7 +41,8 @@ test "an incomplete or repeated template is refused" {
   expect mistake_in(quartz + quartz) == "4: quartz is listed twice"
   expect mistake_in("{quartz}oxygens 4") == "4: quartz already has an oxygen count"
   expect mistake_in("{quartz}site T 1: Al") == "4: quartz already has a site T"
-  expect mistake_in("{quartz}sight M 1: Al") == "4: expected \"mineral\", \"oxygens\" or \"site\""
+  expect mistake_in("{quartz}sight M 1: Al")
+    == "4: expected \"mineral\", \"oxygens\", \"site\" or \"optional\""
 }
 
 test "a site needs a name, a capacity and ions" {

@@ -25,7 +25,11 @@ run() {
 }
 
 expect_exit 0 run "$examples/analyses.csv"
-expect_text out '   1  garnet '
+best=$(awk '$1 == "1" { printf "%s ", $2 }' out)
+if [ "$best" != "garnet olivine spinel pyroxene feldspar amphibole biotite " ]; then
+  echo "the example samples were identified as: $best"
+  exit 1
+fi
 
 expect_exit 2 run missing
 expect_text err 'no such file or folder'
