@@ -14,11 +14,15 @@ data Options {
   analyses: cli.File,
   weights: cli.File,    // a CSV file of elements and their atomic weights
   templates: cli.File,  // a text file of minerals, with their oxygen counts and sites
+  top: Size?,           // print the working for only this many of the best templates
   exact: Bool,          // print fractions in place of rounded decimals
 }
 
 Options is cli.Cli {
-  analyses as "ANALYSES", weights as "-w --weights FILE", templates as "-t --templates FILE"
+  analyses as "ANALYSES",
+  weights as "-w --weights FILE",
+  templates as "-t --templates FILE",
+  top as "--top N"
 }
 
 // The ways that a run can fail. Each one holds the message for the user.
@@ -42,7 +46,8 @@ fn run(options: Options) {
   io.with_stdout(
     print => for index, sample in samples {
       if index > 0 { print("\n") }
-      print(report.for_sample(sample, ranking.rank(sample.cations(), templates), style))
+      fits = ranking.rank(sample.cations(), templates)
+      print(report.for_sample(sample, fits, options.top else fits.size, style))
     }
   ) catch e {
     fail Failure.write_failed("the output is incomplete: {e.text()}")

@@ -142,6 +142,17 @@ test "the working says when optional sites leave Fe3+ unknown" with scenarios {
   })
 }
 
+test "--top shortens the working, and never the ranking or its flags" with scenarios {
+  with_analyses("sample,SiO2,FeO\na,60,72\n", () => {
+    top = each(0..=3)
+    output = run_command("{command} --top {top}").stdout
+    expect output.contains("-- olivine --") == (top >= 1)
+    expect output.contains("-- spinel --") == (top >= 2)
+    expect output.count("FLAGGED: needs Fe3+ = -1.0000") == 2
+    expect run_command("{command} --top -1").exit_code == 2
+  })
+}
+
 test "a sample's name can't send codes to the terminal" with scenarios {
   with_analyses("sample,SiO2,LOI\n\"a\u{1b}[2J\nb\",100,\u{1b}\n", () => {
     output = run_command(command).stdout

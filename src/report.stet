@@ -21,15 +21,15 @@ fn Style.number(self, value: Fraction, places: Size = 4) -> Text {
 
 fn Style.percent(self, share: Fraction) -> Text { "{@number(share.times(100), 2)}%" }
 
-// The fits have to be ranked already.
-pub fn for_sample(sample: Sample, fits: [Fit], style: Style) -> Text {
+// The fits have to be ranked already. All are listed, and the first `worked` get their working.
+pub fn for_sample(sample: Sample, fits: [Fit], worked: Size, style: Style) -> Text {
   var sections: List<Text> = [
     "== Sample {printable(sample.name)} ==\n",
     moles_table(sample, style),
     ranking_table(fits, style),
   ]
   moles = fraction.total(sample.readings.map(reading => reading.cation_moles()))
-  for fit in fits {
+  for fit in fits.first_items(worked) {
     sections.push("-- {printable(fit.template.name)} --\n")
     sections.push(balance_steps(fit, moles, style))
     sections.push(site_table(fit, style))
