@@ -1,0 +1,34 @@
+#!/bin/sh
+# Runs the built program, $PROGRAM, on far more than a student would give it.
+set -eu
+
+examples=$(dirname "$0")/../examples
+
+expect_count() {
+  found=$(grep -c -- "$2" out) || true
+  [ "$found" = "$1" ] || { echo "expected $1 lines with '$2', but found $found"; exit 1; }
+}
+
+# 5,000 garnets, each with its full working.
+awk 'BEGIN {
+  print "sample,SiO2,TiO2,Al2O3,FeOT,MnO,MgO,CaO"
+  for (i = 0; i < 5000; i++) printf "s%d,37.%03d,0.05,21.1,32.%04d,1.2,4.6,3.1\n", i, 500 + i % 100, i
+}' > many.csv
+"$PROGRAM" many.csv -w "$examples/weights.csv" -t "$examples/templates.txt" > out
+expect_count 5000 '^   1  garnet '
+expect_count 50000 '^Formula: '
+
+# 6,000 templates, which is about as many minerals as are known.
+awk 'BEGIN {
+  for (i = 1; i <= 6000; i++) printf "mineral m%d\noxygens %d\nsite T 3000: Si\n", i, i
+}' > many.txt
+printf 'sample,SiO2\nquartz,100\n' > quartz.csv
+"$PROGRAM" quartz.csv -w "$examples/weights.csv" -t many.txt --top 1 > out
+expect_count 1 '^   1  m6000 .* solved$'
+expect_count 5999 'FLAGGED'
+
+# A trace in the thousandth decimal place isn't rounded away.
+printf 'sample,SiO2,MgO\nquartz,100,0.%01000d\n' 1 > trace.csv
+"$PROGRAM" trace.csv -w "$examples/weights.csv" -t "$examples/templates.txt" --top 1 > out
+expect_count 1 '^   1  quartz .*FLAGGED: needs Fe2+ = -0\.0*[1-9]$'
+expect_count 1 '^Left over: Mg2+ 0\.0*[1-9]$'
