@@ -14,3 +14,13 @@
 5. Every formula's charge balances its oxygens exactly, and its elements keep the proportions that the analysis gave.
 6. Nothing is rounded until it's printed.
 7. Every template is ranked, and none comes after one that fits worse.
+
+## Other rules
+- Among templates with the same misfit, the unflagged come first. Any that still tie share a rank, and stay in the file's order.
+- There's no tolerance: any negative iron is flagged, however little.
+- Printing rounds half up, so a printed row may not add up in its last place. An amount that isn't zero gets enough extra places to show that.
+- A site that lists plain `Fe` takes Fe3+ before Fe2+. For another element with two charges, it follows the order of the analysis's columns.
+- Only iron changes its charge. Every other cation keeps the charge of its oxide, so mixed oxides such as Fe3O4 are refused.
+- One mistake in any file stops the run before anything is printed. That includes an unknown or repeated column, a negative number or one with an exponent, a sample with no oxides, and a sample that gives total iron beside other iron.
+- An analysis's total is shown, and isn't judged or rescaled to 100.
+- A template may list elements that have no atomic weight or aren't in the analyses.
