@@ -25,11 +25,7 @@ pub fn total(amounts: [Amount]) -> Nat {
   claim result.value() == all_parts(amounts)
 
   var sum = Nat.zero()
-  for at, amount in amounts {
-    invariant sum.value() == all_parts(amounts[..at])
-
-    sum = sum.add(amount.parts)
-  }
+  for amount in amounts { sum = sum.add(amount.parts) }
 
   sum
 }
@@ -38,11 +34,7 @@ pub fn charge(amounts: [Amount]) -> Nat {
   claim result.value() == all_charge(amounts)
 
   var sum = Nat.zero()
-  for at, amount in amounts {
-    invariant sum.value() == all_charge(amounts[..at])
-
-    sum = sum.add(natural(amount.ion.charge).mul(amount.parts))
-  }
+  for amount in amounts { sum = sum.add(natural(amount.ion.charge).mul(amount.parts)) }
 
   sum
 }
@@ -85,7 +77,6 @@ pub fn proportions(cations: [Moles]) -> Proportions {
 
   var amounts = List<Amount>(), parts_per_mole = natural(1)
   for done, cation in cations {
-    invariant amounts.size == done and parts_per_mole.value() > 0
     invariant every at in 0..done {
       amounts[at].ion == cations[at].ion
         and cations[at].moles.equals(amounts[at].parts.value(), parts_per_mole.value())

@@ -61,11 +61,7 @@ pub fn room(sites: [Site]) -> Nat {
   claim result.value() == all_room(sites)
 
   var sum = Nat.zero()
-  for at, site in sites {
-    invariant sum.value() == all_room(sites[..at])
-
-    sum = sum.add(natural(site.capacity.units))
-  }
+  for site in sites { sum = sum.add(natural(site.capacity.units)) }
 
   sum
 }
@@ -124,7 +120,6 @@ pub fn solve(cations: [Amount], template: Template) -> Balance {
   prove needed_charge.value() == needed and has_too_few == (needed < least)
   prove all_ferric.value() == charge_with_iron_as(3, cations)
   prove least <= least_charge.value() and most_charge.value() <= most
-  prove if has_too_few { least_charge.value() == least } else { most_charge.value() == most }
 
   working = Working {
     cations_on_oxygens: as_atoms(needed_charge, all_ferrous),

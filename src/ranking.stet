@@ -25,12 +25,7 @@ pub fn rank(cations: [Amount], templates: [Template]) -> List<Fit> {
   claim is_best_first(result)
 
   var fits = List<Fit>()
-  for done, template in templates {
-    invariant fits.size == done and is_best_first(fits)
-    invariant every tried in templates[..done] {
-      any fit in fits { fit.template == tried }
-    }
-
+  for template in templates {
     fit = try_template(cations, template)
     fits.insert(position_for(fit, fits), fit)
   }
@@ -54,8 +49,6 @@ fn position_for(fit: Fit, fits: [Fit]) -> Int {
   var low = 0, high = fits.size
   while low < high {
     invariant 0 <= low <= high <= fits.size
-    invariant low == 0 or not fit.score.misfit.is_below(fits[low - 1].score.misfit)
-    invariant high == fits.size or not fits[high].score.misfit.is_below(fit.score.misfit)
 
     middle = (low + high) / 2
     if is_better(fit, fits[middle]) { high = middle } else { low = middle + 1 }

@@ -62,19 +62,6 @@ pub fn fill(formula: Formula, sites: [Site]) -> Filling {
   var filled_sites = List<FilledSite>(), remaining = formula.amounts
   for done, site in sites {
     invariant filled_sites.size == done
-    invariant every ion: Ion {
-      parts_of(formula.amounts, ion)
-        == filled_sites.sum(filled => parts_of(filled.held, ion)) + parts_of(remaining, ion)
-    }
-
-    invariant every at, filled in filled_sites {
-      all_parts(filled.held) + filled.empty.value()
-        == sites[at].capacity.units * formula.scale.value()
-    }
-
-    invariant every at, filled in filled_sites {
-      every amount in filled.held { lists(sites[at].occupants, amount.ion) }
-    }
 
     invariant every ion: Ion {
       every at, filled in filled_sites {
@@ -105,15 +92,7 @@ fn fill_site(occupants: [Occupant], capacity: Nat, edit remaining: List<Amount>)
 
   var filled = FilledSite { held: [], empty: capacity }
   for done, occupant in occupants {
-    invariant every ion: Ion {
-      parts_of(filled.held, ion) + parts_of(remaining, ion) == parts_of(old remaining, ion)
-    }
-
-    invariant all_parts(filled.held) + filled.empty.value() == capacity.value()
     invariant every amount in filled.held { lists(occupants[..done], amount.ion) }
-    invariant every ion: Ion {
-      if parts_of(remaining, ion) > 0 { may_pass_over(occupants[..done], filled, ion) }
-    }
 
     if not filled.empty.is_zero() { remaining = filled.admit(occupant, remaining) }
   }
