@@ -117,6 +117,11 @@ fn parse_site(line: Line) -> Site {
 }
 
 fn parse_count(text: Str, line: Line) -> Count {
+  // `Atoms.read` would take an exponent, which no file may have.
+  if text.lower_ascii().has('e') {
+    fail line.mistake("\"{text}\" isn't a count of atoms in plain digits, such as 12.5")
+  }
+
   if Atoms.read(text) is some(atoms) and atoms > 0 { return atoms }
   fail line.mistake("\"{text}\" isn't a count of atoms, above 0 and with at most 3 decimal places")
 }

@@ -54,6 +54,12 @@ test "a capacity is a number above 0, and is never rounded" {
   expect mistake_in("{quartz}site M {count}: Al").starts_with("4: \"{count}\" isn't a count")
 }
 
+test "a count can't have an exponent" {
+  count = each("1e3", "2E0", "5e-1")
+  expect mistake_in(each("{quartz}site M {count}: Al", "\n\nmineral a\noxygens {count}"))
+    == "4: \"{count}\" isn't a count of atoms in plain digits, such as 12.5"
+}
+
 test "a misspelled ion is refused" {
   ion = each("mg", "Fe3", "Fe0+", "Fe9+", "Mg,", "OH")
   expect mistake_in("{quartz}site M 1: {ion}") == "4: \"{ion}\" isn't an ion, such as Mg or Fe3+"
