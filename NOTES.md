@@ -5,6 +5,7 @@
 - **Should a flag push a template down the ranking?** Here it doesn't, except in a tie. Ordinary analytical error flags the right mineral about as often as not, and a mineral with no iron nearly always.
 - **What formula does a flagged template get?** Here it's the usual one on the template's oxygens, with all the iron in the one state that comes closest.
 - **Should a measured FeO and Fe2O3 be kept?** Here they aren't. All iron is pooled, and charge balance splits it again.
+- **Should the cells of an unused column, such as H2O or LOI, be checked as numbers?** Here they aren't read at all, and are shown as typed. A negative LOI is a real result.
 
 ## Rules that must always hold
 1. Every calculated atom is either assigned to a site or listed as left over.

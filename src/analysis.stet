@@ -69,19 +69,26 @@ fn parse_header(header: Row, weights: Weights) -> List<Column> {
     fail Mistake { line, message: "the first column has to hold the samples' names" }
   }
 
-  var columns = List<Column>(), seen = Set<(chemistry.Ion, Bool)>()
+  var columns = List<Column>()
   for heading in header.cells[1..] {
     column = parse_column(heading, weights, line)
-    if column is :oxide(found) {
-      key = (found.oxide.ion, found.is_total_iron)
-      if seen.has(key) { fail Mistake { line, message: "{heading} has two columns" } }
-      seen.add(key)
+    if columns.any(earlier => column.repeats(earlier)) {
+      fail Mistake { line, message: "{heading} has two columns" }
     }
 
     columns.push(column)
   }
 
   columns
+}
+
+fn Column.repeats(self, other: Column) -> Bool {
+  match self {
+    :oxide(a) =>
+      other is :oxide(b) and a.oxide.ion == b.oxide.ion and a.is_total_iron == b.is_total_iron
+    :unused(a) => other is :unused(b) and a.equals_no_case_ascii(b)
+    :unnamed => false
+  }
 }
 
 fn parse_column(heading: Str, weights: Weights, line: Int) -> Column {

@@ -52,6 +52,16 @@ test "a mistake in the header is refused" {
   expect mistake_in("sample,{heading}\na,1").starts_with("1: \"{heading}\" isn't an oxide")
 }
 
+test "a repeated column is refused, however it's spelled and even if it isn't used" {
+  (first, second) = each(("H2O", "H2O"), ("Total", "TOTAL"), ("FeOT", "FeO*"), ("MgO", "Mg2O2"))
+  expect mistake_in("sample,{first},SiO2,{second}\na,1,1,") == "1: {second} has two columns"
+  expect mistake_in("sample,H2O+,,SiO2,,H2O-\na,1,,1,,1") == "none"
+}
+
+test "a cell that isn't used is shown as it was typed" {
+  expect read("sample,SiO2,LOI,F\na,60,-0.4,trace")[0].unused == ["LOI -0.4", "F trace"]
+}
+
 test "a mistake in a sample is refused" {
   expect mistake_in("sample,SiO2\na,1\nb,1,2") == "3: expected 2 cells, but found 3"
   expect mistake_in("sample,SiO2,\na,1,2") == "2: \"2\" is in a column with no heading"
