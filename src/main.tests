@@ -21,7 +21,7 @@ fn with_analyses(analyses: Str, scene: fn()) {
     autostart: false,
     files: [
       ("analyses", analyses),
-      ("weights", "O,16\nMg,24\nSi,28\nFe,56\n"),
+      ("weights", "O,16\nMg,24\nSi,28\nMn,55\nFe,56\n"),
       ("templates", templates),
     ],
     scene,
@@ -142,6 +142,55 @@ test "the working says when optional sites leave Fe3+ unknown" with scenarios {
   })
 }
 
+// Returns the lines that a student would copy, for one sample and one template's lines.
+fn formula_lines(analyses: Str, lines: Str) -> List<Text> {
+  write_file("analyses", analyses)
+  write_file("templates", "mineral m\n{lines.replace(";", "\n")}")
+  output = run_command("{command} --exact").stdout
+  (_, some(rest)) = output.cut_text("\nFormula: ") else panic("no formula was printed")
+  rest.lines().map(line => copy line)
+}
+
+test "left-over atoms are listed, whether or not the template is flagged" with scenarios {
+  with_analyses("", () => {
+    // These are solved, balanced with no Fe3+, and flagged for each kind of iron.
+    sites = each(
+      "site T 1: Si; site M 2: Ca",
+      "site T 1: Si; optional M 3: Ca",
+      "site T 1: Si; site M 3: Ca",
+      "site T 1: Si; site M 1: Ca",
+    )
+    expect formula_lines("sample,SiO2,MgO\na,30,40", "oxygens 4; {sites}")
+      == ["T(Si4+ 1) M(empty) O4", "Left over: Mg2+ 2"]
+  })
+}
+
+test "the formula has every optional site, full or empty" with scenarios {
+  with_analyses("", () => {
+    lines = "oxygens 4; optional A 1: Mg; site T 1: Si; optional B 2: Mg; optional C 1: Mg"
+    expect formula_lines("sample,SiO2,MgO\na,30,40", lines)
+      == ["A(Mg2+ 1) T(Si4+ 1) B(Mg2+ 1) C(empty) O4"]
+  })
+}
+
+test "a site that lists plain Mn takes its ions in the order of the columns" with scenarios {
+  with_analyses("", () => {
+    lines = "oxygens 4; site B 1.5: Mn; site A 1.5: Mn"
+    expect formula_lines("sample,MnO,Mn2O3\na,35.5,79", lines)
+      == ["B(Mn2+ 1, Mn3+ 1/2) A(Mn3+ 3/2) O4"]
+    expect formula_lines("sample,Mn2O3,MnO\na,79,35.5", lines)
+      == ["B(Mn3+ 3/2) A(Mn3+ 1/2, Mn2+ 1) O4"]
+  })
+}
+
+test "a site that lists plain Fe takes Fe3+ first, whatever the columns' order" with scenarios {
+  with_analyses("", () => {
+    analyses = "sample,{each("FeO,Fe2O3", "Fe2O3,FeO")}\na,50,50"
+    expect formula_lines(analyses, "oxygens 4; site B 1.5: Fe; site A 1.5: Fe")
+      == ["B(Fe3+ 3/2) A(Fe3+ 1/2, Fe2+ 1) O4"]
+  })
+}
+
 test "--top shortens the working, and never the ranking or its flags" with scenarios {
   with_analyses("sample,SiO2,FeO\na,60,72\n", () => {
     top = each(0..=3)
@@ -168,6 +217,23 @@ test "a mistake names its file and line, and nothing is printed" with scenarios 
       == refusal(2, "lost: no such file or folder")
     expect run_command("analyses").exit_code == 2
     expect run_command("--help").stdout.contains("usage")
+  })
+}
+
+test "a mistake in the weights or the templates also stops all printing" with scenarios {
+  with_analyses("sample,SiO2\na,100\n", () => {
+    write_file("templates", "{templates}\nmineral last")
+    expect run_command(command) == refusal(1, "templates:9: last has no sites")
+    write_file("weights", "Si,28")
+    expect run_command(command) == refusal(1, "weights: there's no atomic weight for O")
+  })
+}
+
+test "a template's names can't send codes to the terminal" with scenarios {
+  with_analyses("sample,SiO2\na,100\n", () => {
+    write_file("templates", "mineral m\u{1b}[2J\noxygens 2\nsite T\u{1b}[2J 1: Si")
+    output = run_command(command).stdout
+    expect output.contains("(Si4+ 1.0000) O2") and not output.contains("\u{1b}")
   })
 }
 

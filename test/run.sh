@@ -34,5 +34,12 @@ fi
 expect_exit 2 run missing
 expect_text err 'no such file or folder'
 
+# Every write to /dev/full fails, on the systems that have it.
+run_on_full_disk() { run "$@" > /dev/full; }
+if [ -c /dev/full ]; then
+  expect_exit 3 run_on_full_disk "$examples/analyses.csv"
+  expect_text err 'the output is incomplete'
+fi
+
 expect_exit 0 "$PROGRAM" --help
 expect_text out usage
