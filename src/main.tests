@@ -1,6 +1,8 @@
 // These tests run the real main on a simulated machine. The atomic weights are whole numbers, so
 // that the working can be checked by hand.
 import server/scenarios { CommandResult, run_command, start_command, write_file }
+import ./cases { Case }
+import ./model
 
 const command = "analyses -w weights -t templates"
 
@@ -243,4 +245,22 @@ test "a reader that goes away ends the tool with 141" with scenarios {
     process.close_output()
     expect process.wait_for_exit(1m) == 141
   })
+}
+
+// Expects every line that's printed to be the model's, apart from blank lines and padding.
+fn expect_model_report(case: Case) {
+  write_file("weights", cases.weights_file)
+  write_file("analyses", case.analyses_file())
+  write_file("templates", case.templates_file())
+  outcome = run_command("{command}{case.options()}")
+  expect outcome.exit_code == 0 and outcome.stderr == ""
+
+  printed = outcome.stdout.lines().filter(line => not line.is_blank())
+  expected = model.report(case)
+  for at, line in printed { expect line.words().list().join(" ") == expected.get(at) }
+  expect printed.size == expected.size
+}
+
+test "the whole report matches an exact model" (case: Case) with scenarios {
+  with_analyses("", () => expect_model_report(case))
 }

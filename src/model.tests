@@ -1,0 +1,252 @@
+// Works out a whole report by the textbook recipe in README.md, slowly and exactly. It shares no
+// code with the program, and doesn't line up its tables.
+import ./cases { Analysis, Case, Component, Mineral }
+import ./ratio { Ratio, ratio, sum }
+
+data Share { ion: Component, amount: Ratio }
+
+fn total(shares: [Share]) -> Ratio { sum(shares.map(share => share.amount)) }
+
+fn amount_of(shares: [Share], ion: Component) -> Ratio {
+  total(shares.filter(share => share.ion == ion))
+}
+
+fn scaled(shares: [Share], factor: Ratio) -> List<Share> {
+  shares.map(share => Share { ion: share.ion, amount: share.amount.times(factor) })
+}
+
+fn with_oxygens(shares: [Share], oxygens: Ratio) -> List<Share> {
+  found = sum(shares.map(share => share.amount.times(ratio(share.ion.charge, 2))))
+  scaled(shares, oxygens.over(found))
+}
+
+// Keeps all the iron, puts it last, and makes this much of it Fe3+.
+fn with_ferric(shares: [Share], ferric: Ratio) -> List<Share> {
+  iron = total(shares.filter(share => share.ion.element == "Fe"))
+  shares.filter(share => share.ion.element != "Fe")
+    + [Share { ion: :ferric, amount: ferric }, Share { ion: :ferrous, amount: iron.minus(ferric) }]
+}
+
+// `asked` is the formula that charge balance asks for, in which an iron may be negative.
+data Solution { trial_cations: Ratio, asked: List<Share>, atoms: List<Share> }
+
+fn solve(moles: [Share], mineral: Mineral) -> Solution {
+  oxygens = mineral.oxygens()
+  pooled = with_ferric(moles, ratio(0))
+  trial = with_oxygens(pooled, oxygens)
+  found = total(trial)
+  required = sum(mineral.sites.filter(site => not site.is_optional).map(site => site.capacity()))
+  ideal = if found.is_below(required) { required } else { least(found, capacity(mineral)) }
+
+  // This is Droop's equation.
+  ferric = ratio(2).times(oxygens).times(ratio(1).minus(ideal.over(found)))
+  asked = with_ferric(scaled(trial, ideal.over(found)), ferric)
+  atoms = match negative_iron(asked)?.ion {
+    none => asked
+    some(:ferric) => trial
+    else => with_oxygens(with_ferric(pooled, amount_of(pooled, :ferrous)), oxygens)
+  }
+
+  Solution { trial_cations: found, asked, atoms }
+}
+
+fn negative_iron(asked: [Share]) -> Share? {
+  asked.filter(share => share.amount.sign() < 0).first()
+}
+
+fn least(a: Ratio, b: Ratio) -> Ratio {
+  if a.is_below(b) { a } else { b }
+}
+
+fn capacity(mineral: Mineral) -> Ratio { sum(mineral.sites.map(site => site.capacity())) }
+
+data Fit {
+  name: Text,
+  mineral: Mineral,
+  solution: Solution,
+  held: List<List<Share>>,
+  left_over: List<Share>,
+  unfilled: Ratio,
+  misfit: Ratio,
+}
+
+fn fit_of(moles: [Share], name: Str, mineral: Mineral) -> Fit {
+  solution = solve(moles, mineral)
+  var left_over = copy solution.atoms, held = List<List<Share>>(), unfilled = ratio(0)
+  for site in mineral.sites {
+    var room = site.capacity(), taken = List<Share>()
+    for listed in site.listed {
+      for edit share in left_over {
+        if listed.word() != share.ion.element and listed.word() != share.ion.ion() { continue }
+        amount = least(room, share.amount)
+        taken.push(Share { ion: share.ion, amount })
+        share.amount = share.amount.minus(amount)
+        room = room.minus(amount)
+      }
+    }
+
+    held.push(taken)
+    if not site.is_optional { unfilled = unfilled.plus(room) }
+  }
+
+  misfit = total(left_over).plus(unfilled).over(capacity(mineral))
+  Fit { name, mineral, solution, held, left_over, unfilled, misfit }
+}
+
+fn Fit.is_flagged(self) -> Bool { negative_iron(@solution.asked) is not none }
+
+fn Fit.is_undetermined(self) -> Bool {
+  not @is_flagged() and @solution.trial_cations.is_below(capacity(@mineral))
+}
+
+fn Fit.beats(self, other: Fit) -> Bool {
+  if @misfit != other.misfit { return @misfit.is_below(other.misfit) }
+  other.is_flagged() and not @is_flagged()
+}
+
+// Collects the report's lines, leaving out the blank ones.
+type Page { is_exact: Bool, lines: List<Text> = [] }
+
+fn Page.number(self, value: Ratio, places: Size = 4) -> Text {
+  if @is_exact { value.exact() } else { value.rounded(places) }
+}
+
+pub fn report(case: Case) -> List<Text> {
+  var page = Page { is_exact: case.is_exact }
+  for at, analysis in case.analyses {
+    page.lines.push("== Sample s{at} ==")
+    moles = page.add_moles(analysis, case.columns())
+    fits = List.filled_by(case.minerals.size, each => fit_of(moles, "m{each}", case.minerals[each]))
+    ranked = page.add_ranking(fits)
+    for fit in ranked.first_items(case.top else fits.size) {
+      page.add_balance(fit, total(moles))
+      page.add_sites(fit)
+      page.add_formula(fit)
+    }
+  }
+
+  page.lines
+}
+
+// Returns the cation moles.
+fn Page.add_moles(edit self, analysis: Analysis, columns: [Component]) -> List<Share> {
+  @lines.push("Oxide Weight % Molar mass Cation moles Oxygen moles")
+  var moles = List<Share>(), weights = ratio(0), all_oxygens = ratio(0)
+  for column in columns {
+    weight = analysis.weight_percent(column) else continue
+    cations = weight.over(column.molar_mass()).times(ratio(column.cations))
+    oxygens = cations.times(ratio(column.charge, 2))
+    masses = "{@number(weight, 3)} {@number(column.molar_mass(), 3)}"
+    @lines.push("{column.heading} {masses} {@number(cations, 5)} {@number(oxygens, 5)}")
+    moles.push(Share { ion: column, amount: cations })
+    weights = weights.plus(weight)
+    all_oxygens = all_oxygens.plus(oxygens)
+  }
+
+  @lines.push("Total {@number(weights, 3)} {@number(total(moles), 5)} {@number(all_oxygens, 5)}")
+  moles
+}
+
+// Returns the fits in their ranked order.
+fn Page.add_ranking(edit self, fits: [Fit]) -> List<Fit> {
+  @lines.push("Rank Template Misfit Left over Unfilled Charge balance")
+  places = fits.map(fit => 1 + fits.count(other => other.beats(fit)))
+  var ranked = List<Fit>()
+  for place in 1..=fits.size {
+    for at, fit in fits {
+      if places[at] != place { continue }
+      verdict = match negative_iron(fit.solution.asked) {
+        some(iron) => "FLAGGED: needs {iron.ion.ion()} = {@number(iron.amount)}"
+        none => if fit.is_undetermined() { "balanced with no Fe3+" } else { "solved" }
+      }
+
+      misfit = @number(fit.misfit.times(ratio(100)), 2)
+      atoms = "{@number(total(fit.left_over))} {@number(fit.unfilled)}"
+      @lines.push("{place} {fit.name} {misfit}% {atoms} {verdict}")
+      ranked.push(fit)
+    }
+  }
+
+  ranked
+}
+
+fn Page.add_balance(edit self, fit: Fit, moles: Ratio) {
+  oxygens = fit.mineral.oxygens_text()
+  trial_cations = @number(fit.solution.trial_cations)
+  cations = total(fit.solution.atoms)
+  @lines.push("-- {fit.name} --")
+  @lines.push("With all iron as Fe2+, {oxygens} oxygens balance {trial_cations} cations.")
+  if fit.is_undetermined() {
+    @lines.push(
+      "That leaves room in the optional sites, so Fe3+ can't be found, and is taken as 0."
+    )
+  } else {
+    @add_split(fit.solution.asked, fit.mineral.oxygens())
+  }
+
+  if negative_iron(fit.solution.asked) is some(iron) {
+    direction = if iron.ion is :ferric { "high" } else { "low" }
+    gap = "{@number(iron.amount.times(ratio(-1)))} too {direction}"
+    @lines.push(
+      "FLAGGED: iron can't be negative. Even with no {iron.ion.ion()}, the charge is {gap}."
+    )
+    @lines.push("The formula is scaled to the oxygens instead, and has {@number(cations)} cations.")
+  }
+
+  @lines.push("Atoms = cation moles x {@number(cations.over(moles))}")
+}
+
+fn Page.add_split(edit self, asked: [Share], oxygens: Ratio) {
+  pooled = with_ferric(asked, ratio(0))
+  cations = @number(total(asked))
+  charge = @number(sum(pooled.map(share => share.amount.times(ratio(share.ion.charge)))))
+  iron = @number(amount_of(pooled, :ferrous))
+  needed = @number(oxygens.times(ratio(2)))
+  @lines.append([
+    "Scaled to the sites' {cations} cations, the charge is {charge} and the iron is {iron}.",
+    "Fe3+ = the oxygens' charge of {needed} - {charge} = {@number(amount_of(asked, :ferric))}",
+    "Fe2+ = {iron} - Fe3+ = {@number(amount_of(asked, :ferrous))}",
+  ])
+}
+
+fn Page.add_sites(edit self, fit: Fit) {
+  sites = fit.mineral.sites
+  names = List.filled_by(sites.size, at => {
+    if sites[at].is_optional { "S{at} (optional)" } else { "S{at}" }
+  })
+
+  @lines.push("Ion Atoms {names.join(" ")} Left over")
+  var columns: List<List<Share>> = [fit.solution.atoms]
+  columns.extend(fit.held)
+  columns.push(fit.left_over)
+  for charge in reverse 1..5 {
+    for share in fit.solution.atoms {
+      if share.ion.charge != charge or share.amount.sign() == 0 { continue }
+      @add_row(share.ion.ion(), columns.map(column => amount_of(column, share.ion)))
+    }
+  }
+
+  @add_row("Total", columns.map(column => total(column)))
+  @add_row(
+    "Empty",
+    List.filled_by(sites.size, at => sites[at].capacity().minus(total(fit.held[at]))),
+  )
+  @add_row("Capacity", sites.map(site => site.capacity()))
+}
+
+fn Page.add_row(edit self, label: Str, values: [Ratio]) {
+  cells = values.map(value => if value.sign() == 0 { Text("-") } else { @number(value) })
+  @lines.push("{label} {cells.join(" ")}")
+}
+
+fn Page.add_formula(edit self, fit: Fit) {
+  sites = List.filled_by(fit.held.size, at => "S{at}({@listed(fit.held[at]) else "empty"})")
+  @lines.push("Formula: {sites.join(" ")} O{fit.mineral.oxygens_text()}")
+  if @listed(fit.left_over) is some(ions) { @lines.push("Left over: {ions}") }
+}
+
+fn Page.listed(self, shares: [Share]) -> Text? {
+  present = shares.filter(share => share.amount.sign() != 0)
+  if present.is_empty() { return none }
+  present.map(share => "{share.ion.ion()} {@number(share.amount)}").join(", ")
+}
