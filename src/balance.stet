@@ -39,7 +39,11 @@ pub fn Formula.atoms_of(self, ion: Ion, among: [Amount]) -> Fraction {
   @atoms(amounts.total(among.filter(amount => amount.ion == ion)))
 }
 
-pub fn Outcome.is_flagged(self) -> Bool { self is :negative_ferric(_) | :negative_ferrous(_) }
+pub fn Outcome.is_flagged(self) -> Bool {
+  claim result == not (self is :solved | :undetermined)
+
+  self is :negative_ferric(_) | :negative_ferrous(_)
+}
 
 pub spec fn all_room(sites: [Site]) -> Int { sites.sum(site => site.capacity.units) }
 
@@ -66,41 +70,81 @@ pub fn room(sites: [Site]) -> Nat {
   sum
 }
 
-pub fn solve(cations: [Amount], template: Template) -> Balance {
-  proved require all_parts(cations) > 0
-  spec count = all_parts(cations)
-  spec formula = result.formula
+// All that `solve` promises. It's a spec function so that callers can promise it too.
+pub spec fn Balance.solves(self, cations: [Amount], template: Template) -> Bool {
+  @formula.is_neutral(template)
+    and @formula.keeps_shares_of(cations)
+    and @outcome.is_right_for(cations, template)
+    and @formula.agrees_with(@outcome, template)
+    and @working.is_right_for(cations, template)
+}
 
-  // The formula's charge balances its oxygens, whether or not it's flagged.
-  claim all_charge(formula.amounts) == 2 * template.oxygens.units * formula.scale.value()
+// The formula's charge balances its oxygens, whether or not it's flagged.
+spec fn Formula.is_neutral(self, template: Template) -> Bool {
+  all_charge(@amounts) == 2 * template.oxygens.units * @scale.value()
+}
 
-  // Every element keeps its share of the cations.
-  claim iron_parts(formula.amounts) * count == iron_parts(cations) * all_parts(formula.amounts)
-  claim every ion: Ion {
-    if not ion.is_iron() {
-      parts_of(formula.amounts, ion) * count == parts_of(cations, ion) * all_parts(formula.amounts)
+// Every element keeps its share of the cations, and all the iron is Fe2+ or Fe3+.
+spec fn Formula.keeps_shares_of(self, cations: [Amount]) -> Bool {
+  count = all_parts(cations)
+  iron_parts(@amounts) * count == iron_parts(cations) * all_parts(@amounts)
+    and iron_parts(@amounts) == parts_of(@amounts, ferrous) + parts_of(@amounts, ferric)
+    and every ion: Ion {
+      if not ion.is_iron() {
+        parts_of(@amounts, ion) * count == parts_of(cations, ion) * all_parts(@amounts)
+      }
     }
-  }
+}
 
-  // A template is flagged exactly when its required sites would have too much charge with only
-  // Fe2+, or all its sites would have too little with only Fe3+. The mismatch is that difference.
-  spec needed = 2 * template.oxygens.units * count
-  spec least = charge_with_iron_as(2, cations) * required_room(template.sites)
-  spec most = charge_with_iron_as(3, cations) * all_room(template.sites)
-  claim match result.outcome {
-    :solved | :undetermined => least <= needed <= most
+// A template is flagged exactly when its required sites would have too much charge with only
+// Fe2+, or all its sites would have too little with only Fe3+. The mismatch is that difference.
+spec fn Outcome.is_right_for(self, cations: [Amount], template: Template) -> Bool {
+  count = all_parts(cations)
+  needed = 2 * template.oxygens.units * count
+  least = charge_with_iron_as(2, cations) * required_room(template.sites)
+  least_when_full = charge_with_iron_as(2, cations) * all_room(template.sites)
+  most = charge_with_iron_as(3, cations) * all_room(template.sites)
+  match self {
+    :solved => least_when_full <= needed <= most
+    :undetermined => least <= needed < least_when_full
     :negative_ferric(gap) => needed < least and gap.equals(least - needed, 1000 * count)
     :negative_ferrous(gap) => needed > most and gap.equals(needed - most, 1000 * count)
   }
+}
 
-  // A mismatch is never hidden: with no flag, the cations are enough for the required sites, and
-  // not too many for all of them.
-  claim result.outcome.is_flagged()
-    == not (required_room(template.sites) * formula.scale.value() <= all_parts(formula.amounts)
-      and all_parts(formula.amounts) <= all_room(template.sites) * formula.scale.value())
-  claim if result.outcome is :solved {
-    all_parts(formula.amounts) == all_room(template.sites) * formula.scale.value()
+// A mismatch is never hidden: with no flag, the cations are enough for the required sites, and not
+// too many for all of them. Unless it's solved, all the iron is in the state that comes closest.
+spec fn Formula.agrees_with(self, outcome: Outcome, template: Template) -> Bool {
+  count = all_parts(@amounts)
+  required = required_room(template.sites) * @scale.value()
+  capacity = all_room(template.sites) * @scale.value()
+  match outcome {
+    :solved => count == capacity
+    :undetermined => required <= count < capacity and parts_of(@amounts, ferric) == 0
+    :negative_ferric(_) => count < required and parts_of(@amounts, ferric) == 0
+    :negative_ferrous(_) => count > capacity and parts_of(@amounts, ferrous) == 0
   }
+}
+
+spec fn Working.is_right_for(self, cations: [Amount], template: Template) -> Bool {
+  count = all_parts(cations)
+  needed = 2 * template.oxygens.units * count
+  all_ferrous = charge_with_iron_as(2, cations)
+  required = required_room(template.sites)
+  in_sites = if needed < all_ferrous * required { required } else { all_room(template.sites) }
+  @cations_on_oxygens.equals(needed, 1000 * all_ferrous)
+    and @site_cations.equals(in_sites, 1000)
+    and @charge.equals(all_ferrous * in_sites, 1000 * count)
+    and @iron.equals(iron_parts(cations) * in_sites, 1000 * count)
+}
+
+pub fn solve(cations: [Amount], template: Template) -> Balance {
+  proved require all_parts(cations) > 0
+  claim result.solves(cations, template)
+
+  spec needed = 2 * template.oxygens.units * all_parts(cations)
+  spec least = charge_with_iron_as(2, cations) * required_room(template.sites)
+  spec most = charge_with_iron_as(3, cations) * all_room(template.sites)
 
   cation_count = amounts.total(cations)
   oxygen_charge = natural(template.oxygens.units).mul(natural(2))
@@ -161,6 +205,10 @@ fn normalize(cations: [Amount], charge: Nat, factor: Nat, scale: Positive) -> Fo
   claim all_charge(result.amounts) == charge.value() * scale.value()
   claim all_parts(result.amounts) == all_parts(cations) * factor.value()
   claim iron_parts(result.amounts) == iron_parts(cations) * factor.value()
+  claim parts_of(result.amounts, ferric)
+    == charge.value() * scale.value() - charge_with_iron_as(2, cations) * factor.value()
+  claim parts_of(result.amounts, ferrous)
+    == charge_with_iron_as(3, cations) * factor.value() - charge.value() * scale.value()
   claim every ion: Ion {
     if not ion.is_iron() {
       parts_of(result.amounts, ion) == parts_of(cations, ion) * factor.value()

@@ -12,7 +12,12 @@ pub data Oxide { ion: Ion, cations: Subscript, oxygens: Subscript }
 pub const ferrous = Ion { element: "Fe", charge: 2 }
 pub const ferric = Ion { element: "Fe", charge: 3 }
 
-pub fn Ion.is_iron(self) -> Bool { @element == "Fe" }
+pub fn Ion.is_iron(self) -> Bool {
+  // The claims about charge balance call this too, so they wouldn't notice a slip in it.
+  claim result == (@element == ferrous.element) and result == (@element == ferric.element)
+
+  @element == "Fe"
+}
 
 pub fn Ion.name(self) -> Text {
   if @charge == 1 { "{@element}+" } else { "{@element}{@charge}+" }
