@@ -1,7 +1,7 @@
 // Tries every template on a sample, and ranks them.
 import big { Nat }
 import ./amounts { Amount, all_parts }
-import ./balance { Balance }
+import ./balance { Balance, Formula }
 import ./fraction { Fraction }
 import ./sites { Filling }
 import ./template { Template }
@@ -11,6 +11,25 @@ pub data Fit { template: Template, balance: Balance, filling: Filling, score: Sc
 // The first two are in atoms, and the misfit is their sum as a share of the sites' capacity.
 // Room in an optional site doesn't count as unfilled.
 pub data Score { left_over: Fraction, unfilled: Fraction, misfit: Fraction }
+
+// The formula and flag come from these cations and the fit's template, the sites hold that formula,
+// and the score is that of those sites.
+pub spec fn Fit.is_right_for(self, cations: [Amount]) -> Bool {
+  @balance.solves(cations, @template)
+    and @filling.shares_out(@balance.formula, @template.sites)
+    and @score.measures(@template, @balance.formula, @filling)
+}
+
+spec fn Score.measures(self, template: Template, formula: Formula, filling: Filling) -> Bool {
+  require filling.sites.size == template.sites.size
+
+  left_over = all_parts(filling.left_over)
+  unfilled = unfilled_parts(template, filling, filling.sites.size)
+  scale = formula.scale.value()
+  @left_over.equals(left_over, 1000 * scale)
+    and @unfilled.equals(unfilled, 1000 * scale)
+    and @misfit.equals(left_over + unfilled, balance.all_room(template.sites) * scale)
+}
 
 // Returns the best fit first. Templates that tie stay in the order that they were given.
 pub fn rank(cations: [Amount], templates: [Template]) -> List<Fit> {
@@ -23,6 +42,9 @@ pub fn rank(cations: [Amount], templates: [Template]) -> List<Fit> {
   }
 
   claim is_best_first(result)
+
+  // Each fit is what these cations give in its own template.
+  claim every fit in result { fit.is_right_for(cations) }
 
   var fits = List<Fit>()
   for template in templates {
@@ -77,7 +99,7 @@ fn is_better(a: Fit, b: Fit) -> Bool {
 
 fn try_template(cations: [Amount], template: Template) -> Fit {
   proved require all_parts(cations) > 0
-  claim result.template == template
+  claim result.template == template and result.is_right_for(cations)
 
   balanced = balance.solve(cations, template)
   filling = sites.fill(balanced.formula, template.sites)
@@ -92,12 +114,9 @@ spec fn unfilled_parts(template: Template, filling: Filling, count: Int) -> Int 
     .sum(at => if template.sites[at].is_optional { 0 } else { filling.sites[at].empty.value() })
 }
 
-fn score(template: Template, formula: balance.Formula, filling: Filling) -> Score {
+fn score(template: Template, formula: Formula, filling: Filling) -> Score {
   proved require filling.sites.size == template.sites.size
-  claim result.misfit.equals(
-    all_parts(filling.left_over) + unfilled_parts(template, filling, filling.sites.size),
-    balance.all_room(template.sites) * formula.scale.value(),
-  )
+  claim result.measures(template, formula, filling)
 
   left_over = amounts.total(filling.left_over)
   var unfilled = Nat.zero()

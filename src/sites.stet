@@ -29,35 +29,57 @@ spec fn may_pass_over(occupants: [Occupant], filled: FilledSite, ion: Ion) -> Bo
   }
 }
 
-pub fn fill(formula: Formula, sites: [Site]) -> Filling {
-  claim result.sites.size == sites.size
+// All that `fill` promises. It's a spec function so that callers can promise it too.
+pub spec fn Filling.shares_out(self, formula: Formula, sites: [Site]) -> Bool {
+  @sites.size == sites.size
+    and @keeps_every_atom(formula)
+    and @is_within_capacity(formula, sites)
+    and @holds_only_listed(sites)
+    and @is_in_order(sites)
+}
 
-  // Every atom of every ion is either in a site or left over.
-  claim every ion: Ion {
+// Every atom of every ion is either in a site or left over.
+spec fn Filling.keeps_every_atom(self, formula: Formula) -> Bool {
+  every ion: Ion {
     parts_of(formula.amounts, ion)
-      == result.sites.sum(filled => parts_of(filled.held, ion)) + parts_of(result.left_over, ion)
+      == @sites.sum(filled => parts_of(filled.held, ion)) + parts_of(@left_over, ion)
   }
+}
 
-  // No site holds more than its capacity, and `empty` is the room that's left.
-  claim every at, filled in result.sites {
+// No site holds more than its capacity, and `empty` is the room that's left.
+spec fn Filling.is_within_capacity(self, formula: Formula, sites: [Site]) -> Bool {
+  require @sites.size == sites.size
+
+  every at, filled in @sites {
     all_parts(filled.held) + filled.empty.value()
       == sites[at].capacity.units * formula.scale.value()
   }
+}
 
-  // A site only holds ions that it lists.
-  claim every at, filled in result.sites {
+spec fn Filling.holds_only_listed(self, sites: [Site]) -> Bool {
+  require @sites.size == sites.size
+
+  every at, filled in @sites {
     every amount in filled.held { lists(sites[at].occupants, amount.ion) }
   }
+}
 
-  // An ion only reaches a later site, or is left over, if each site before could pass it over.
-  claim every ion: Ion {
-    every at, filled in result.sites {
-      if parts_of(result.left_over, ion) > 0
-          or any later in at + 1..sites.size { parts_of(result.sites[later].held, ion) > 0 } {
+// An ion only reaches a later site, or is left over, if each site before could pass it over.
+spec fn Filling.is_in_order(self, sites: [Site]) -> Bool {
+  require @sites.size == sites.size
+
+  every ion: Ion {
+    every at, filled in @sites {
+      if parts_of(@left_over, ion) > 0
+          or any later in at + 1..sites.size { parts_of(@sites[later].held, ion) > 0 } {
         may_pass_over(sites[at].occupants, filled, ion)
       }
     }
   }
+}
+
+pub fn fill(formula: Formula, sites: [Site]) -> Filling {
+  claim result.shares_out(formula, sites)
 
   var filled_sites = List<FilledSite>(), remaining = formula.amounts
   for done, site in sites {
