@@ -31,46 +31,77 @@ spec fn Score.measures(self, template: Template, formula: Formula, filling: Fill
     and @misfit.equals(left_over + unfilled, balance.all_room(template.sites) * scale)
 }
 
+// A smaller misfit is better, and among equal ones, so is having no flag.
+spec fn Fit.beats(self, other: Fit) -> Bool {
+  @score.misfit.is_below(other.score.misfit)
+    or (not other.score.misfit.is_below(@score.misfit)
+      and other.balance.outcome.is_flagged()
+      and not @balance.outcome.is_flagged())
+}
+
+// No fit comes anywhere after one that it beats.
+pub spec fn is_best_first(fits: [Fit]) -> Bool {
+  every later in 0..fits.size {
+    every earlier in 0..later { not fits[later].beats(fits[earlier]) }
+  }
+}
+
+spec fn is_listed_before(first: Template, second: Template, templates: [Template]) -> Bool {
+  any at, template in templates { template == second and templates[..at].has(first) }
+}
+
+spec fn keeps_order_of_ties(fits: [Fit], templates: [Template]) -> Bool {
+  every later in 0..fits.size {
+    every earlier in 0..later {
+      fits[earlier].beats(fits[later])
+        or is_listed_before(fits[earlier].template, fits[later].template, templates)
+    }
+  }
+}
+
+// Each template has one fit, which is right for these cations, and the fits are in order.
+pub spec fn is_ranking(fits: [Fit], cations: [Amount], templates: [Template]) -> Bool {
+  fits.size == templates.size
+    and is_permutation(fits.map(fit => fit.template), templates)
+    and (every fit in fits { fit.is_right_for(cations) })
+    and is_best_first(fits)
+    and keeps_order_of_ties(fits, templates)
+}
+
 // Returns the best fit first. Templates that tie stay in the order that they were given.
 pub fn rank(cations: [Amount], templates: [Template]) -> List<Fit> {
   proved require all_parts(cations) > 0
-
-  // Every template is ranked, and none comes straight after one that fits worse.
-  claim result.size == templates.size
-  claim every template in templates {
-    any fit in result { fit.template == template }
-  }
-
-  claim is_best_first(result)
-
-  // Each fit is what these cations give in its own template.
-  claim every fit in result { fit.is_right_for(cations) }
+  claim is_ranking(result, cations, templates)
 
   var fits = List<Fit>()
-  for template in templates {
+  for done, template in templates {
+    invariant fits.size == done
+    invariant is_permutation(fits.map(each => each.template), templates[..done])
+    invariant every each in fits { each.is_right_for(cations) }
+    invariant every each in fits { templates[..done].has(each.template) }
+    invariant is_best_first(fits)
+    invariant keeps_order_of_ties(fits, templates)
+
     fit = try_template(cations, template)
+    prove every each in fits { is_listed_before(each.template, template, templates) }
     fits.insert(position_for(fit, fits), fit)
   }
 
   fits
 }
 
-spec fn is_best_first(fits: [Fit]) -> Bool {
-  every at in 1..fits.size {
-    not fits[at].score.misfit.is_below(fits[at - 1].score.misfit)
-  }
-}
-
 // Finds the position after every fit that's at least as good. This is a binary search of our own
 // because a proof can't follow std's searches and sorts through a comparison of big numbers.
 fn position_for(fit: Fit, fits: [Fit]) -> Int {
+  proved require is_best_first(fits)
   claim 0 <= result <= fits.size
-  claim result == 0 or not fit.score.misfit.is_below(fits[result - 1].score.misfit)
-  claim result == fits.size or not fits[result].score.misfit.is_below(fit.score.misfit)
+  claim every at, other in fits { fit.beats(other) == (at >= result) }
 
   var low = 0, high = fits.size
   while low < high {
     invariant 0 <= low <= high <= fits.size
+    invariant every at in 0..low { not fit.beats(fits[at]) }
+    invariant every at in high..fits.size { fit.beats(fits[at]) }
 
     middle = (low + high) / 2
     if is_better(fit, fits[middle]) { high = middle } else { low = middle + 1 }
@@ -79,11 +110,42 @@ fn position_for(fit: Fit, fits: [Fit]) -> Int {
   low
 }
 
+proof fn beats_is_an_order(a: Fit, b: Fit, c: Fit) {
+  about a.beats(c), b.beats(c)
+  claim if a.beats(c) { a.beats(b) or b.beats(c) }
+
+  fraction.is_below_is_an_order(a.score.misfit, b.score.misfit, c.score.misfit)
+  fraction.is_below_is_an_order(b.score.misfit, c.score.misfit, a.score.misfit)
+  fraction.is_below_is_an_order(c.score.misfit, a.score.misfit, b.score.misfit)
+}
+
+proof fn count_better(fits: [Fit], fit: Fit, count: Int) {
+  require 0 <= count <= fits.size
+  require every at, other in fits { other.beats(fit) == (at < count) }
+  claim fits.count(other => other.beats(fit)) == count
+
+  prove fits[..count].count(other => other.beats(fit)) == count
+  prove fits[count..].count(other => other.beats(fit)) == 0
+}
+
 // Numbers ranked fits from 1, giving the same place to those that tie.
 pub fn places(fits: [Fit]) -> List<Int> {
+  proved require is_best_first(fits)
+  claim result.size == fits.size
+  claim every at, fit in fits { result[at] == 1 + fits.count(other => other.beats(fit)) }
+
   var numbers = List<Int>(), place = 1
   for at, fit in fits {
+    invariant numbers.size == at and 1 <= place <= max(at, 1)
+    invariant at == 0
+      or every index, other in fits { other.beats(fits[at - 1]) == (index < place - 1) }
+    invariant every done in 0..at {
+      numbers[done] == 1 + fits.count(other => other.beats(fits[done]))
+    }
+
     if at > 0 and is_better(fits[at - 1], fit) { place = at + 1 }
+    prove every index, other in fits { other.beats(fit) == (index < place - 1) }
+    proof count_better(fits, fit, place - 1)
     numbers.push(place)
   }
 
@@ -92,6 +154,8 @@ pub fn places(fits: [Fit]) -> List<Int> {
 
 // A flag only breaks a tie, since analytical error is enough to flag the right mineral.
 fn is_better(a: Fit, b: Fit) -> Bool {
+  claim result == a.beats(b)
+
   order = a.score.misfit.compare(b.score.misfit)
   order < 0
     or (order == 0 and b.balance.outcome.is_flagged() and not a.balance.outcome.is_flagged())

@@ -23,6 +23,8 @@ fn Style.percent(self, share: Fraction) -> Text { "{@number(share.times(100), 2)
 
 // The fits have to be ranked already. All are listed, and the first `worked` get their working.
 pub fn for_sample(sample: Sample, fits: [Fit], worked: Size, style: Style) -> Text {
+  proved require ranking.is_best_first(fits)
+
   var sections: List<Text> = [
     "== Sample {printable(sample.name)} ==\n",
     moles_table(sample, style),
@@ -68,6 +70,8 @@ fn moles_table(sample: Sample, style: Style) -> Text {
 }
 
 fn ranking_table(fits: [Fit], style: Style) -> Text {
+  proved require ranking.is_best_first(fits)
+
   var rows: List<List<Text>> = [
     ["Rank", "Template", "Misfit", "Left over", "Unfilled", "Charge balance"],
   ]
