@@ -1,7 +1,7 @@
 // The table of analyses, which has a row for each sample and a column for each oxide.
 import ./amounts { Amount, Moles }
 import ./chemistry { Oxide }
-import ./fraction { Fraction }
+import ./fraction { Fraction, Positive }
 import ./input { Mistake, Row }
 import ./weights { Weights }
 
@@ -43,13 +43,34 @@ pub fn Reading.oxygen_moles(self) -> Fraction {
   @weight_percent.times(@column.oxide.oxygens).over(@column.molar_mass)
 }
 
-// Returns whole numbers in the proportions of the sample's cation moles.
+// Whether these parts are the reading's cation moles: its weight over its molar mass, for each of
+// the oxide's cations.
+spec fn Reading.has_moles(self, parts: Int, parts_per_mole: Int) -> Bool {
+  mass = @column.molar_mass
+  parts * (@weight_percent.denominator.value() * mass.numerator.value())
+    == @weight_percent.numerator.value() * @column.oxide.cations * mass.denominator.value()
+      * parts_per_mole
+}
+
+// Returns whole numbers in the proportions of the sample's cation moles, in the columns' order.
 pub fn Sample.cations(self) -> List<Amount> {
   claim amounts.all_parts(result) > 0
+  claim result.size == @readings.size
+  claim every at, reading in @readings { result[at].ion == reading.column.oxide.ion }
+  claim any parts_per_mole: Positive {
+    every at, reading in @readings {
+      reading.has_moles(result[at].parts.value(), parts_per_mole.value())
+    }
+  }
 
   moles =
     @readings.map(reading => Moles { ion: reading.column.oxide.ion, moles: reading.cation_moles() })
-  amounts.proportions(moles).amounts
+  found = amounts.proportions(moles)
+  prove every at, reading in @readings {
+    reading.has_moles(found.amounts[at].parts.value(), found.parts_per_mole.value())
+  }
+
+  found.amounts
 }
 
 pub fn parse(text: Str, weights: Weights) -> List<Sample> {

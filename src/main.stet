@@ -9,6 +9,11 @@ import ./report
 import ./template
 import ./weights
 
+// A sample is only reported with its own ranking, against all the templates that were read.
+claim before report.for_sample(sample, fits, _, _) {
+  any template.parse(_) returned templates { ranking.is_ranking(fits, sample.cations(), templates) }
+}
+
 // Turns oxide analyses into atoms per formula, and ranks mineral templates by how well they fit.
 data Options {
   analyses: cli.File,
@@ -36,8 +41,13 @@ fn load<T: Owned>(file: cli.File, parse: fn(Str) -> T fails Mistake) -> T {
   }
 }
 
-// All the input is checked before anything is printed.
 fn run(options: Options) {
+  // All the input is checked before anything is printed.
+  claim never uses Stdout except [io.with_stdout]
+  claim before io.with_stdout(_) {
+    weights.parse returned _ and analysis.parse returned _ and template.parse returned _
+  }
+
   atomic_weights = load(options.weights, text => weights.parse(text))
   samples = load(options.analyses, text => analysis.parse(text, atomic_weights))
   templates = load(options.templates, text => template.parse(text))
