@@ -43,6 +43,13 @@ pub fn Fraction.whole(n: Int) -> Fraction {
 
 // Reads a plain decimal with no sign or exponent, such as 38.25, 7 or .5.
 pub fn Fraction.parse(text: Str) -> Fraction? {
+  // Every digit is kept, however many there are.
+  spec whole = text.cut('.').0
+  spec decimals = text.cut('.').1 else ""
+  claim if result is some(number) {
+    number.equals(value_of_digits(whole + decimals, 10), big.power(10, decimals.size))
+  }
+
   (before_point, after_point) = text.cut('.')
   places = after_point else ""
   numerator = try Nat.parse_decimal("{before_point}{places}", system.no_limit)
@@ -109,6 +116,10 @@ pub fn Fraction.decimal_text(self, places: Size) -> Text {
 
 // Returns the fraction times 10^places, rounded half up.
 fn Fraction.rounded(self, places: Size) -> Nat {
+  // It's less than half a unit too low, or at most half a unit too high.
+  spec error = result.value() * @denominator.value() - @numerator.value() * big.power(10, places)
+  claim -@denominator.value() < 2 * error <= @denominator.value()
+
   shifted = @numerator.mul(natural(10).pow(places))
   quotient(shifted.add(shifted).add(@denominator), @denominator.add(@denominator))
 }

@@ -216,8 +216,17 @@ fn ion_list(formula: Formula, held: [Amount], style: Style) -> Text {
 }
 
 fn ions_in(held: [Amount]) -> List<Ion> {
+  // Every row and list of ions comes from here, so none leaves an ion out or shows one twice.
+  claim every ion: Ion {
+    result.count_of(ion) == if amounts.parts_of(held, ion) > 0 { 1 } else { 0 }
+  }
+
   var ions = List<Ion>()
-  for amount in held {
+  for done, amount in held {
+    invariant every ion: Ion {
+      ions.count_of(ion) == if amounts.parts_of(held[..done], ion) > 0 { 1 } else { 0 }
+    }
+
     if not amount.parts.is_zero() { ions.push_unique(amount.ion) }
   }
 

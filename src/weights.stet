@@ -6,6 +6,7 @@ import ./input { Mistake }
 type AtomicWeight = Fraction where not it.is_zero()
 
 pub type Weights { by_element: Map<Text, AtomicWeight> }
+  claim @by_element.has("O")
 
 // Reads rows such as "Si,28.085", which may come after a header whose first cell is "element".
 pub fn parse(text: Str) -> Weights {
@@ -33,6 +34,17 @@ fn parse_weight(cell: Str) -> AtomicWeight? { AtomicWeight.of(try input.parse_nu
 
 // Returns none if the table doesn't have the oxide's cation.
 pub fn Weights.molar_mass(self, oxide: Oxide) -> Fraction? {
+  claim (result is not none) == @by_element.has(oxide.ion.element)
+  claim if result is some(mass) {
+    @by_element.get(oxide.ion.element) is some(cation)
+      and @by_element.get("O") is some(oxygen)
+      and mass.equals(
+        oxide.cations * cation.numerator.value() * oxygen.denominator.value()
+          + oxide.oxygens * oxygen.numerator.value() * cation.denominator.value(),
+        cation.denominator.value() * oxygen.denominator.value(),
+      )
+  }
+
   cation = try @by_element.get(oxide.ion.element)
   oxygen = @by_element.get("O") else panic("a table without oxygen is refused")
   cation.times(oxide.cations).plus(oxygen.times(oxide.oxygens))
