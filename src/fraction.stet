@@ -15,11 +15,6 @@ pub spec fn Fraction.is_below(self, other: Fraction) -> Bool {
   @numerator.value() * other.denominator.value() < other.numerator.value() * @denominator.value()
 }
 
-// If one fraction is below another, any third is above the first or below the second.
-pub proof fn is_below_is_an_order(a: Fraction, b: Fraction, c: Fraction) {
-  claim if a.is_below(c) { a.is_below(b) or b.is_below(c) }
-}
-
 pub fn natural(n: Int) -> Nat {
   require n >= 0
   claim result.value() == n

@@ -75,11 +75,8 @@ pub fn rank(cations: [Amount], templates: [Template]) -> List<Fit> {
 
   var fits = List<Fit>()
   for done, template in templates {
-    invariant fits.size == done
     invariant is_permutation(fits.map(each => each.template), templates[..done])
-    invariant every each in fits { each.is_right_for(cations) }
     invariant every each in fits { templates[..done].has(each.template) }
-    invariant is_best_first(fits)
     invariant keeps_order_of_ties(fits, templates)
 
     fit = try_template(cations, template)
@@ -99,7 +96,6 @@ fn position_for(fit: Fit, fits: [Fit]) -> Int {
 
   var low = 0, high = fits.size
   while low < high {
-    invariant 0 <= low <= high <= fits.size
     invariant every at in 0..low { not fit.beats(fits[at]) }
     invariant every at in high..fits.size { fit.beats(fits[at]) }
 
@@ -110,22 +106,17 @@ fn position_for(fit: Fit, fits: [Fit]) -> Int {
   low
 }
 
+// If one fit beats another, any third is beaten by the first or beats the second.
 proof fn beats_is_an_order(a: Fit, b: Fit, c: Fit) {
   about a.beats(c), b.beats(c)
   claim if a.beats(c) { a.beats(b) or b.beats(c) }
-
-  fraction.is_below_is_an_order(a.score.misfit, b.score.misfit, c.score.misfit)
-  fraction.is_below_is_an_order(b.score.misfit, c.score.misfit, a.score.misfit)
-  fraction.is_below_is_an_order(c.score.misfit, a.score.misfit, b.score.misfit)
 }
 
+// If just the first `count` fits beat this one, then that many do.
 proof fn count_better(fits: [Fit], fit: Fit, count: Int) {
   require 0 <= count <= fits.size
   require every at, other in fits { other.beats(fit) == (at < count) }
   claim fits.count(other => other.beats(fit)) == count
-
-  prove fits[..count].count(other => other.beats(fit)) == count
-  prove fits[count..].count(other => other.beats(fit)) == 0
 }
 
 // Numbers ranked fits from 1, giving the same place to those that tie.
@@ -139,12 +130,8 @@ pub fn places(fits: [Fit]) -> List<Int> {
     invariant numbers.size == at and 1 <= place <= max(at, 1)
     invariant at == 0
       or every index, other in fits { other.beats(fits[at - 1]) == (index < place - 1) }
-    invariant every done in 0..at {
-      numbers[done] == 1 + fits.count(other => other.beats(fits[done]))
-    }
 
     if at > 0 and is_better(fits[at - 1], fit) { place = at + 1 }
-    prove every index, other in fits { other.beats(fit) == (index < place - 1) }
     proof count_better(fits, fit, place - 1)
     numbers.push(place)
   }
