@@ -51,13 +51,30 @@ Sites fill from the top down, and each takes its ions from left to right. An ele
 A small flag is usually analytical error. A low misfit only says that the atoms fit: a loose template fits many things, and no analysis can tell polymorphs apart.
 
 ## What's proved and what's tested
-Proved, for every input on which the calculation finishes:
-- Filling the sites puts every atom of every ion in a site or among the left-overs.
+**Proved,** for every input on which the calculation finishes. A sample is only ever handed to the report with its own ranking against all the templates that were read, and in that ranking:
+- The cations are in the exact proportions of the sample's weights over their molar masses.
+- Every formula's charge equals its oxygens', and its elements keep those proportions. All its iron is Fe2+ or Fe3+, and no amount can be negative.
+- A template is flagged exactly when charge balance would need negative iron, and the mismatch is exactly that amount. Its formula then has none of that kind of iron.
+- The trial cations, charge and iron that lead to the split are exact.
+- Every atom of every ion in a formula is in one of its template's sites or among the left-overs.
 - No site holds more than its capacity, or an ion that it doesn't list.
 - An ion only gets past a site that lists it if that site is full of ions that it lists no later.
-- Given the molar masses, each oxide's cation moles are exact, and so is putting them over a common denominator.
-- Every formula's charge equals its oxygens', and its elements keep the proportions of the moles. No amount in it can be negative.
-- A template is flagged exactly when charge balance would need negative iron, and the mismatch is exactly that amount.
-- The misfit is as defined above. Every template is ranked, in order of misfit.
+- The left-over atoms, the unfilled room and the misfit are those of the filled sites, as defined above.
+- Each template is ranked once, and none comes after one that fits worse. Among equal misfits the unflagged come first, and then the file's order decides.
 
-Only tested: reading the files, molar masses, passing each step's answer to the next, breaking ties, the intermediate figures in the working, and all rounding and printing. The printed atoms, sites, mismatches and misfits are compared with a separate floating-point model on generated samples and templates.
+It's also proved that the report doesn't start until all three files have been accepted.
+
+These steps are proved alone, and their use by the readers and the report is only tested:
+- A decimal that's accepted as a weight is read exactly, and a molar mass is the exact sum of its atomic weights.
+- Rounding to a given number of places goes to the nearest, with halves going up.
+- A template's rank is one more than the number that beat it.
+- The list of ions to print has each ion that's present, once.
+
+**The proofs stop** at the samples and templates that the readers return, and at the ranking that the report is given. So these are **only tested**:
+- Reading the three files and the options, refusing mistakes, and the exit codes.
+- All of the printed text, including that every sample, site, left-over atom and flag appears in it. That takes in the figures that only the report works out, such as oxygen moles and totals, and the lowest terms of `--exact`.
+- Which ion a site takes first if it lists a plain element, such as `Fe` or `Mn`.
+
+On generated files with several samples and templates, every line that the command prints is compared with a separate exact model, rounded and with `--exact`. A floating-point model also checks the atoms, sites, mismatches and misfits. Both follow the method above, so they don't show that it suits a given mineral.
+
+**Checked at run time:** as each value is made, that no denominator is zero, a sample has an oxide, a template has a site, and its counts are above 0. The readers refuse input that would break these, so a failure would be a bug, and would stop the program.
