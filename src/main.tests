@@ -185,6 +185,14 @@ test "a site that lists plain Mn takes its ions in the order of the columns" wit
   })
 }
 
+test "hausmannite fits its template, whichever Mn column comes first" with scenarios {
+  with_analyses("", () => {
+    analyses = each("sample,MnO,Mn2O3\na,35.5,79", "sample,Mn2O3,MnO\na,79,35.5")
+    expect formula_lines(analyses, "oxygens 4; site B 2: Mn; site A 1: Mn2+")
+      == ["B(Mn3+ 2) A(Mn2+ 1) O4"]
+  })
+}
+
 test "a site that lists plain Fe takes Fe3+ first, whatever the columns' order" with scenarios {
   with_analyses("", () => {
     analyses = "sample,{each("FeO,Fe2O3", "Fe2O3,FeO")}\na,50,50"
