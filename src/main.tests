@@ -255,15 +255,20 @@ test "a reader that goes away ends the tool with 141" with scenarios {
   })
 }
 
-// Expects every line that's printed to be the model's, apart from blank lines and padding.
-fn expect_model_report(case: Case) {
+// Runs the command, and returns the lines that aren't blank.
+fn printed_lines(case: Case) -> List<Text> {
   write_file("weights", cases.weights_file)
   write_file("analyses", case.analyses_file())
   write_file("templates", case.templates_file())
   outcome = run_command("{command}{case.options()}")
   expect outcome.exit_code == 0 and outcome.stderr == ""
 
-  printed = outcome.stdout.lines().filter(line => not line.is_blank())
+  outcome.stdout.lines().filter(line => not line.is_blank()).map(line => copy line)
+}
+
+// Expects every line that's printed to be the model's, apart from blank lines and padding.
+fn expect_model_report(case: Case) {
+  printed = printed_lines(case)
   expected = model.report(case)
   for at, line in printed { expect line.words().list().join(" ") == expected.get(at) }
   expect printed.size == expected.size
@@ -271,4 +276,17 @@ fn expect_model_report(case: Case) {
 
 test "the whole report matches an exact model" (case: Case) with scenarios {
   with_analyses("", () => expect_model_report(case))
+}
+
+// Returns the rows of the rankings, and the formulas.
+fn conclusions(case: Case) -> List<Text> {
+  lines = printed_lines(case)
+  lines.filter(line => line.trim()[0].is_digit() or line.starts_with("Formula: "))
+}
+
+test "the columns' order changes no ranking or formula" (case: Case, column_order: [u8; 9])
+    with scenarios {
+  with_analyses("", () => {
+    expect conclusions(case) == conclusions(Case { ..case, column_order })
+  })
 }

@@ -20,11 +20,14 @@ spec fn stands_for(occupant: Occupant, ion: Ion) -> Bool {
 }
 
 // A site only passes over an ion that it lists if it's full, and holds nothing that it lists later.
+// A plain element lists its ions from the highest charge down.
 spec fn may_pass_over(occupants: [Occupant], filled: FilledSite, ion: Ion) -> Bool {
   every at, occupant in occupants {
     if stands_for(occupant, ion) {
-      filled.empty.value() == 0
-        and every amount in filled.held { lists(occupants[..=at], amount.ion) }
+      filled.empty.value() == 0 and every amount in filled.held {
+        lists(occupants[..at], amount.ion)
+          or (stands_for(occupant, amount.ion) and amount.ion.charge >= ion.charge)
+      }
     }
   }
 }
