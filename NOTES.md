@@ -10,7 +10,7 @@
 ## Rules that must always hold
 1. Every calculated atom is either assigned to a site or listed as left over.
 2. No site holds more than its capacity, or an ion that it doesn't list.
-3. Sites fill in the template's order, and each takes its ions in the order that it lists them.
+3. Sites fill in the template's order, and each takes its ions in the order that it lists them. The order of an analysis's columns changes no formula or ranking.
 4. If charge balance would need a negative amount of iron, the template is flagged and the mismatch is shown. No formula has a negative amount in it.
 5. Every formula's charge balances its oxygens exactly, and its elements keep the proportions that the analysis gave.
 6. Nothing is rounded until it's printed.
@@ -20,7 +20,6 @@
 - Among templates with the same misfit, the unflagged come first. Any that still tie share a rank, and stay in the file's order.
 - There's no tolerance: any negative iron is flagged, however little.
 - Printing rounds half up, so a printed row may not add up in its last place. An amount that isn't zero gets enough extra places to show that.
-- A site that lists plain `Fe` takes Fe3+ before Fe2+. For another element with two charges, it follows the order of the analysis's columns.
 - Only iron changes its charge. Every other cation keeps the charge of its oxide, so mixed oxides such as Fe3O4 are refused.
 - One mistake in any file stops the run before anything is printed. That includes an unknown or repeated column, a negative number or one with an exponent, a sample with no oxides, and a sample that gives total iron beside other iron.
 - An analysis's total is shown, and isn't judged or rescaled to 100.

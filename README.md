@@ -39,7 +39,7 @@ The ones in examples/ are a place to start. Their analyses are made up, and thei
       site B 2: Mg Fe2+ Mn Ca Na
       optional A 1: Na K  # may be partly empty
 
-Sites fill from the top down, and each takes its ions from left to right. An element with no charge stands for all its ions. Counts may have up to three decimal places.
+Sites fill from the top down, and each takes its ions from left to right. An element with no charge stands for all its ions, from the highest charge down, so `Fe` means `Fe3+ Fe2+`. Counts may have up to three decimal places.
 
 ## The method
 1. Each weight percent becomes moles of cations, and all the iron is pooled as Fe2+.
@@ -58,7 +58,7 @@ A small flag is usually analytical error. A low misfit only says that the atoms 
 - The trial cations, charge and iron that lead to the split are exact.
 - Every atom of every ion in a formula is in one of its template's sites or among the left-overs.
 - No site holds more than its capacity, or an ion that it doesn't list.
-- An ion only gets past a site that lists it if that site is full of ions that it lists no later.
+- An ion only gets past a site that lists it if that site is full of ions that it lists no later. That includes the order of a plain element's ions.
 - The left-over atoms, the unfilled room and the misfit are those of the filled sites, as defined above.
 - Each template is ranked once, and none comes after one that fits worse. Among equal misfits the unflagged come first, and then the file's order decides.
 
@@ -73,7 +73,6 @@ These steps are proved alone, and their use by the readers and the report is onl
 **The proofs stop** at the samples and templates that the readers return, and at the ranking that the report is given. So these are **only tested**:
 - Reading the three files and the options, refusing mistakes, and the exit codes.
 - All of the printed text, including that every sample, site, left-over atom and flag appears in it. That takes in the figures that only the report works out, such as oxygen moles and totals, and the lowest terms of `--exact`.
-- Which ion a site takes first if it lists a plain element, such as `Fe` or `Mn`.
 
 On generated files with several samples and templates, every line that the command prints is compared with a separate exact model, rounded and with `--exact`. A floating-point model also checks the atoms, sites, mismatches and misfits. Both follow the method above, so they don't show that it suits a given mineral.
 

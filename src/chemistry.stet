@@ -1,7 +1,9 @@
 // Elements, ions and oxides, and how they're written.
 
 // No element gives up more than eight electrons to oxygen.
-pub type Charge = Int where 1 <= it <= 8
+pub const max_charge = 8
+
+pub type Charge = Int where 1 <= it <= max_charge
 pub type Subscript = Int where 1 <= it <= 9
 
 pub data Ion { element: Text, charge: Charge }

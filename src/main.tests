@@ -175,11 +175,11 @@ test "the formula has every optional site, full or empty" with scenarios {
   })
 }
 
-test "a site that lists plain Mn takes its ions in the order of the columns" with scenarios {
+test "a site that lists plain Mn takes Mn3+ first, whatever the columns' order" with scenarios {
   with_analyses("", () => {
     lines = "oxygens 4; site B 1.5: Mn; site A 1.5: Mn"
     expect formula_lines("sample,MnO,Mn2O3\na,35.5,79", lines)
-      == ["B(Mn2+ 1, Mn3+ 1/2) A(Mn3+ 3/2) O4"]
+      == ["B(Mn3+ 3/2) A(Mn3+ 1/2, Mn2+ 1) O4"]
     expect formula_lines("sample,Mn2O3,MnO\na,79,35.5", lines)
       == ["B(Mn3+ 3/2) A(Mn3+ 1/2, Mn2+ 1) O4"]
   })

@@ -73,10 +73,13 @@ data Fit {
 fn fit_of(moles: [Share], name: Str, mineral: Mineral) -> Fit {
   solution = solve(moles, mineral)
   var left_over = copy solution.atoms, held = List<List<Share>>(), unfilled = ratio(0)
+  by_falling_charge =
+    List.filled_by(left_over.size, at => at).sorted_by(at => -left_over[at].ion.charge)
   for site in mineral.sites {
     var room = site.capacity(), taken = List<Share>()
     for listed in site.listed {
-      for edit share in left_over {
+      for at in by_falling_charge {
+        edit share = left_over[at]
         if listed.word() != share.ion.element and listed.word() != share.ion.ion() { continue }
         amount = least(room, share.amount)
         taken.push(Share { ion: share.ion, amount })

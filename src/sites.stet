@@ -2,7 +2,7 @@
 import big { Nat }
 import ./amounts { Amount, all_parts, parts_of }
 import ./balance { Formula }
-import ./chemistry { Ion }
+import ./chemistry { Ion, max_charge }
 import ./fraction { minus, natural }
 import ./template { Occupant, Site }
 
@@ -119,24 +119,60 @@ fn fill_site(occupants: [Occupant], capacity: Nat, edit remaining: List<Amount>)
   for done, occupant in occupants {
     invariant every amount in filled.held { lists(occupants[..done], amount.ion) }
 
-    if not filled.empty.is_zero() { remaining = filled.admit(occupant, remaining) }
+    filled.admit(occupant, edit remaining)
   }
 
   filled
 }
 
-// Moves in as much of this occupant as there's room for, and returns what remains on offer.
-fn FilledSite.admit(edit self, occupant: Occupant, offered: [Amount]) -> List<Amount> {
+// Moves in as much of this occupant as there's room for, from its highest charge down.
+fn FilledSite.admit(edit self, occupant: Occupant, edit remaining: List<Amount>) {
+  claim every ion: Ion {
+    parts_of(@held, ion) + parts_of(remaining, ion)
+      == parts_of(old @held, ion) + parts_of(old remaining, ion)
+  }
+
+  claim all_parts(@held) + @empty.value() == all_parts(old @held) + (old @empty).value()
+  claim every amount in @held { (old @held).has(amount) or stands_for(occupant, amount.ion) }
+  claim if (old @empty).value() == 0 { @held == old @held }
+  claim every ion: Ion { parts_of(remaining, ion) <= parts_of(old remaining, ion) }
+  claim every ion: Ion {
+    if stands_for(occupant, ion) and parts_of(remaining, ion) > 0 {
+      @empty.value() == 0
+        and every amount in @held { (old @held).has(amount) or amount.ion.charge >= ion.charge }
+    }
+  }
+
+  for charge in reverse 1..max_charge + 1 {
+    invariant every amount in @held { (old @held).has(amount) or amount.ion.charge >= charge }
+    invariant every each: Ion {
+      if stands_for(occupant, each) and each.charge >= charge and parts_of(remaining, each) > 0 {
+        @empty.value() == 0
+          and every amount in @held { (old @held).has(amount) or amount.ion.charge >= each.charge }
+      }
+    }
+
+    if @empty.is_zero() { return }
+
+    ion = Ion { element: occupant.element, charge }
+    if occupant.matches(ion) and remaining.any(amount => amount.ion == ion) {
+      remaining = @admit_ion(ion, remaining)
+    }
+  }
+}
+
+// Moves in as much of this ion as there's room for, and returns what remains on offer.
+fn FilledSite.admit_ion(edit self, wanted: Ion, offered: [Amount]) -> List<Amount> {
   claim every ion: Ion {
     parts_of(@held, ion) + parts_of(result, ion)
       == parts_of(old @held, ion) + parts_of(offered, ion)
   }
 
   claim all_parts(@held) + @empty.value() == all_parts(old @held) + (old @empty).value()
-  claim every amount in @held { (old @held).has(amount) or stands_for(occupant, amount.ion) }
+  claim every amount in @held { (old @held).has(amount) or amount.ion == wanted }
   claim every ion: Ion {
     parts_of(result, ion) <= parts_of(offered, ion)
-      and if stands_for(occupant, ion) and @empty.value() > 0 { parts_of(result, ion) == 0 }
+      and if ion == wanted and @empty.value() > 0 { parts_of(result, ion) == 0 }
   }
 
   var remaining = List<Amount>()
@@ -147,13 +183,13 @@ fn FilledSite.admit(edit self, occupant: Occupant, offered: [Amount]) -> List<Am
     }
 
     invariant all_parts(@held) + @empty.value() == all_parts(old @held) + (old @empty).value()
-    invariant every each in @held { (old @held).has(each) or stands_for(occupant, each.ion) }
+    invariant every each in @held { (old @held).has(each) or each.ion == wanted }
     invariant every ion: Ion {
       parts_of(remaining, ion) <= parts_of(offered[..done], ion)
-        and if stands_for(occupant, ion) and @empty.value() > 0 { parts_of(remaining, ion) == 0 }
+        and if ion == wanted and @empty.value() > 0 { parts_of(remaining, ion) == 0 }
     }
 
-    if not occupant.matches(amount.ion) {
+    if amount.ion != wanted {
       remaining.push(amount)
     } else if amount.parts.compare(@empty) <= 0 {
       @held.push(amount)
