@@ -69,3 +69,9 @@ test "a mistake in a sample is refused" {
   expect mistake_in("sample,SiO2\na,-0.01")
     == "2: SiO2 has to be a plain number, 0 or more, and not \"-0.01\""
 }
+
+test "a mistyped oxide isn't taken for the samples' names" {
+  heading = each("Si02", "SiO₂", "SiO2 (wt%)", "Fe3O4", "FeOtot")
+  expect mistake_in("{heading},FeO\n29.5,70.5")
+    == "1: \"{heading}\" seems to hold weights. Put the samples' names first, headed \"sample\""
+}
