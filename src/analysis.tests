@@ -75,3 +75,44 @@ test "a mistyped oxide isn't taken for the samples' names" {
   expect mistake_in("{heading},FeO\n29.5,70.5")
     == "1: \"{heading}\" seems to hold weights. Put the samples' names first, headed \"sample\""
 }
+
+type Slip = lower_case | upper_case | zero_for_o | with_unit | with_suffix | element_only
+type Hundredths = Int where 200 <= it <= 10_000
+
+fn Slip.applied_to(self, heading: Str) -> Text {
+  match self {
+    :lower_case => heading.lower_ascii()
+    :upper_case => heading.upper_ascii()
+    :zero_for_o => heading.replace("O", "0")
+    :with_unit => "wt% {heading}"
+    :with_suffix => "{heading}_calc"
+    :element_only => heading[..2]
+  }
+}
+
+test "no column of weights is lost, however it's headed" (
+  slips: List<Slip>,
+  first: Hundredths,
+  others: List<Hundredths?>,
+) {
+  var heading = Text(each("SiO2", "Al2O3", "MnO"))
+  for slip in slips { heading = slip.applied_to(heading) }
+
+  var text = "{heading};MgO\n{F64(first) / 100.0};50\n"
+  for weight in others {
+    text.add(if weight is some(found) { "{F64(found) / 100.0};50\n" } else { "n.d.;50\n" })
+  }
+
+  expect read(text.replace(".5", each(".5", ",5"))) fails Mistake { line: some(1), .. }
+}
+
+test "samples may be named by numbers" {
+  heading = each("", "sample", "Sample_ID", "No.", "Pt#", "Spot", "analysis number")
+  expect moles_in("{heading},SiO2\n7.1,60\n12,30") == ["7.1: SiO2=1", "12: SiO2=1/2"]
+}
+
+test "names that count from 1, or aren't all numbers, may have any heading" {
+  expect moles_in("Muestra,SiO2\n1,60\n2,30") == ["1: SiO2=1", "2: SiO2=1/2"]
+  expect moles_in("Muestra,SiO2\n7.1,60\n7b,30") == ["7.1: SiO2=1", "7b: SiO2=1/2"]
+  expect moles_in("Muestra,SiO2\n,60") == ["on line 2: SiO2=1"]
+}
