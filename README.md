@@ -24,6 +24,7 @@ The ones in examples/ are a place to start. Their analyses are made up, and thei
     sample,SiO2,FeOT,MgO
     green grain,40.95,9.55,49.10
 
+- If the names are all numbers, head them `sample`, so that they aren't mistaken for weights.
 - Give iron as FeO and Fe2O3, or as a total: FeOT or Fe2O3T.
 - A blank, `n.d.`, `bdl` or `<0.01` counts as none.
 - Formulas are water-free. Columns headed H2O, H2O+, H2O-, F, Cl, LOI, Total or Sum are shown and not used.

@@ -27,6 +27,13 @@ const not_detected: List<Text> = [
   "", "-", "nd", "n.d.", "na", "n.a.", "bd", "b.d.", "bdl", "b.d.l.",
 ]
 
+// A first column with one of these in its heading holds names, even if they're all numbers.
+const naming_words: List<Text> = [
+  "sample", "name", "label", "id", "number", "no", "nr", "analysis", "point", "pt", "spot", "grain",
+]
+
+const non_letters = ascii_set_where(c => not c.is_letter())
+
 // Returns the moles of this oxide's cation in 100 g of the sample.
 pub fn Reading.cation_moles(self) -> Fraction {
   claim result.numerator.value() > 0
@@ -79,17 +86,43 @@ pub fn parse(text: Str, weights: Weights) -> List<Sample> {
     fail Mistake { message: "expected a header and at least one sample" }
   }
 
+  check_names_column(rows[0], rows[1..])
   columns = parse_header(rows[0], weights)
   rows[1..].map(row => parse_sample(row, columns))
+}
+
+// A table with no names would otherwise lose its first oxide to them.
+fn check_names_column(header: Row, samples: [Row]) {
+  line = header.line
+  heading = header.cells[0]
+  if parse_oxide_heading(heading) is not none {
+    fail Mistake { line, message: "the first column has to hold the samples' names" }
+  }
+
+  if not is_names_heading(heading) and look_like_weights(samples.map(row => row.cells[0])) {
+    fail Mistake {
+      line,
+      message: "\"{heading}\" seems to hold weights. Put the samples' names first, headed \"sample\"",
+    }
+  }
+}
+
+fn is_names_heading(heading: Str) -> Bool {
+  heading.is_empty()
+    or heading.lower_ascii().split_in(non_letters).any(word => naming_words.has(word))
+}
+
+fn look_like_weights(cells: [Text]) -> Bool {
+  counts_from_one = cells == List.filled_by(cells.size, at => "{at + 1}")
+  detected = cells.filter(cell => not is_not_detected(cell))
+  not counts_from_one
+    and not detected.is_empty()
+    and detected.all(cell => input.parse_number(cell) is not none)
 }
 
 // Returns the columns that come after the samples' names.
 fn parse_header(header: Row, weights: Weights) -> List<Column> {
   line = header.line
-  if parse_oxide_heading(header.cells[0]) is not none {
-    fail Mistake { line, message: "the first column has to hold the samples' names" }
-  }
-
   var columns = List<Column>()
   for heading in header.cells[1..] {
     column = parse_column(heading, weights, line)
