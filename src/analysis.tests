@@ -60,6 +60,7 @@ test "a repeated column is refused, however it's spelled and even if it isn't us
 
 test "a cell that isn't used is shown as it was typed" {
   expect read("sample,SiO2,LOI,F\na,60,-0.4,trace")[0].unused == ["LOI -0.4", "F trace"]
+  expect read("sample,SiO2,F,Cl\na,60,<0.05,n.d.")[0].unused == ["F <0.05", "Cl n.d."]
 }
 
 test "a mistake in a sample is refused" {
