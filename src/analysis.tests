@@ -1,3 +1,5 @@
+import unicode
+
 fn read(text: Str) -> List<Sample> {
   parse(text, weights.parse("O,16\nSi,28\nAl,27\nFe,56\nMg,24"))
 }
@@ -61,6 +63,14 @@ test "a repeated column is refused, however it's spelled and even if it isn't us
 test "a cell that isn't used is shown as it was typed" {
   expect read("sample,SiO2,LOI,F\na,60,-0.4,trace")[0].unused == ["LOI -0.4", "F trace"]
   expect read("sample,SiO2,F,Cl\na,60,<0.05,n.d.")[0].unused == ["F <0.05", "Cl n.d."]
+}
+
+test "every unused cell that isn't blank is shown" (typed: Text, number: u8) {
+  cell = each([typed, "{number}", "<{number}", "-{number}"] + not_detected)
+  quoted = "\"{cell.replace("\"", "\"\"")}\""
+  shown = read("sample,SiO2,F\na,60,{quoted}")[0].unused
+  trimmed = unicode.trim(cell)
+  if trimmed.is_empty() { expect shown.is_empty() } else { expect shown == ["F {trimmed}"] }
 }
 
 test "a mistake in a sample is refused" {
