@@ -176,8 +176,9 @@ fn parse_sample(row: Row, columns: [Column]) -> Sample {
 
   var readings = List<Reading>(), unused = List<Text>()
   for index, cell in row.cells[1..] {
-    if is_not_detected(cell) { continue }
     match columns[index] {
+      :unused(heading) => if not cell.is_empty() { unused.push("{heading} {cell}") }
+      :oxide(_) | :unnamed if is_not_detected(cell) => {}
       :oxide(column) => {
         weight_percent = input.parse_number(cell) else fail Mistake {
           line,
@@ -186,7 +187,6 @@ fn parse_sample(row: Row, columns: [Column]) -> Sample {
 
         if not weight_percent.is_zero() { readings.push(Reading { column, weight_percent }) }
       }
-      :unused(heading) => unused.push("{heading} {cell}")
       :unnamed => fail Mistake { line, message: "\"{cell}\" is in a column with no heading" }
     }
   }
