@@ -127,3 +127,9 @@ test "names that count from 1, or aren't all numbers, may have any heading" {
   expect moles_in("Muestra,SiO2\n7.1,60\n7b,30") == ["7.1: SiO2=1", "7b: SiO2=1/2"]
   expect moles_in("Muestra,SiO2\n,60") == ["on line 2: SiO2=1"]
 }
+
+test "the lines inside a quoted cell don't decide the separator" {
+  expect read("sample,SiO2,F\na,60,\"\t\n\t\n\ta\"")[0].unused == ["F a"]
+  name = "grain 4\ncore; dark\nrim; pale\nvein; white"
+  expect read("sample,SiO2\n\"{name}\",60")[0].name == name
+}
