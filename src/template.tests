@@ -64,3 +64,7 @@ test "a misspelled ion is refused" {
   ion = each("mg", "Fe3", "Fe0+", "Fe9+", "Mg,", "OH")
   expect mistake_in("{quartz}site M 1: {ion}") == "4: \"{ion}\" isn't an ion, such as Mg or Fe3+"
 }
+
+test "a comment that ends in a lone CR doesn't swallow the next site" {
+  expect mistake_in("{quartz}# the channel\rsite A 1: Na\n") == "4: a CR isn't followed by an LF"
+}
