@@ -68,3 +68,19 @@ test "a misspelled ion is refused" {
 test "a comment that ends in a lone CR doesn't swallow the next site" {
   expect mistake_in("{quartz}# the channel\rsite A 1: Na\n") == "4: a CR isn't followed by an LF"
 }
+
+test "no mix of line endings changes a template" {
+  lines: List<Text> = ["mineral a", "site T 1: Si # first", "site A 1: Na", "oxygens 2"]
+  var text = "", has_lone_cr = false
+  for line in lines {
+    ending = each("\n", "\r\n", "\r\r\n", "\r")
+    if ending == "\r" { has_lone_cr = true }
+    text.add("{line}{ending}")
+  }
+
+  if has_lone_cr {
+    expect parse(text + quartz) fails Mistake { .. }
+  } else {
+    expect parse(text + quartz) == parse("{lines.join("\n")}\n{quartz}")
+  }
+}
