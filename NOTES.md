@@ -21,7 +21,7 @@
 - There's no tolerance: any negative iron is flagged, however little.
 - Printing rounds half up, so a printed row may not add up in its last place. An amount that isn't zero gets enough extra places to show that.
 - Only iron changes its charge. Every other cation keeps the charge of its oxide, so mixed oxides such as Fe3O4 are refused.
-- One mistake in any file stops the run before anything is printed. That includes an unknown or repeated column, a negative number or one with an exponent, a sample with no oxides, and a sample that gives total iron beside other iron.
+- One mistake in any file stops the run before anything is printed. That includes two lines with only a CR between them, an unknown or repeated column, a negative number or one with an exponent, a sample with no oxides, and a sample that gives total iron beside other iron.
 - A first column is refused if its heading is an oxide. So is one that holds only numbers, unless they count 1, 2, 3 and so on, or its heading is blank or has one of these words: sample, name, label, id, number, no, nr, analysis, point, pt, spot, grain.
 - An analysis's total is shown, and isn't judged or rescaled to 100.
 - A template may list elements that have no atomic weight or aren't in the analyses.

@@ -56,6 +56,11 @@ pub fn parse(text: Str) -> List<Template> {
 fn read_lines(text: Str) -> List<Line> {
   var lines = List<Line>()
   for index, line in text.trim_prefix("\u{feff}").lines() {
+    // An editor would show two lines here, and the second could be lost in a name or a comment.
+    if line.trim().has('\r') {
+      fail Mistake { line: index + 1, message: "a CR isn't followed by an LF" }
+    }
+
     (content, _) = line.cut('#')
     keyword = content.words().first() else continue
     lines.push(Line {
