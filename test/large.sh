@@ -32,3 +32,12 @@ printf 'sample,SiO2,MgO\nquartz,100,0.%01000d\n' 1 > trace.csv
 "$PROGRAM" trace.csv -w "$examples/weights.csv" -t "$examples/templates.txt" --top 1 > out
 expect_count 1 '^   1  quartz .*FLAGGED: needs Fe2+ = -0\.0*[1-9]$'
 expect_count 1 '^Left over: Mg2+ 0\.0*[1-9]$'
+
+# The time to print a number doesn't soar with its length. Each run needs a second or two of CPU.
+expect_quick() {
+  (ulimit -t 30; exec "$PROGRAM" "$1" -w "$2" -t "$examples/templates.txt" --top 1) > out
+  expect_count 1 '^Left over: Mg2+ 0\.0*[1-9]$'
+}
+
+printf 'sample,SiO2,MgO\nquartz,100,0.%060000d\n' 1 > deep.csv
+expect_quick deep.csv "$examples/weights.csv"
