@@ -41,3 +41,13 @@ expect_quick() {
 
 printf 'sample,SiO2,MgO\nquartz,100,0.%060000d\n' 1 > deep.csv
 expect_quick deep.csv "$examples/weights.csv"
+
+# A huge weight percent leaves as small a trace, and so does a huge or a tiny atomic weight.
+printf 'sample,SiO2,MgO\nquartz,1%060000d,1\n' 0 > huge.csv
+expect_quick huge.csv "$examples/weights.csv"
+
+printf 'sample,SiO2,MgO\nquartz,99,1\n' > plain.csv
+printf 'O,16\nSi,28\nMg,1%060000d\n' 0 > heavy.csv
+expect_quick plain.csv heavy.csv
+printf 'O,0.%060000d\nSi,0.%060000d\nMg,24\n' 1 1 > light.csv
+expect_quick plain.csv light.csv
