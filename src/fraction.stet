@@ -101,12 +101,34 @@ pub fn Fraction.exact_text(self) -> Text {
 pub fn Fraction.decimal_text(self, places: Size) -> Text {
   require places > 0
 
-  var shown_places = places
-  while not @is_zero() and @rounded(shown_places).is_zero() { shown_places += 1 }
-
+  shown_places = if @is_zero() { places } else { max(places, @first_visible_place()) }
   digits = @rounded(shown_places).decimal().pad_start(shown_places + 1, '0')
   point = digits.size - shown_places
   "{digits[..point]}.{digits[point..]}"
+}
+
+spec fn Fraction.rounds_to_zero(self, places: Int) -> Bool {
+  2 * @numerator.value() * big.power(10, places) < @denominator.value()
+}
+
+// Returns the first decimal place at which the fraction doesn't round to zero.
+fn Fraction.first_visible_place(self) -> Size {
+  proved require @numerator.value() > 0
+  claim not @rounds_to_zero(result) and (result == 1 or @rounds_to_zero(result - 1))
+
+  // This is the largest number that it can be multiplied by and still be under a half.
+  factor = quotient(minus(@denominator, natural(1)), @numerator.add(@numerator))
+  proof digit_count(factor.value())
+  factor.decimal().size
+}
+
+proof fn digit_count(n: Int) {
+  require n >= 0
+  decreases n
+  claim decimal(n).size >= 1 and n < big.power(10, decimal(n).size)
+  claim decimal(n).size == 1 or big.power(10, decimal(n).size - 1) <= n
+
+  if n >= 10 { digit_count(n / 10) }
 }
 
 // Returns the fraction times 10^places, rounded half up.

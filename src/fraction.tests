@@ -46,3 +46,8 @@ test "only zero is printed as zero" {
   expect ratio(0, 7).decimal_text(4) == "0.0000"
   expect ratio(3, 1_000_000).decimal_text(4) == "0.000003"
 }
+
+test "a place is only added for less than half a unit" {
+  expect ratio(1, 20_000).decimal_text(4) == "0.0001"
+  expect ratio(1, 20_001).decimal_text(4) == "0.00005"
+}
