@@ -167,6 +167,24 @@ test "left-over atoms are listed, whether or not the template is flagged" with s
   })
 }
 
+test "a wide table's ions are all printed, whatever their charges" with scenarios {
+  with_analyses("", () => {
+    elements = "Os Re S P Nb Si Ti Zr Al Cr B Mg Mn Ca Ba Na K Li"
+    write_file("weights", "O {elements}".words().map(element => "{element},16").join("\n"))
+
+    // There's one mole of each cation.
+    analyses = """
+      sample,OsO4,Re2O7,SO3,P2O5,Nb2O5,SiO2,TiO2,ZrO2,Al2O3,Cr2O3,B2O3,MgO,MnO,CaO,BaO,Na2O,K2O,Li2O
+      a,80,72,64,56,56,48,48,48,40,40,40,32,32,32,32,24,24,24
+      """
+    ions = "Os8+ 1, Re7+ 1, S6+ 1, P5+ 1, Nb5+ 1, Si4+ 1, Ti4+ 1, Zr4+ 1, Al3+ 1, Cr3+ 1, B3+ 1, "
+      + "Mg2+ 1, Mn2+ 1, Ca2+ 1, Ba2+ 1, Na+ 1, K+ 1, Li+ 1"
+    expect formula_lines(analyses, "oxygens 31.5; site A 18: {elements}") == ["A({ions}) O31.5"]
+    expect formula_lines(analyses, "oxygens 31.5; site A 18: Fe")
+      == ["A(empty) O31.5", "Left over: {ions}"]
+  })
+}
+
 test "the formula has every optional site, full or empty" with scenarios {
   with_analyses("", () => {
     lines = "oxygens 4; optional A 1: Mg; site T 1: Si; optional B 2: Mg; optional C 1: Mg"
