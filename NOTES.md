@@ -5,6 +5,8 @@
 - **Should a flag push a template down the ranking?** Here it doesn't, except in a tie. Ordinary analytical error flags the right mineral about as often as not, and a mineral with no iron nearly always.
 - **What formula does a flagged template get?** Here it's the usual one on the template's oxygens, with all the iron in the one state that comes closest.
 - **Should a measured FeO and Fe2O3 be kept?** Here they aren't. All iron is pooled, and charge balance splits it again.
+- **How should Fe3+ be found when a template has optional sites?** Charge balance then allows a range, and here it's the least Fe3+, even where the report says "solved". So ideal riebeckite, which has 2 Fe3+, gets none from the example amphibole, and has 0.36 Si left over. The alternative is to let a template name the cations to normalize on, as the 13- and 15-cation schemes do.
+- **Should a total far from 100 be refused?** Here it's only shown, and isn't judged or rescaled. So 4295 typed for 42.95 is accepted, and turns an olivine into quartz. A limit would also refuse some partial analyses.
 - **Should the cells of an unused column, such as H2O or LOI, be checked as numbers?** Here they aren't read at all, and are shown as typed. A negative LOI is a real result.
 
 ## Rules that must always hold
@@ -23,5 +25,4 @@
 - Only iron changes its charge. Every other cation keeps the charge of its oxide, so mixed oxides such as Fe3O4 are refused.
 - One mistake in any file stops the run before anything is printed. That includes two lines with only a CR between them, an unknown or repeated column, a negative number or one with an exponent, a sample with no oxides, and a sample that gives total iron beside other iron.
 - A first column is refused if its heading is an oxide. So is one that holds only numbers, unless they count 1, 2, 3 and so on, or its heading is blank or has one of these words: sample, name, label, id, number, no, nr, analysis, point, pt, spot, grain.
-- An analysis's total is shown, and isn't judged or rescaled to 100.
 - A template may list elements that have no atomic weight or aren't in the analyses.

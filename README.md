@@ -14,7 +14,7 @@ Among the working for the first sample, that prints:
 
 `--top N` prints the working for only the best N templates, and still ranks them all. `--exact` prints fractions in place of rounded decimals.
 
-It exits with 0 even if a template is flagged, with 1 for a mistake in a file, with 2 for a wrong option or a file that can't be read, and with 3 if output was lost.
+It exits with 0 even if a template is flagged, with 1 for a mistake in a file, with 2 for a wrong option or a file that can't be read, and with 3 if output was lost. If its reader stops early, as `head` does, it ends quietly with 141.
 
 ## The three files
 The ones in examples/ are a place to start. Their analyses are made up, and their templates are simplified.
@@ -26,7 +26,7 @@ The ones in examples/ are a place to start. Their analyses are made up, and thei
 
 - If the names are all numbers, head them `sample`, so that they aren't mistaken for weights.
 - Give iron as FeO and Fe2O3, or as a total: FeOT or Fe2O3T.
-- A blank, `n.d.`, `bdl` or `<0.01` counts as none.
+- A blank, `-`, `n.d.`, `n.a.`, `b.d.`, `bdl` or any limit such as `<0.01` counts as none.
 - Formulas are water-free. Columns headed H2O, H2O+, H2O-, F, Cl, LOI, Total or Sum are shown and not used.
 
 **Atomic weights** are a CSV file with rows such as `Si,28.085`. It has to have O, and the cation of every oxide column.
@@ -53,7 +53,7 @@ A small flag is usually analytical error. A low misfit only says that the atoms 
 
 ## What's proved and what's tested
 **Proved,** for every input on which the calculation finishes. A sample is only ever handed to the report with its own ranking against all the templates that were read, and in that ranking:
-- The cations are in the exact proportions of the sample's weights over their molar masses.
+- The cations are in the exact proportions of the sample's weights over their molar masses, times the cations in each oxide.
 - Every formula's charge equals its oxygens', and its elements keep those proportions. All its iron is Fe2+ or Fe3+, and no amount can be negative.
 - A template is flagged exactly when charge balance would need negative iron, and the mismatch is exactly that amount. Its formula then has none of that kind of iron.
 - The trial cations, charge and iron that lead to the split are exact.
@@ -68,6 +68,7 @@ It's also proved that the report doesn't start until all three files have been a
 These steps are proved alone, and their use by the readers and the report is only tested:
 - A decimal that's accepted as a weight is read exactly, and a molar mass is the exact sum of its atomic weights.
 - Rounding to a given number of places goes to the nearest, with halves going up.
+- The place at which a small amount first stops rounding to zero is found exactly.
 - A template's rank is one more than the number that beat it.
 - The list of ions to print has each ion that's present, once.
 
