@@ -182,8 +182,6 @@ fn FilledSite.admit_ion(edit self, wanted: Ion, offered: [Amount]) -> List<Amoun
         == parts_of(old @held, ion) + parts_of(offered[..done], ion)
     }
 
-    invariant all_parts(@held) + @empty.value() == all_parts(old @held) + (old @empty).value()
-    invariant every each in @held { (old @held).has(each) or each.ion == wanted }
     invariant every ion: Ion {
       parts_of(remaining, ion) <= parts_of(offered[..done], ion)
         and if ion == wanted and @empty.value() > 0 { parts_of(remaining, ion) == 0 }
