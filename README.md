@@ -28,6 +28,7 @@ The ones in examples/ are a place to start. Their analyses are made up, and thei
 - Give iron as FeO and Fe2O3, or as a total: FeOT or Fe2O3T.
 - A blank, `-`, `n.d.`, `n.a.`, `b.d.`, `bdl` or any limit such as `<0.01` counts as none.
 - Formulas are water-free. Columns headed H2O, H2O+, H2O-, F, Cl, LOI, Total or Sum are shown and not used.
+- If the oxides that are used total below 80 or above 105, a warning is printed under them. The sample is still worked, since partial analyses are real.
 
 **Atomic weights** are a CSV file with rows such as `Si,28.085`. It has to have O, and the cation of every oxide column.
 

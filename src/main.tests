@@ -53,6 +53,88 @@ test "the working starts with each oxide's moles" with scenarios {
   })
 }
 
+test "a total below 80 or above 105 gets a warning, and is still ranked" with scenarios {
+  analyses = """
+    sample,SiO2,MgO,H2O
+    just under,34,45.999,13
+    low edge,34,46,
+    high edge,45,60,2
+    just over,45,60.001,
+    slip,4295,57,
+    """
+  with_analyses(analyses, () => {
+    write_file("templates", "mineral olivine\noxygens 4\nsite T 1: Si\nsite M 2: Mg Fe2+\n")
+    stdout = """
+      == Sample just under ==
+
+      Oxide  Weight %  Molar mass  Cation moles  Oxygen moles
+      SiO2     34.000      60.000       0.56667       1.13333
+      MgO      45.999      40.000       1.14998       1.14998
+      Total    79.999                   1.71664       2.28331
+      Not used: H2O 13
+      WARNING: the oxides total 79.999, outside 80 to 105. Check the weights.
+
+      Rank  Template  Misfit  Left over  Unfilled  Charge balance
+         1  olivine    0.73%     0.0146    0.0073  FLAGGED: needs Fe2+ = -0.0194
+
+      == Sample low edge ==
+
+      Oxide  Weight %  Molar mass  Cation moles  Oxygen moles
+      SiO2     34.000      60.000       0.56667       1.13333
+      MgO      46.000      40.000       1.15000       1.15000
+      Total    80.000                   1.71667       2.28333
+
+      Rank  Template  Misfit  Left over  Unfilled  Charge balance
+         1  olivine    0.73%     0.0146    0.0073  FLAGGED: needs Fe2+ = -0.0194
+
+      == Sample high edge ==
+
+      Oxide  Weight %  Molar mass  Cation moles  Oxygen moles
+      SiO2     45.000      60.000       0.75000       1.50000
+      MgO      60.000      40.000       1.50000       1.50000
+      Total   105.000                   2.25000       3.00000
+      Not used: H2O 2
+
+      Rank  Template  Misfit  Left over  Unfilled  Charge balance
+         1  olivine    0.00%     0.0000    0.0000  solved
+
+      == Sample just over ==
+
+      Oxide  Weight %  Molar mass  Cation moles  Oxygen moles
+      SiO2     45.000      60.000       0.75000       1.50000
+      MgO      60.001      40.000       1.50003       1.50003
+      Total   105.001                   2.25003       3.00003
+      WARNING: the oxides total 105.001, outside 80 to 105. Check the weights.
+
+      Rank  Template  Misfit  Left over  Unfilled  Charge balance
+         1  olivine   0.001%    0.00002   0.00001  FLAGGED: needs Fe2+ = -0.00002
+
+      == Sample slip ==
+
+      Oxide  Weight %  Molar mass  Cation moles  Oxygen moles
+      SiO2   4295.000      60.000      71.58333     143.16667
+      MgO      57.000      40.000       1.42500       1.42500
+      Total  4352.000                  73.00833     144.59167
+      WARNING: the oxides total 4352.000, outside 80 to 105. Check the weights.
+
+      Rank  Template  Misfit  Left over  Unfilled  Charge balance
+         1  olivine   98.03%     0.9803    1.9606  FLAGGED: needs Fe3+ = -3.8829
+
+      """
+    expect run_command("{command} --top 0") == CommandResult { exit_code: 0, stdout }
+  })
+}
+
+test "the exact total decides the warning, and is printed as in the Total row" with scenarios {
+  with_analyses("sample,SiO2,MgO\na,40,39.9999\nb,45,60.0001\n", () => {
+    rounded = run_command(command).stdout
+    expect rounded.contains("WARNING: the oxides total 80.000, outside")
+    expect rounded.contains("WARNING: the oxides total 105.000, outside")
+    expect run_command("{command} --exact").stdout
+      .contains("the oxides total 799999/10000, outside")
+  })
+}
+
 test "the ranking shows each flag and its mismatch" with scenarios {
   with_analyses("sample,SiO2,MgO,FeO\na,42,56,\nb,60,,72\nc,,100,\n", () => {
     output = run_command(command).stdout

@@ -147,6 +147,12 @@ fn Page.add_moles(edit self, analysis: Analysis, columns: [Component]) -> List<S
   }
 
   @lines.push("Total {@number(weights, 3)} {@number(total(moles), 5)} {@number(all_oxygens, 5)}")
+  if weights.is_below(ratio(80)) or ratio(105).is_below(weights) {
+    @lines.push(
+      "WARNING: the oxides total {@number(weights, 3)}, outside 80 to 105. Check the weights."
+    )
+  }
+
   moles
 }
 

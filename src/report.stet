@@ -53,9 +53,11 @@ fn moles_table(sample: Sample, style: Style) -> Text {
     ])
   }
 
+  total_weight = fraction.total(sample.readings.map(reading => reading.weight_percent))
+  total_text = style.number(total_weight, 3)
   rows.push([
     "Total",
-    style.number(fraction.total(sample.readings.map(reading => reading.weight_percent)), 3),
+    total_text,
     "",
     style.number(fraction.total(sample.readings.map(reading => reading.cation_moles())), 5),
     style.number(fraction.total(sample.readings.map(reading => reading.oxygen_moles())), 5),
@@ -66,7 +68,24 @@ fn moles_table(sample: Sample, style: Style) -> Text {
     text.add("Not used: {printable(sample.unused.join(", "))}\n")
   }
 
+  if is_far_from_100(total_weight) {
+    range = "{lowest_total} to {highest_total}"
+    text.add("WARNING: the oxides total {total_text}, outside {range}. Check the weights.\n")
+  }
+
   text
+}
+
+const lowest_total = 80
+const highest_total = 105
+
+// Such a total is often a slip in typing. It isn't refused, since partial analyses are real.
+fn is_far_from_100(total: Fraction) -> Bool {
+  spec denominator = total.denominator.value()
+  claim result == not (80 * denominator <= total.numerator.value() <= 105 * denominator)
+
+  total.compare(Fraction.whole(lowest_total)) < 0
+    or total.compare(Fraction.whole(highest_total)) > 0
 }
 
 fn ranking_table(fits: [Fit], style: Style) -> Text {
