@@ -339,6 +339,21 @@ test "a mistake in the weights or the templates also stops all printing" with sc
   })
 }
 
+test "a mistake in a cations line names its file and line" with scenarios {
+  with_analyses("sample,SiO2\na,100\n", () => {
+    (lines, message) = each(
+      ("cations 13 without Ca Fe3+", "9: \"Fe3+\" isn't a plain element, such as Ca or Fe"),
+      ("cations 13 without Ca Na K\ncations 15", "10: olivine already has a cation count"),
+      (
+        "cations 13 Ca Na K",
+        "9: expected a count, as in \"cations 15\" or \"cations 13 without Ca Na K\"",
+      ),
+    )
+    write_file("templates", "{templates}\n{lines}")
+    expect run_command(command) == refusal(1, "templates:{message}")
+  })
+}
+
 test "a template's names can't send codes to the terminal" with scenarios {
   with_analyses("sample,SiO2\na,100\n", () => {
     write_file("templates", "mineral m\u{1b}[2J\noxygens 2\nsite T\u{1b}[2J 1: Si")

@@ -12,7 +12,12 @@ import ./input { Mistake }
 pub type Atoms = Decimal(3)
 pub type Count = Atoms where it > 0
 
-pub data Template { name: Text, oxygens: Count, sites: List<Site> } where sites.size > 0
+pub data Template { name: Text, oxygens: Count, sites: List<Site>, scheme: Scheme? }
+  where sites.size > 0
+
+// A line such as "cations 13 without Ca Na K", which names the cations to normalize on: those of
+// all other elements are scaled to add up to the count.
+pub data Scheme { count: Count, without: List<Text> }
 
 // A site takes its occupants in the order that they're listed. An optional one may be partly or
 // wholly empty in a real crystal, as an amphibole's A site may.
@@ -79,12 +84,16 @@ fn parse_template(title: Line, body: [Line]) -> Template {
   name = title.rest
   if name.is_empty() { fail title.mistake("the mineral needs a name") }
 
-  var oxygens: Count? = none, sites = List<Site>()
+  var oxygens: Count? = none, scheme: Scheme? = none, sites = List<Site>()
   for line in body {
     match line.keyword {
       "oxygens" => {
         if oxygens is not none { fail line.mistake("{name} already has an oxygen count") }
         oxygens = parse_count(line.rest, line)
+      }
+      "cations" => {
+        if scheme is not none { fail line.mistake("{name} already has a cation count") }
+        scheme = parse_scheme(line)
       }
       "site" | "optional" => {
         site = parse_site(line)
@@ -94,12 +103,37 @@ fn parse_template(title: Line, body: [Line]) -> Template {
 
         sites.push(site)
       }
-      else => fail line.mistake("expected \"mineral\", \"oxygens\", \"site\" or \"optional\"")
+      else => fail line.mistake(
+        "expected \"mineral\", \"oxygens\", \"cations\", \"site\" or \"optional\""
+      )
     }
   }
 
   if sites.is_empty() { fail title.mistake("{name} has no sites") }
-  Template { name, oxygens: oxygens else fail title.mistake("{name} has no oxygen count"), sites }
+  Template {
+    name,
+    oxygens: oxygens else fail title.mistake("{name} has no oxygen count"),
+    sites,
+    scheme,
+  }
+}
+
+const scheme_usage = "expected a count, as in \"cations 15\" or \"cations 13 without Ca Na K\""
+
+fn parse_scheme(line: Line) -> Scheme {
+  words = line.rest.words().list()
+  listed = match words {
+    [_] => words[1..]
+    [_, "without", _, ..] => words[2..]
+    else => fail line.mistake(scheme_usage)
+  }
+
+  count = parse_count(words[0], line)
+  if listed.first_where(word => not chemistry.is_element(word)) is some(word) {
+    fail line.mistake("\"{word}\" isn't a plain element, such as Ca or Fe")
+  }
+
+  Scheme { count, without: listed.map(word => copy word) }
 }
 
 const site_usage = "expected a site's name, capacity and ions, as in \"site M 2: Mg Fe2+\""

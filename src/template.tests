@@ -42,7 +42,7 @@ test "an incomplete or repeated template is refused" {
   expect mistake_in("{quartz}oxygens 4") == "4: quartz already has an oxygen count"
   expect mistake_in("{quartz}site T 1: Al") == "4: quartz already has a site T"
   expect mistake_in("{quartz}sight M 1: Al")
-    == "4: expected \"mineral\", \"oxygens\", \"site\" or \"optional\""
+    == "4: expected \"mineral\", \"oxygens\", \"cations\", \"site\" or \"optional\""
 }
 
 test "a site needs a name, a capacity and ions" {
@@ -58,6 +58,38 @@ test "a count can't have an exponent" {
   count = each("1e3", "2E0", "5e-1")
   expect mistake_in(each("{quartz}site M {count}: Al", "\n\nmineral a\noxygens {count}"))
     == "4: \"{count}\" isn't a count of atoms in plain digits, such as 12.5"
+}
+
+test "a cations line may come anywhere in its template, and belongs to it alone" {
+  var lines: List<Text> = ["mineral a", "oxygens 2", "site T 1: Si"]
+  lines.insert(each(1..=3), "  cations 13\twithout Na  Fe Ca # as listed")
+  expect parse("{lines.join("\n")}\n{quartz}").map(each => each.scheme)
+    == [Scheme { count: 13, without: ["Na", "Fe", "Ca"] }, none]
+  expect parse("{quartz}cations 7.125")[0].scheme == Scheme { count: 7.125, without: [] }
+  expect mistake_in("cations 13\n{quartz}") == "1: expected \"mineral\" and a name first"
+}
+
+test "a second cations line is refused" {
+  expect mistake_in("{quartz}cations 13 without Ca Na K\ncations 15")
+    == "5: quartz already has a cation count"
+}
+
+test "a cations line is a count, and then nothing or \"without\" and elements" {
+  rest =
+    each("", "without Ca Na", "13 Ca Na K", "13 except Ca", "13 Without Ca", "13 without", "13 15")
+  expect mistake_in("{quartz}cations {rest}") == "4: {scheme_usage}"
+}
+
+test "a cations line's count is written like any other" {
+  count = each("0", "-1", "two", "without", "0.3333", "1e1", "99999999999999999999")
+  expect mistake_in("{quartz}cations {count}{each("", " without Ca")}")
+    .starts_with("4: \"{count}\" isn't a count")
+}
+
+test "a cations line lists only plain elements" {
+  word = each("Fe3+", "Na+", "na", "Na,", "OH", "without", "2")
+  expect mistake_in("{quartz}cations 13 without Ca {word} K")
+    == "4: \"{word}\" isn't a plain element, such as Ca or Fe"
 }
 
 test "a misspelled ion is refused" {
