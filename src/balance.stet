@@ -1,12 +1,13 @@
 // Normalizes a sample to a template, and solves charge balance for Fe2+ and Fe3+ (Droop, 1987).
 //
-// The cations are scaled to fill the template's sites, with all iron counted as Fe2+. Whatever
-// charge the oxygens still need is then made up by turning that much iron into Fe3+.
+// The cations are scaled to fill the template's sites, or as its `cations` line says, with all iron
+// counted as Fe2+. Whatever charge the oxygens still need is then made up by turning that much iron
+// into Fe3+.
 import big { Nat }
 import ./amounts { Amount, all_charge, all_parts, parts_of }
 import ./chemistry { Ion, ferric, ferrous }
 import ./fraction { Fraction, Positive, minus, natural }
-import ./template { Site, Template }
+import ./template { Scheme, Site, Template }
 
 // A template counts in thousandths of an atom, and `scale` is the number of parts in a thousandth.
 pub data Formula { amounts: List<Amount>, scale: Positive }
@@ -20,8 +21,9 @@ pub data Balance { working: Working, outcome: Outcome, formula: Formula }
 // The steps on the way to a formula, with all the iron counted as Fe2+.
 pub data Working {
   cations_on_oxygens: Fraction,  // the cations that would balance the template's oxygens
-  site_cations: Fraction,        // the cations that the sites hold, or need if there are too few
-  charge: Fraction,              // the charge of that many cations
+  scheme: Scheme?,               // the template's `cations` line, if it applies to this sample
+  target: Fraction,              // its count, or what the sites hold, or need if there are too few
+  charge: Fraction,              // the charge of all the cations at that scale
   iron: Fraction,                // and the iron among them
 }
 
@@ -60,6 +62,33 @@ spec fn charge_with_iron_as(iron_charge: Int, cations: [Amount]) -> Int {
   all_charge(cations.filter(cation => not cation.ion.is_iron())) + iron_charge * iron_parts(cations)
 }
 
+spec fn parts_without(elements: [Text], cations: [Amount]) -> Int {
+  cations.sum(cation => if elements.has(cation.ion.element) { 0 } else { cation.parts.value() })
+}
+
+// A `cations` line applies unless the sample has only the elements that it lists.
+spec fn applicable_scheme(cations: [Amount], template: Template) -> Scheme? {
+  if template.scheme is some(scheme) and parts_without(scheme.without, cations) > 0 {
+    template.scheme
+  } else {
+    none
+  }
+}
+
+// The cations that are scaled to the target. With no scheme, that's all of them.
+spec fn counted_parts(scheme: Scheme?, cations: [Amount]) -> Int {
+  if scheme is some(named) { parts_without(named.without, cations) } else { all_parts(cations) }
+}
+
+// The sites allow a range of targets if some are optional, but a scheme allows only its count.
+spec fn lowest_target(scheme: Scheme?, sites: [Site]) -> Int {
+  if scheme is some(named) { named.count.units } else { required_room(sites) }
+}
+
+spec fn highest_target(scheme: Scheme?, sites: [Site]) -> Int {
+  if scheme is some(named) { named.count.units } else { all_room(sites) }
+}
+
 // Returns the sites' total capacity, in thousandths of an atom.
 pub fn room(sites: [Site]) -> Nat {
   claim result.value() == all_room(sites)
@@ -72,10 +101,11 @@ pub fn room(sites: [Site]) -> Nat {
 
 // All that `solve` promises. It's a spec function so that callers can promise it too.
 pub spec fn Balance.solves(self, cations: [Amount], template: Template) -> Bool {
-  @formula.is_neutral(template)
+  @working.scheme == applicable_scheme(cations, template)
+    and @formula.is_neutral(template)
     and @formula.keeps_shares_of(cations)
-    and @outcome.is_right_for(cations, template)
-    and @formula.agrees_with(@outcome, template)
+    and @outcome.is_right_for(cations, template, @working.scheme)
+    and @formula.agrees_with(@outcome, template, @working.scheme)
     and @working.is_right_for(cations, template)
 }
 
@@ -96,14 +126,14 @@ spec fn Formula.keeps_shares_of(self, cations: [Amount]) -> Bool {
     }
 }
 
-// A template is flagged exactly when its required sites would have too much charge with only
-// Fe2+, or all its sites would have too little with only Fe3+. The mismatch is that difference.
-spec fn Outcome.is_right_for(self, cations: [Amount], template: Template) -> Bool {
-  count = all_parts(cations)
+// A template is flagged exactly when its lowest target would have too much charge with only Fe2+,
+// or its highest would have too little with only Fe3+. The mismatch is that difference.
+spec fn Outcome.is_right_for(self, cations: [Amount], template: Template, scheme: Scheme?) -> Bool {
+  count = counted_parts(scheme, cations)
   needed = 2 * template.oxygens.units * count
-  least = charge_with_iron_as(2, cations) * required_room(template.sites)
-  least_when_full = charge_with_iron_as(2, cations) * all_room(template.sites)
-  most = charge_with_iron_as(3, cations) * all_room(template.sites)
+  least = charge_with_iron_as(2, cations) * lowest_target(scheme, template.sites)
+  least_when_full = charge_with_iron_as(2, cations) * highest_target(scheme, template.sites)
+  most = charge_with_iron_as(3, cations) * highest_target(scheme, template.sites)
   match self {
     :solved => least_when_full <= needed <= most
     :undetermined => least <= needed < least_when_full
@@ -112,69 +142,101 @@ spec fn Outcome.is_right_for(self, cations: [Amount], template: Template) -> Boo
   }
 }
 
-// A mismatch is never hidden: with no flag, the cations are enough for the required sites, and not
-// too many for all of them. Unless it's solved, all the iron is in the state that comes closest.
-spec fn Formula.agrees_with(self, outcome: Outcome, template: Template) -> Bool {
-  count = all_parts(@amounts)
-  required = required_room(template.sites) * @scale.value()
-  capacity = all_room(template.sites) * @scale.value()
+// A mismatch is never hidden: with no flag, the counted cations add up to a scheme's count, or else
+// are enough for the required sites, and not too many for all of them. Unless it's solved, all the
+// iron is in the state that comes closest.
+spec fn Formula.agrees_with(self, outcome: Outcome, template: Template, scheme: Scheme?) -> Bool {
+  count = counted_parts(scheme, @amounts)
+  lowest = lowest_target(scheme, template.sites) * @scale.value()
+  highest = highest_target(scheme, template.sites) * @scale.value()
   match outcome {
-    :solved => count == capacity
-    :undetermined => required <= count < capacity and parts_of(@amounts, ferric) == 0
-    :negative_ferric(_) => count < required and parts_of(@amounts, ferric) == 0
-    :negative_ferrous(_) => count > capacity and parts_of(@amounts, ferrous) == 0
+    :solved => count == highest
+    :undetermined => lowest <= count < highest and parts_of(@amounts, ferric) == 0
+    :negative_ferric(_) => count < lowest and parts_of(@amounts, ferric) == 0
+    :negative_ferrous(_) => count > highest and parts_of(@amounts, ferrous) == 0
   }
 }
 
 spec fn Working.is_right_for(self, cations: [Amount], template: Template) -> Bool {
-  count = all_parts(cations)
+  count = counted_parts(@scheme, cations)
   needed = 2 * template.oxygens.units * count
   all_ferrous = charge_with_iron_as(2, cations)
-  required = required_room(template.sites)
-  in_sites = if needed < all_ferrous * required { required } else { all_room(template.sites) }
-  @cations_on_oxygens.equals(needed, 1000 * all_ferrous)
-    and @site_cations.equals(in_sites, 1000)
-    and @charge.equals(all_ferrous * in_sites, 1000 * count)
-    and @iron.equals(iron_parts(cations) * in_sites, 1000 * count)
+  lowest = lowest_target(@scheme, template.sites)
+  target = if needed < all_ferrous * lowest {
+    lowest
+  } else {
+    highest_target(@scheme, template.sites)
+  }
+
+  @cations_on_oxygens.equals(2 * template.oxygens.units * all_parts(cations), 1000 * all_ferrous)
+    and @target.equals(target, 1000)
+    and @charge.equals(all_ferrous * target, 1000 * count)
+    and @iron.equals(iron_parts(cations) * target, 1000 * count)
+}
+
+// The parts of a sample that are counted, and the range of thousandths that they may be scaled to.
+data Basis { scheme: Scheme?, counted: Positive, lowest: Nat, highest: Nat }
+
+fn choose_basis(cations: [Amount], template: Template) -> Basis {
+  proved require all_parts(cations) > 0
+  claim result.scheme == applicable_scheme(cations, template)
+  claim result.counted.value() == counted_parts(result.scheme, cations)
+  claim result.lowest.value() == lowest_target(result.scheme, template.sites)
+  claim result.highest.value() == highest_target(result.scheme, template.sites)
+  claim result.lowest.value() <= result.highest.value()
+
+  if template.scheme is some(scheme) {
+    counted = amounts.total(cations.filter(cation => not scheme.without.has(cation.ion.element)))
+    count = natural(scheme.count.units)
+    if not counted.is_zero() {
+      return Basis { scheme, counted, lowest: count, highest: count }
+    }
+  }
+
+  Basis {
+    scheme: none,
+    counted: amounts.total(cations),
+    lowest: room(template.sites.filter(site => not site.is_optional)),
+    highest: room(template.sites),
+  }
 }
 
 pub fn solve(cations: [Amount], template: Template) -> Balance {
   proved require all_parts(cations) > 0
   claim result.solves(cations, template)
 
-  spec needed = 2 * template.oxygens.units * all_parts(cations)
-  spec least = charge_with_iron_as(2, cations) * required_room(template.sites)
-  spec most = charge_with_iron_as(3, cations) * all_room(template.sites)
+  basis = choose_basis(cations, template)
+  spec needed = 2 * template.oxygens.units * counted_parts(basis.scheme, cations)
+  spec least = charge_with_iron_as(2, cations) * lowest_target(basis.scheme, template.sites)
+  spec most = charge_with_iron_as(3, cations) * highest_target(basis.scheme, template.sites)
 
-  cation_count = amounts.total(cations)
   oxygen_charge = natural(template.oxygens.units).mul(natural(2))
   all_ferrous = charge_as_ferrous(cations)
   all_ferric = all_ferrous.add(total_iron(cations))
 
-  // The three charges below are on a scale of `cation_count`.
-  needed_charge = oxygen_charge.mul(cation_count)
-  required = room(template.sites.filter(site => not site.is_optional))
-  prove required.value() == required_room(template.sites)
-    and required.value() <= all_room(template.sites)
-  has_too_few = needed_charge.compare(all_ferrous.mul(required)) < 0
-  capacity = if has_too_few { required } else { room(template.sites) }
-  least_charge = all_ferrous.mul(capacity)
-  most_charge = all_ferric.mul(capacity)
+  // The three charges below are on a scale of `basis.counted`.
+  needed_charge = oxygen_charge.mul(basis.counted)
+  has_too_few = needed_charge.compare(all_ferrous.mul(basis.lowest)) < 0
+  target = if has_too_few { basis.lowest } else { basis.highest }
+  least_charge = all_ferrous.mul(target)
+  most_charge = all_ferric.mul(target)
 
   prove needed_charge.value() == needed and has_too_few == (needed < least)
   prove all_ferric.value() == charge_with_iron_as(3, cations)
   prove least <= least_charge.value() and most_charge.value() <= most
 
   working = Working {
-    cations_on_oxygens: as_atoms(needed_charge, all_ferrous),
-    site_cations: as_atoms(capacity, natural(1)),
-    charge: as_atoms(least_charge, cation_count),
-    iron: as_atoms(minus(most_charge, least_charge), cation_count),
+    cations_on_oxygens: as_atoms(oxygen_charge.mul(amounts.total(cations)), all_ferrous),
+    scheme: basis.scheme,
+    target: as_atoms(target, natural(1)),
+    charge: as_atoms(least_charge, basis.counted),
+    iron: as_atoms(minus(most_charge, least_charge), basis.counted),
   }
 
-  // If the iron can't balance full sites, the cations are scaled to the oxygens instead.
+  // If the iron can't balance the charge at that scale, the cations are scaled to the oxygens
+  // instead.
   if needed_charge.compare(least_charge) < 0 {
-    excess = as_atoms(minus(least_charge, needed_charge), cation_count)
+    excess = as_atoms(minus(least_charge, needed_charge), basis.counted)
     return Balance {
       working,
       outcome: if has_too_few { :negative_ferric(excess) } else { :undetermined },
@@ -185,7 +247,7 @@ pub fn solve(cations: [Amount], template: Template) -> Balance {
   if needed_charge.compare(most_charge) > 0 {
     return Balance {
       working,
-      outcome: :negative_ferrous(as_atoms(minus(needed_charge, most_charge), cation_count)),
+      outcome: :negative_ferrous(as_atoms(minus(needed_charge, most_charge), basis.counted)),
       formula: normalize(cations, oxygen_charge, oxygen_charge, all_ferric),
     }
   }
@@ -193,7 +255,7 @@ pub fn solve(cations: [Amount], template: Template) -> Balance {
   Balance {
     working,
     outcome: :solved,
-    formula: normalize(cations, oxygen_charge, capacity, cation_count),
+    formula: normalize(cations, oxygen_charge, target, basis.counted),
   }
 }
 

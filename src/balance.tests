@@ -59,3 +59,39 @@ test "an optional site may hold anything from nothing to its capacity" {
 test "counts needn't be whole" {
   expect solved("FeO=1", "oxygens 1.5; site A 0.25: Fe; site B 1: Fe") == "Fe3+ 1/2, Fe2+ 3/4"
 }
+
+const amphibole = "oxygens 23; site T 8: Si; site C 5: Fe; site B 2: Na; optional A 1: Na"
+
+test "a cations line finds the Fe3+ that an optional site hides" {
+  riebeckite = "SiO2=8 FeO=5 Na2O=2"
+  expect solved(riebeckite, amphibole) == "Si4+ 92/11, Na+ 23/11, Fe2+ 115/22; undetermined"
+
+  line = each("13 without Ca Na K", "13 without Na Na", "15", "10 without Fe", "8 without Na Fe")
+  expect solved(riebeckite, "{amphibole}; cations {line}") == "Si4+ 8, Na+ 2, Fe3+ 2, Fe2+ 3"
+}
+
+test "with a cations line, negative iron is flagged even if optional sites have room" {
+  expect solved("SiO2=8 FeO=5 Na2O=2", "{amphibole}; cations 15 without Na K")
+    == "Si4+ 92/11, Na+ 23/11, Fe2+ 115/22; needs Fe3+ -62/13"
+  expect solved("SiO2=8 FeO=3 MgO=4", "{amphibole}; cations 13 without Ca Na K")
+    == "Si4+ 368/49, Mg2+ 184/49, Fe3+ 138/49; needs Fe2+ -53/15"
+}
+
+test "with a cations line, exactly none of one kind of iron isn't flagged" {
+  lines = "{amphibole}; cations 13 without Ca Na K"
+  expect solved("SiO2=8 FeO=5 CaO=2", lines) == "Si4+ 8, Ca2+ 2, Fe2+ 5"
+  expect solved("SiO2=8 MgO=3 FeO=2 Na2O=2", lines) == "Si4+ 8, Mg2+ 3, Na+ 2, Fe3+ 2"
+}
+
+test "a listed element is left out of the count in all its charges, and no other element is" {
+  expect solved(
+    "SiO2=1 MnO=1 Mn2O3=1 FeO=1 Fe2O3=1",
+    "oxygens 7; site A 1: Si; cations 1 without Mn Fe S",
+  ) == "Si4+ 1, Mn2+ 1, Mn3+ 1, Fe3+ 1, Fe2+ 1"
+}
+
+test "a cations line doesn't apply to a sample with only its listed elements" {
+  cations = each("CaO=1", "FeO=1", "FeO=1 CaO=9", "Na2O=1 CaO=2")
+  lines = each(amphibole, spinel, "oxygens 4; optional A 9: Ca")
+  expect solved(cations, "{lines}; cations 13 without Ca Na Fe") == solved(cations, lines)
+}

@@ -3,7 +3,7 @@ import printf
 import unicode
 import ./amounts { Amount }
 import ./analysis { Sample }
-import ./balance { Formula, Outcome }
+import ./balance { Formula, Outcome, Working }
 import ./chemistry { Ion }
 import ./fraction { Fraction }
 import ./ranking { Fit }
@@ -162,16 +162,22 @@ const flag = "FLAGGED: iron can't be negative."
 
 // Shows the Fe3+ and Fe2+ that charge balance asks for, even if one of them is negative.
 fn split_steps(fit: Fit, ferric: Str, ferrous: Str, style: Style) -> Text {
-  cations = style.number(fit.balance.working.site_cations)
+  target = target_text(fit.balance.working, style)
   charge = style.number(fit.balance.working.charge)
   iron = style.number(fit.balance.working.iron)
   needed = style.number(template.as_fraction(fit.template.oxygens).times(2))
   """
-    Scaled to the sites' {cations} cations, the charge is {charge} and the iron is {iron}.
+    Scaled to {target}, the charge is {charge} and the iron is {iron}.
     Fe3+ = the oxygens' charge of {needed} - {charge} = {ferric}
     Fe2+ = {iron} - Fe3+ = {ferrous}
 
     """
+}
+
+fn target_text(working: Working, style: Style) -> Text {
+  cations = "{style.number(working.target)} cations"
+  scheme = working.scheme else return "the sites' {cations}"
+  if scheme.without.is_empty() { cations } else { "{cations} without {scheme.without.join(" ")}" }
 }
 
 // Has a row for each ion, whose cells add up to its atoms.
