@@ -61,9 +61,27 @@ type Sites = List<Site> where 1 <= it.size <= 4
 
 pub fn Site.capacity(self) -> Ratio { ratio(@halves, 2) }
 
+// A `cations` line. Its count is in quarters of the sites' capacity, and none stands for calcium.
+type CountQuarters = Int where 1 <= it <= 5
+type LeftOut = List<Component?> where it.size <= 4
+pub data CationsLine { quarters: CountQuarters, left_out: LeftOut }
+
+pub fn CationsLine.elements(self) -> List<Text> {
+  @left_out.map(component => Text(component?.element else "Ca"))
+}
+
+// Returns what follows the count.
+pub fn CationsLine.suffix(self) -> Text {
+  if @left_out.is_empty() { "" } else { " without {@elements().join(" ")}" }
+}
+
 // The oxygen count follows the sites' capacity, so that all the outcomes come up often.
 type OxygenQuarters = Int where 3 <= it <= 8
-pub data Mineral { sites: Sites, oxygens_per_cation: OxygenQuarters }
+pub data Mineral { sites: Sites, oxygens_per_cation: OxygenQuarters, cations: CationsLine? }
+
+pub fn Mineral.count_in(self, line: CationsLine) -> Ratio {
+  ratio(@sites.sum(site => site.halves) * line.quarters, 8)
+}
 
 fn Mineral.oxygen_eighths(self) -> Int { @sites.sum(site => site.halves) * @oxygens_per_cation }
 
@@ -102,6 +120,10 @@ pub fn Case.templates_file(self) -> Text {
   var text = ""
   for number, mineral in @minerals {
     text.add("mineral m{number}\noxygens {mineral.oxygens_text()}\n")
+    if mineral.cations is some(line) {
+      text.add("cations {mineral.count_in(line).rounded(3)}{line.suffix()}\n")
+    }
+
     for at, site in mineral.sites {
       keyword = if site.is_optional { "optional" } else { "site" }
       words = site.listed.map(listed => listed.word()).join(" ")

@@ -1,6 +1,6 @@
 // Works out a whole report by the textbook recipe in README.md, slowly and exactly. It shares no
 // code with the program, and doesn't line up its tables.
-import ./cases { Analysis, Case, Component, Mineral }
+import ./cases { Analysis, Case, CationsLine, Component, Mineral }
 import ./ratio { Ratio, ratio, sum }
 
 data Share { ion: Component, amount: Ratio }
@@ -27,27 +27,52 @@ fn with_ferric(shares: [Share], ferric: Ratio) -> List<Share> {
     + [Share { ion: :ferric, amount: ferric }, Share { ion: :ferrous, amount: iron.minus(ferric) }]
 }
 
-// `asked` is the formula that charge balance asks for, in which an iron may be negative.
-data Solution { trial_cations: Ratio, asked: List<Share>, atoms: List<Share> }
+// `asked` is the formula that charge balance asks for, in which an iron may be negative. `line` is
+// the `cations` line that it was scaled by.
+data Solution { trial_cations: Ratio, line: CationsLine?, asked: List<Share>, atoms: List<Share> }
 
-fn solve(moles: [Share], mineral: Mineral) -> Solution {
-  oxygens = mineral.oxygens()
-  pooled = with_ferric(moles, ratio(0))
-  trial = with_oxygens(pooled, oxygens)
+fn counted(shares: [Share], line: CationsLine) -> Ratio {
+  total(shares.filter(share => not line.elements().has(share.ion.element)))
+}
+
+fn charge_of(shares: [Share]) -> Ratio {
+  sum(shares.map(share => share.amount.times(ratio(share.ion.charge))))
+}
+
+fn on_named_cations(pooled: [Share], mineral: Mineral, line: CationsLine) -> List<Share> {
+  at_scale = scaled(pooled, mineral.count_in(line).over(counted(pooled, line)))
+  with_ferric(at_scale, ratio(2).times(mineral.oxygens()).minus(charge_of(at_scale)))
+}
+
+fn on_sites(trial: [Share], mineral: Mineral) -> List<Share> {
   found = total(trial)
   required = sum(mineral.sites.filter(site => not site.is_optional).map(site => site.capacity()))
   ideal = if found.is_below(required) { required } else { least(found, capacity(mineral)) }
 
   // This is Droop's equation.
-  ferric = ratio(2).times(oxygens).times(ratio(1).minus(ideal.over(found)))
-  asked = with_ferric(scaled(trial, ideal.over(found)), ferric)
+  ferric = ratio(2).times(mineral.oxygens()).times(ratio(1).minus(ideal.over(found)))
+  with_ferric(scaled(trial, ideal.over(found)), ferric)
+}
+
+fn solve(moles: [Share], mineral: Mineral) -> Solution {
+  oxygens = mineral.oxygens()
+  pooled = with_ferric(moles, ratio(0))
+  trial = with_oxygens(pooled, oxygens)
+  has_only_listed =
+    moles.all(share => mineral.cations is some(each) and each.elements().has(share.ion.element))
+  line: CationsLine? = if has_only_listed { none } else { mineral.cations }
+  asked = match line {
+    some(named) => on_named_cations(pooled, mineral, named)
+    none => on_sites(trial, mineral)
+  }
+
   atoms = match negative_iron(asked)?.ion {
     none => asked
     some(:ferric) => trial
     else => with_oxygens(with_ferric(pooled, amount_of(pooled, :ferrous)), oxygens)
   }
 
-  Solution { trial_cations: found, asked, atoms }
+  Solution { trial_cations: total(trial), line, asked, atoms }
 }
 
 fn negative_iron(asked: [Share]) -> Share? {
@@ -99,7 +124,9 @@ fn fit_of(moles: [Share], name: Str, mineral: Mineral) -> Fit {
 fn Fit.is_flagged(self) -> Bool { negative_iron(@solution.asked) is not none }
 
 fn Fit.is_undetermined(self) -> Bool {
-  not @is_flagged() and @solution.trial_cations.is_below(capacity(@mineral))
+  @solution.line is none
+    and not @is_flagged()
+    and @solution.trial_cations.is_below(capacity(@mineral))
 }
 
 fn Fit.beats(self, other: Fit) -> Bool {
@@ -190,7 +217,7 @@ fn Page.add_balance(edit self, fit: Fit, moles: Ratio) {
       "That leaves room in the optional sites, so Fe3+ can't be found, and is taken as 0."
     )
   } else {
-    @add_split(fit.solution.asked, fit.mineral.oxygens())
+    @add_split(fit.solution, fit.mineral.oxygens())
   }
 
   if negative_iron(fit.solution.asked) is some(iron) {
@@ -205,14 +232,19 @@ fn Page.add_balance(edit self, fit: Fit, moles: Ratio) {
   @lines.push("Atoms = cation moles x {@number(cations.over(moles))}")
 }
 
-fn Page.add_split(edit self, asked: [Share], oxygens: Ratio) {
+fn Page.add_split(edit self, solution: Solution, oxygens: Ratio) {
+  asked = solution.asked
   pooled = with_ferric(asked, ratio(0))
-  cations = @number(total(asked))
-  charge = @number(sum(pooled.map(share => share.amount.times(ratio(share.ion.charge)))))
+  cations = match solution.line {
+    some(line) => "{@number(counted(asked, line))} cations{line.suffix()}"
+    none => "the sites' {@number(total(asked))} cations"
+  }
+
+  charge = @number(charge_of(pooled))
   iron = @number(amount_of(pooled, :ferrous))
   needed = @number(oxygens.times(ratio(2)))
   @lines.append([
-    "Scaled to the sites' {cations} cations, the charge is {charge} and the iron is {iron}.",
+    "Scaled to {cations}, the charge is {charge} and the iron is {iron}.",
     "Fe3+ = the oxygens' charge of {needed} - {charge} = {@number(amount_of(asked, :ferric))}",
     "Fe2+ = {iron} - Fe3+ = {@number(amount_of(asked, :ferrous))}",
   ])

@@ -22,7 +22,22 @@ type ModelSites = List<ModelSite> where 1 <= it.size <= 4
 // The oxygen count follows the sites' capacity, so that all the outcomes come up often.
 type OxygenTenths = Int where 8 <= it <= 20
 
-data Case { percents: [Percent; 6], sites: ModelSites, oxygens_per_cation: OxygenTenths }
+// A `cations` line, whose count is in quarters of the sites' capacity.
+type CountQuarters = Int where 1 <= it <= 5
+data ModelScheme { quarters: CountQuarters, left_out: List<Component> }
+
+data Case {
+  percents: [Percent; 6],
+  sites: ModelSites,
+  oxygens_per_cation: OxygenTenths,
+  scheme: ModelScheme?,
+}
+
+fn Component.element(self) -> Str { @ion[..2] }
+
+fn Case.count_in(self, scheme: ModelScheme) -> F64 {
+  F64(@sites.sum(site => site.halves) * scheme.quarters) / 8.0
+}
 
 fn ModelSite.capacity(self) -> F64 { F64(@halves) / 2.0 }
 
@@ -44,6 +59,13 @@ fn Case.printed(self) -> Text {
     lines.add("{keyword} S{at} {site.capacity()}: {ions}\n")
   }
 
+  if @scheme is some(scheme) {
+    lines.add("cations {@count_in(scheme)}")
+    for at, component in scheme.left_out {
+      lines.add("{if at == 0 { " without" } else { "" }} {component.element()}")
+    }
+  }
+
   for_sample(sample, ranking.rank(sample.cations(), template.parse(lines)), 1, :exact)
 }
 
@@ -59,7 +81,13 @@ fn Case.model_formula(self) -> ModelFormula {
   on_oxygens = with_oxygens(moles, @oxygens())
   found = on_oxygens.sum()
   required = @sites.sum(site => if site.is_optional { 0.0 } else { site.capacity() })
-  ideal = found.clamp(required, @sites.sum(site => site.capacity()))
+  var ideal = found.clamp(required, @sites.sum(site => site.capacity()))
+  if @scheme is some(scheme) {
+    counted = Component.all
+      .filter(each => scheme.left_out.all(other => other.element() != each.element()))
+      .sum(each => on_oxygens[Int(each)])
+    if counted > 0.0 { ideal = found * @count_in(scheme) / counted }
+  }
 
   // This is Droop's equation.
   ferric = 2.0 * @oxygens() * (1.0 - ideal / found)
