@@ -7,10 +7,10 @@ Turns oxide analyses into atoms per formula. For each sample and each mineral te
 
 Among the working for the first sample, that prints:
 
-    Rank  Template    Misfit  Left over  Unfilled  Charge balance
-       1  garnet       0.32%     0.0128    0.0128  solved
-       2  amphibole    2.47%     0.1280    0.2678  balanced with no Fe3+
-       3  biotite      8.94%     0.1070    0.6078  FLAGGED: needs Fe3+ = -0.6010
+    Rank  Template          Misfit  Left over  Unfilled  Charge balance
+       1  garnet             0.32%     0.0128    0.0128  solved
+       2  amphibole          2.47%     0.1280    0.2678  balanced with no Fe3+
+       3  biotite            8.94%     0.1070    0.6078  FLAGGED: needs Fe3+ = -0.6010
 
 `--top N` prints the working for only the best N templates, and still ranks them all. `--exact` prints fractions in place of rounded decimals.
 
@@ -43,10 +43,19 @@ The ones in examples/ are a place to start. Their analyses are made up, and thei
 
 Sites fill from the top down, and each takes its ions from left to right. An element with no charge stands for all its ions, from the highest charge down, so `Fe` means `Fe3+ Fe2+`. Counts may have up to three decimal places.
 
+A template may also have one `cations` line, which names the cations to normalize on:
+
+    cations 13 without Ca Na K
+    cations 15
+
+The cations of all the elements that aren't listed are scaled to add up to the count, which needn't match the sites. The listed ones are scaled with them, and stay in the formula and its charge. A sample that has only listed elements is worked as if there were no such line.
+
+The example `Ca-Na amphibole` uses the 13-cation line, and gives ideal riebeckite its 2 Fe3+, where the plain `amphibole` gives it none. **This Fe3+ is an estimate, and it can run high.** The scheme doesn't suit Fe-Mg amphiboles such as cummingtonite, since it assumes that no Fe, Mg or Mn is in the B site.
+
 ## The method
 1. Each weight percent becomes moles of cations, and all the iron is pooled as Fe2+.
-2. The cations are scaled to the sites' total capacity. The charge that the oxygens still need is the Fe3+, and the rest of the iron is Fe2+ (Droop, 1987).
-3. If either would be negative, the template is **flagged** with that amount. Its formula is then scaled to the oxygens, with all the iron in the other state. If there are only too few cations for the optional sites, there's no flag, and Fe3+ is taken as 0.
+2. The cations are scaled to the sites' total capacity, or as the template's `cations` line says. The charge that the oxygens still need is the Fe3+, and the rest of the iron is Fe2+ (Droop, 1987).
+3. If either would be negative, the template is **flagged** with that amount. Its formula is then scaled to the oxygens, with all the iron in the other state. If no `cations` line applies and there are only too few cations for the optional sites, there's no flag, and Fe3+ is taken as 0.
 4. The sites are filled, and what doesn't fit is left over.
 5. The **misfit** is the atoms left over plus the room left in required sites, as a share of all the sites' capacity. The lowest ranks first.
 

@@ -50,6 +50,16 @@ mineral amphibole
   site B 2: Mg Fe2+ Mn Ca Na
   optional A 1: Na K Ca
 
+# The same sites, with Fe3+ estimated on 13 cations. That doesn't suit an Fe-Mg amphibole.
+mineral Ca-Na amphibole
+  oxygens 23
+  cations 13 without Ca Na K
+  site T1 6: Si
+  site T2 2: Si Al
+  site C 5: Al Ti Cr Fe3+ Mg Fe2+ Mn
+  site B 2: Mg Fe2+ Mn Ca Na
+  optional A 1: Na K Ca
+
 mineral biotite
   oxygens 11
   site T 4: Si Al Fe3+

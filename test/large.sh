@@ -16,7 +16,7 @@ awk 'BEGIN {
 }' > many.csv
 "$PROGRAM" many.csv -w "$examples/weights.csv" -t "$examples/templates.txt" > out
 expect_count 5000 '^   1  garnet '
-expect_count 50000 '^Formula: '
+expect_count 55000 '^Formula: '
 
 # 6,000 templates, which is about as many minerals as are known.
 awk 'BEGIN {
@@ -25,6 +25,16 @@ awk 'BEGIN {
 printf 'sample,SiO2\nquartz,100\n' > quartz.csv
 "$PROGRAM" quartz.csv -w "$examples/weights.csv" -t many.txt --top 1 > out
 expect_count 1 '^   1  m6000 .* solved$'
+expect_count 5999 'FLAGGED'
+
+# The same templates, each with a cations line that lists every other possible symbol.
+awk 'BEGIN {
+  for (i = 0; i < 676; i++) listed = listed sprintf(" %c%c", 65 + i / 26, 97 + i % 26)
+  sub(/ Si/, "", listed)
+} { print } /^site/ { print "cations 3000 without" listed }' many.txt > named.txt
+"$PROGRAM" quartz.csv -w "$examples/weights.csv" -t named.txt --top 1 > out
+expect_count 1 '^   1  m6000 .* solved$'
+expect_count 1 '^Scaled to 3000.0000 cations without Aa .* Zz, '
 expect_count 5999 'FLAGGED'
 
 # A trace in the thousandth decimal place isn't rounded away.

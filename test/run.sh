@@ -25,11 +25,19 @@ run() {
 }
 
 expect_exit 0 run "$examples/analyses.csv"
-best=$(awk '$1 == "1" { printf "%s ", $2 }' out)
-if [ "$best" != "garnet olivine spinel pyroxene feldspar amphibole biotite " ]; then
+# The black needle fits both amphiboles exactly, so they share first place.
+best=$(awk -F '  +' '$2 == "1" { printf "%s, ", $3 }' out)
+if [ "$best" != "garnet, olivine, spinel, pyroxene, feldspar, amphibole, Ca-Na amphibole, biotite, " ]
+then
   echo "the example samples were identified as: $best"
   exit 1
 fi
+
+# This is a tenth of a mole of ideal riebeckite.
+printf 'sample,SiO2,FeOT,Na2O\nriebeckite,48.0664,35.922,6.1979\n' > riebeckite.csv
+expect_exit 0 run riebeckite.csv --top 1 --exact
+expect_text out '-- Ca-Na amphibole --'
+expect_text out 'Formula: T1(Si4+ 6) T2(Si4+ 2) C(Fe3+ 2, Fe2+ 3) B(Na+ 2) A(empty) O23'
 
 expect_exit 2 run missing
 expect_text err 'no such file or folder'
