@@ -25,6 +25,7 @@ The ones in examples/ are a place to start. Their analyses are made up, and thei
     green grain,40.95,9.55,49.10
 
 - If the names are all numbers, head them `sample`, so that they aren't mistaken for weights.
+- Don't leave the names out. A first column of weights under a mistyped heading, such as `Si02`, is usually refused. But if it holds a word, such as `tr`, it passes for names, and its weights are lost.
 - Give iron as FeO and Fe2O3, or as a total: FeOT or Fe2O3T.
 - A blank, `-`, `n.d.`, `n.a.`, `b.d.`, `bdl` or any limit such as `<0.01` counts as none.
 - Formulas are water-free. Columns headed H2O, H2O+, H2O-, F, Cl, LOI, Total or Sum are shown and not used.

@@ -128,6 +128,10 @@ test "names that count from 1, or aren't all numbers, may have any heading" {
   expect moles_in("Muestra,SiO2\n,60") == ["on line 2: SiO2=1"]
 }
 
+test "a mistyped first column that holds a word passes for names" {
+  expect moles_in("Ti02,SiO2\n0.4,60\ntr,30") == ["0.4: SiO2=1", "tr: SiO2=1/2"]
+}
+
 test "the lines inside a quoted cell don't decide the separator" {
   expect read("sample,SiO2,F\na,60,\"\t\n\t\n\ta\"")[0].unused == ["F a"]
   name = "grain 4\ncore; dark\nrim; pale\nvein; white"
