@@ -67,6 +67,7 @@ A small flag is usually analytical error. A low misfit only says that the atoms 
 - The cations are in the exact proportions of the sample's weights over their molar masses, times the cations in each oxide.
 - Every formula's charge equals its oxygens', and its elements keep those proportions. All its iron is Fe2+ or Fe3+, and no amount can be negative.
 - A template is flagged exactly when charge balance would need negative iron, and the mismatch is exactly that amount. Its formula then has none of that kind of iron.
+- A `cations` line applies exactly when the sample has an element that it doesn't list. Its template is then flagged exactly when that scale needs negative iron. Otherwise it's solved, and the counted cations add up to exactly the line's count.
 - The trial cations, charge and iron that lead to the split are exact.
 - Every atom of every ion in a formula is in one of its template's sites or among the left-overs.
 - No site holds more than its capacity, or an ion that it doesn't list.
@@ -80,12 +81,13 @@ These steps are proved alone, and their use by the readers and the report is onl
 - A decimal that's accepted as a weight is read exactly, and a molar mass is the exact sum of its atomic weights.
 - Rounding to a given number of places goes to the nearest, with halves going up.
 - The place at which a small amount first stops rounding to zero is found exactly.
+- A total calls for a warning exactly when it's below 80 or above 105.
 - A template's rank is one more than the number that beat it.
 - The list of ions to print has each ion that's present, once.
 
 **The proofs stop** at the samples and templates that the readers return, and at the ranking that the report is given. So these are **only tested**:
 - Reading the three files and the options, refusing mistakes, and the exit codes.
-- All of the printed text, including that every sample, site, left-over atom and flag appears in it. That takes in the figures that only the report works out, such as oxygen moles and totals, and the lowest terms of `--exact`.
+- All of the printed text, including that every sample, site, left-over atom, flag and warning appears in it. That takes in the figures that only the report works out, such as oxygen moles and totals, and the lowest terms of `--exact`.
 
 On generated files with several samples and templates, every line that the command prints is compared with a separate exact model, rounded and with `--exact`. A floating-point model also checks the atoms, sites, mismatches and misfits. Both follow the method above, so they don't show that it suits a given mineral.
 

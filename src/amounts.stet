@@ -17,6 +17,10 @@ pub spec fn parts_of(amounts: [Amount], ion: Ion) -> Int {
   amounts.sum(amount => if amount.ion == ion { amount.parts.value() } else { 0 })
 }
 
+pub spec fn parts_without(elements: [Text], amounts: [Amount]) -> Int {
+  amounts.sum(amount => if elements.has(amount.ion.element) { 0 } else { amount.parts.value() })
+}
+
 pub spec fn all_charge(amounts: [Amount]) -> Int {
   amounts.sum(amount => amount.ion.charge * amount.parts.value())
 }
@@ -52,12 +56,20 @@ pub fn scaled(amounts: [Amount], factor: Nat) -> List<Amount> {
     parts_of(result, ion) == parts_of(amounts, ion) * factor.value()
   }
 
+  claim every elements: List<Text> {
+    parts_without(elements, result) == parts_without(elements, amounts) * factor.value()
+  }
+
   var products = List<Amount>()
   for done, amount in amounts {
     invariant all_parts(products) == all_parts(amounts[..done]) * factor.value()
     invariant all_charge(products) == all_charge(amounts[..done]) * factor.value()
     invariant every ion: Ion {
       parts_of(products, ion) == parts_of(amounts[..done], ion) * factor.value()
+    }
+
+    invariant every elements: List<Text> {
+      parts_without(elements, products) == parts_without(elements, amounts[..done]) * factor.value()
     }
 
     products.push(Amount { ion: amount.ion, parts: amount.parts.mul(factor) })

@@ -4,7 +4,7 @@
 // counted as Fe2+. Whatever charge the oxygens still need is then made up by turning that much iron
 // into Fe3+.
 import big { Nat }
-import ./amounts { Amount, all_charge, all_parts, parts_of }
+import ./amounts { Amount, all_charge, all_parts, parts_of, parts_without }
 import ./chemistry { Ion, ferric, ferrous }
 import ./fraction { Fraction, Positive, minus, natural }
 import ./template { Scheme, Site, Template }
@@ -60,10 +60,6 @@ pub spec fn iron_parts(cations: [Amount]) -> Int {
 // The cations' charge, if all the iron has this one.
 spec fn charge_with_iron_as(iron_charge: Int, cations: [Amount]) -> Int {
   all_charge(cations.filter(cation => not cation.ion.is_iron())) + iron_charge * iron_parts(cations)
-}
-
-spec fn parts_without(elements: [Text], cations: [Amount]) -> Int {
-  cations.sum(cation => if elements.has(cation.ion.element) { 0 } else { cation.parts.value() })
 }
 
 // A `cations` line applies unless the sample has only the elements that it lists.
@@ -174,6 +170,30 @@ spec fn Working.is_right_for(self, cations: [Amount], template: Template) -> Boo
     and @iron.equals(iron_parts(cations) * target, 1000 * count)
 }
 
+// What a `cations` line promises, without the targets that it shares with the sites. Where it
+// applies, the flag is raised exactly if that scale needs negative iron, and otherwise the counted
+// cations add up to its count.
+pub proof fn keeps_to_scheme(
+  balance: Balance,
+  cations: [Amount],
+  template: Template,
+  scheme: Scheme,
+) {
+  require balance.solves(cations, template)
+  require template.scheme == scheme and parts_without(scheme.without, cations) > 0
+
+  spec count = scheme.count.units
+  spec ferric_parts = 2 * template.oxygens.units * parts_without(scheme.without, cations)
+    - charge_with_iron_as(2, cations) * count
+  spec ferrous_parts = iron_parts(cations) * count - ferric_parts
+  claim balance.outcome.is_flagged() == (ferric_parts < 0 or ferrous_parts < 0)
+  claim if not balance.outcome.is_flagged() {
+    balance.outcome is :solved
+      and parts_without(scheme.without, balance.formula.amounts)
+        == count * balance.formula.scale.value()
+  }
+}
+
 // The parts of a sample that are counted, and the range of thousandths that they may be scaled to.
 data Basis { scheme: Scheme?, counted: Positive, lowest: Nat, highest: Nat }
 
@@ -277,6 +297,10 @@ fn normalize(cations: [Amount], charge: Nat, factor: Nat, scale: Positive) -> Fo
     }
   }
 
+  claim every elements: List<Text> {
+    parts_without(elements, result.amounts) == parts_without(elements, cations) * factor.value()
+  }
+
   ferric_parts = minus(charge.mul(scale), charge_as_ferrous(cations).mul(factor))
   ferrous_parts = minus(total_iron(cations).mul(factor), ferric_parts)
 
@@ -284,6 +308,11 @@ fn normalize(cations: [Amount], charge: Nat, factor: Nat, scale: Positive) -> Fo
   prove all_parts(cations) == all_parts(others) + iron_parts(cations)
   prove every ion: Ion {
     if not ion.is_iron() { parts_of(others, ion) == parts_of(cations, ion) }
+  }
+
+  prove every elements: List<Text> {
+    parts_without(elements, cations)
+      == parts_without(elements, others) + if elements.has("Fe") { 0 } else { iron_parts(cations) }
   }
 
   var normalized = amounts.scaled(others, factor)
