@@ -77,9 +77,13 @@ pub fn rank(cations: [Amount], templates: [Template]) -> List<Fit> {
   for done, template in templates {
     invariant is_permutation(fits.map(each => each.template), templates[..done])
     invariant every each in fits { templates[..done].has(each.template) }
+
+    // Ties stay in order because a new fit goes after its equals,
     invariant keeps_order_of_ties(fits, templates)
 
     fit = try_template(cations, template)
+
+    // and all of those were listed before it.
     prove every each in fits { is_listed_before(each.template, template, templates) }
     fits.insert(position_for(fit, fits), fit)
   }
@@ -96,6 +100,7 @@ fn position_for(fit: Fit, fits: [Fit]) -> Int {
 
   var low = 0, high = fits.size
   while low < high {
+    // The position is always between `low` and `high`.
     invariant every at in 0..low { not fit.beats(fits[at]) }
     invariant every at in high..fits.size { fit.beats(fits[at]) }
 
