@@ -1,7 +1,8 @@
 # Notes
 
 ## Open questions about the spec
-None.
+1. "With no iron, Fe needs no atomic weight": does that cover a file with an iron column that's empty? For now it doesn't. Every oxide column needs its cation's weight, with or without `--table`.
+2. May a ratio's name hold a slash, as in `ratio Fe3+/Fe: Fe3+ / Fe`? For now it may. The name is any one word before the colon, and only the slashes after the colon are counted.
 
 ## Rules that must always hold
 1. Every calculated atom is either assigned to a site or listed as left over.
@@ -12,6 +13,9 @@ None.
 6. Nothing is rounded until it's printed.
 7. Every template is ranked, and none comes after one that fits worse.
 8. When a `cations` line applies, its template is flagged exactly when that scale needs negative iron, even if it has optional sites. Otherwise the counted cations add up to exactly its count. The line applies unless the sample has only the elements that it lists.
+9. A row's FeO and Fe2O3 together hold exactly the sample's iron, in exactly its formula's proportion of Fe2+ to Fe3+.
+10. Each sample has one row in the table, which agrees with its report and hides no flag, warning, tie or left-over atom.
+11. Ratios and `--mineral` change no formula or ranking.
 
 ## Other rules
 - The misfit is the atoms left over plus the room left in required sites, as a share of all the sites' capacity. A flag only breaks ties.
@@ -28,3 +32,8 @@ None.
 - One mistake in any file stops the run before anything is printed. That includes two lines with only a CR between them, an unknown or repeated column, a negative number or one with an exponent, a sample with no oxides, and a sample that gives total iron beside other iron.
 - A first column is refused if its heading is an oxide. So is one that holds only numbers, unless they count 1, 2, 3 and so on, or its heading is blank or has one of these words: sample, name, label, id, number, no, nr, analysis, point, pt, spot, grain. A mistyped first column that holds a word, such as `tr`, passes for names.
 - A template may list elements that have no atomic weight or aren't in the analyses.
+- The table's ratio columns are in the order that their names first appear among the templates that its rows use. A template that no row uses has no say in that order.
+- Ratio names differ by case, so `Fo` and `fo` get a column each. One named `misfit` gets a second column headed `misfit %`.
+- A ratio's slash needs no spaces around it.
+- The table's lines end in LF. A control character in a name, even a line break, is printed as U+FFFD, as in the report.
+- An unknown `--mineral` is only refused once the three files have been accepted, so a mistake in a file is reported first.
