@@ -4,6 +4,7 @@
 //       oxygens 4
 //       site T 1: Si Al
 //       site M 2: Mg Fe2+ Mn
+//       ratio Fo: Mg / Mg Fe2+
 import ./chemistry { Charge, Ion }
 import ./fraction { Fraction }
 import ./input { Mistake }
@@ -12,8 +13,13 @@ import ./input { Mistake }
 pub type Atoms = Decimal(3)
 pub type Count = Atoms where it > 0
 
-pub data Template { name: Text, oxygens: Count, sites: List<Site>, scheme: Scheme? }
-  where sites.size > 0
+pub data Template {
+  name: Text,
+  oxygens: Count,
+  sites: List<Site>,
+  scheme: Scheme?,
+  ratios: List<Ratio>,
+} where sites.size > 0
 
 // A line such as "cations 13 without Ca Na K", which names the cations to normalize on: those of
 // all other elements are scaled to add up to the count.
@@ -22,6 +28,9 @@ pub data Scheme { count: Count, without: List<Text> }
 // A site takes its occupants in the order that they're listed. An optional one may be partly or
 // wholly empty in a real crystal, as an amphibole's A site may.
 pub data Site { name: Text, capacity: Count, occupants: List<Occupant>, is_optional: Bool = false }
+
+// A line such as "ratio Fo: Mg / Mg Fe2+", with the ions on each side of its slash.
+pub data Ratio { name: Text, left: List<Occupant>, right: List<Occupant> }
 
 // With no charge, it stands for all of the element's ions.
 pub data Occupant { element: Text, charge: Charge? }
@@ -84,7 +93,7 @@ fn parse_template(title: Line, body: [Line]) -> Template {
   name = title.rest
   if name.is_empty() { fail title.mistake("the mineral needs a name") }
 
-  var oxygens: Count? = none, scheme: Scheme? = none, sites = List<Site>()
+  var oxygens: Count? = none, scheme: Scheme? = none, sites = List<Site>(), ratios = List<Ratio>()
   for line in body {
     match line.keyword {
       "oxygens" => {
@@ -103,8 +112,16 @@ fn parse_template(title: Line, body: [Line]) -> Template {
 
         sites.push(site)
       }
+      "ratio" => {
+        ratio = parse_ratio(line)
+        if ratios.any(other => other.name == ratio.name) {
+          fail line.mistake("{name} already has a ratio {ratio.name}")
+        }
+
+        ratios.push(ratio)
+      }
       else => fail line.mistake(
-        "expected \"mineral\", \"oxygens\", \"cations\", \"site\" or \"optional\""
+        "expected \"mineral\", \"oxygens\", \"cations\", \"site\", \"optional\" or \"ratio\""
       )
     }
   }
@@ -115,6 +132,7 @@ fn parse_template(title: Line, body: [Line]) -> Template {
     oxygens: oxygens else fail title.mistake("{name} has no oxygen count"),
     sites,
     scheme,
+    ratios,
   }
 }
 
@@ -143,16 +161,31 @@ fn parse_site(line: Line) -> Site {
   [name, capacity] = head.words().list() else fail line.mistake(site_usage)
   if ions.is_blank() { fail line.mistake(site_usage) }
 
-  occupants = ions.words().map(word => {
-    parse_occupant(word) else fail line.mistake("\"{word}\" isn't an ion, such as Mg or Fe3+")
-  })
-
+  occupants = parse_ions(ions, line)
   Site {
     name,
     capacity: parse_count(capacity, line),
     occupants,
     is_optional: line.keyword == "optional",
   }
+}
+
+const ratio_usage =
+  "expected a one-word name and two lists of ions, as in \"ratio Fo: Mg / Mg Fe2+\""
+
+fn parse_ratio(line: Line) -> Ratio {
+  (head, some(sides)) = line.rest.cut(':') else fail line.mistake(ratio_usage)
+  [name] = head.words().list() else fail line.mistake(ratio_usage)
+  [left, right] = sides.split('/').list() else fail line.mistake(ratio_usage)
+  if left.is_blank() or right.is_blank() { fail line.mistake(ratio_usage) }
+
+  Ratio { name, left: parse_ions(left, line), right: parse_ions(right, line) }
+}
+
+fn parse_ions(text: Str, line: Line) -> List<Occupant> {
+  text.words().map(word => {
+    parse_occupant(word) else fail line.mistake("\"{word}\" isn't an ion, such as Mg or Fe3+")
+  })
 }
 
 fn parse_count(text: Str, line: Line) -> Count {

@@ -42,7 +42,7 @@ test "an incomplete or repeated template is refused" {
   expect mistake_in("{quartz}oxygens 4") == "4: quartz already has an oxygen count"
   expect mistake_in("{quartz}site T 1: Al") == "4: quartz already has a site T"
   expect mistake_in("{quartz}sight M 1: Al")
-    == "4: expected \"mineral\", \"oxygens\", \"cations\", \"site\" or \"optional\""
+    == "4: expected \"mineral\", \"oxygens\", \"cations\", \"site\", \"optional\" or \"ratio\""
 }
 
 test "a site needs a name, a capacity and ions" {
@@ -92,9 +92,51 @@ test "a cations line lists only plain elements" {
     == "4: \"{word}\" isn't a plain element, such as Ca or Fe"
 }
 
+test "a ratio line may come anywhere in its template, and belongs to it alone" {
+  var lines: List<Text> = ["mineral a", "oxygens 2", "site T 1: Si"]
+  lines.insert(each(1..=3), each("ratio Fo: Mg / Mg Fe2+", "\tratio Fo :Mg/Mg\tFe2+ # or Mg/Fe"))
+  magnesium = Occupant { element: "Mg", charge: none }
+  ferrous = Occupant { element: "Fe", charge: 2 }
+  templates = parse("{lines.join("\n")}\n{quartz}")
+  expect templates[0].ratios
+    == [Ratio { name: "Fo", left: [magnesium], right: [magnesium, ferrous] }]
+  expect templates[1].ratios.is_empty()
+  expect mistake_in("ratio Fo: Mg / Mg\n{quartz}") == "1: expected \"mineral\" and a name first"
+}
+
+test "a ratio's name is any one word" {
+  name = each("XMg", "Fe3+/Fe", "T", "100%", "été")
+  expect parse("{quartz}ratio {name}: Si / Al")[0].ratios[0].name == name
+}
+
+test "a ratio's name may be repeated only in another template" {
+  first = "{quartz}ratio Q: Si / Al\n"
+  expect mistake_in("{first}ratio Q: Al / Si") == "5: quartz already has a ratio Q"
+  expect mistake_in("{first}ratio q: Al / Si") == "none"
+  expect mistake_in(first + first.replace("quartz", "coesite")) == "none"
+}
+
+test "a ratio needs a name, a colon, one slash and ions on both sides" {
+  rest = each(
+    "",
+    ": Mg / Fe",
+    "Mg number: Mg / Fe",
+    "Fo Mg / Fe",
+    "Mg#: Mg / Fe",
+    "Fo: Mg Fe",
+    "Mg/Fe: Mg Fe",
+    "Fo: Mg / Fe / Mn",
+    "Fo: Mg // Fe",
+    "Fo: / Fe",
+    "Fo: Mg /",
+  )
+  expect mistake_in("{quartz}ratio {rest}") == "4: {ratio_usage}"
+}
+
 test "a misspelled ion is refused" {
   ion = each("mg", "Fe3", "Fe0+", "Fe9+", "Mg,", "OH")
-  expect mistake_in("{quartz}site M 1: {ion}") == "4: \"{ion}\" isn't an ion, such as Mg or Fe3+"
+  line = each("site M 1: {ion}", "ratio R: Si {ion} / Si", "ratio R: Si / Si {ion}")
+  expect mistake_in(quartz + line) == "4: \"{ion}\" isn't an ion, such as Mg or Fe3+"
 }
 
 test "a comment that ends in a lone CR doesn't swallow the next site" {
