@@ -56,6 +56,9 @@ pub fn Listed.word(self) -> Text {
 }
 
 type Listing = List<Listed> where 1 <= it.size <= 6
+
+fn words_of(listing: [Listed]) -> Text { listing.map(listed => listed.word()).join(" ") }
+
 pub data Site { halves: Few, listed: Listing, is_optional: Bool }
 type Sites = List<Site> where 1 <= it.size <= 4
 
@@ -75,9 +78,30 @@ pub fn CationsLine.suffix(self) -> Text {
   if @left_out.is_empty() { "" } else { " without {@elements().join(" ")}" }
 }
 
+// A `ratio` line. There are few names, so that templates often share one.
+pub type RatioName = first | second | third | fourth
+pub data RatioLine { name: RatioName, left: Listing, right: Listing }
+type RatioLines = List<RatioLine> where it.size <= 3
+
 // The oxygen count follows the sites' capacity, so that all the outcomes come up often.
 type OxygenQuarters = Int where 3 <= it <= 8
-pub data Mineral { sites: Sites, oxygens_per_cation: OxygenQuarters, cations: CationsLine? }
+
+pub data Mineral {
+  sites: Sites,
+  oxygens_per_cation: OxygenQuarters,
+  cations: CationsLine?,
+  drawn_ratios: RatioLines,
+}
+
+// A name that's repeated in a template is refused, so only its first line is kept.
+pub fn Mineral.ratios(self) -> List<RatioLine> {
+  var lines = List<RatioLine>()
+  for line in @drawn_ratios {
+    if lines.all(earlier => earlier.name != line.name) { lines.push(line) }
+  }
+
+  lines
+}
 
 pub fn Mineral.count_in(self, line: CationsLine) -> Ratio {
   ratio(@sites.sum(site => site.halves) * line.quarters, 8)
@@ -126,8 +150,11 @@ pub fn Case.templates_file(self) -> Text {
 
     for at, site in mineral.sites {
       keyword = if site.is_optional { "optional" } else { "site" }
-      words = site.listed.map(listed => listed.word()).join(" ")
-      text.add("{keyword} S{at} {site.capacity().rounded(1)}: {words}\n")
+      text.add("{keyword} S{at} {site.capacity().rounded(1)}: {words_of(site.listed)}\n")
+    }
+
+    for line in mineral.ratios() {
+      text.add("ratio {line.name.name}: {words_of(line.left)} / {words_of(line.right)}\n")
     }
   }
 

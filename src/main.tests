@@ -471,6 +471,14 @@ test "left-over atoms are listed, whether or not the template is flagged" with s
   })
 }
 
+test "a template's working ends with its ratios, in their lines' order" with scenarios {
+  with_analyses("", () => {
+    lines = "ratio Z: Mg / Si; oxygens 4; site T 1: Si; ratio A: Si / Ca; site M 2: Ca"
+    expect formula_lines("sample,SiO2,MgO\na,30,40", "{lines}; ratio Q: Si / Mg Si")
+      == ["T(Si4+ 1) M(empty) O4", "Left over: Mg2+ 2", "Ratios: Z 200%, A -, Q 100/3%"]
+  })
+}
+
 test "a wide table's ions are all printed, whatever their charges" with scenarios {
   with_analyses("", () => {
     elements = "Os Re S P Nb Si Ti Zr Al Cr B Mg Mn Ca Ba Na K Li"
@@ -576,9 +584,19 @@ test "a mistake in a cations line names its file and line" with scenarios {
   })
 }
 
+test "a mistake in a ratio line names its file and line" with scenarios {
+  with_analyses("sample,SiO2\na,100\n", () => {
+    write_file("templates", "{templates}\nratio Fo: Mg / Mg Fe2+\nratio Fo: Mg / Mg Fe")
+    expect run_command(command) == refusal(1, "templates:10: olivine already has a ratio Fo")
+  })
+}
+
 test "a template's names can't send codes to the terminal" with scenarios {
   with_analyses("sample,SiO2\na,100\n", () => {
-    write_file("templates", "mineral m\u{1b}[2J\noxygens 2\nsite T\u{1b}[2J 1: Si")
+    write_file(
+      "templates",
+      "mineral m\u{1b}[2J\noxygens 2\nsite T\u{1b}[2J 1: Si\nratio R\u{1b}[2J: Si / Si",
+    )
     output = run_command(command).stdout
     expect output.contains("(Si4+ 1.0000) O2") and not output.contains("\u{1b}")
   })
@@ -625,5 +643,14 @@ test "the columns' order changes no ranking or formula" (case: Case, column_orde
     with scenarios {
   with_analyses("", () => {
     expect conclusions(case) == conclusions(Case { ..case, column_order })
+  })
+}
+
+test "ratio lines add a line to their template's working, and change nothing else" (case: Case)
+    with scenarios {
+  with_analyses("", () => {
+    minerals = case.minerals.map(mineral => cases.Mineral { ..mineral, drawn_ratios: [] })
+    expect printed_lines(case).filter(line => not line.starts_with("Ratios: "))
+      == printed_lines(Case { ..case, minerals })
   })
 }

@@ -1,6 +1,6 @@
 // Works out a whole report by the textbook recipe in README.md, slowly and exactly. It shares no
 // code with the program, and doesn't line up its tables.
-import ./cases { Analysis, Case, CationsLine, Component, Mineral }
+import ./cases { Analysis, Case, CationsLine, Component, Listed, Mineral, RatioLine }
 import ./ratio { Ratio, ratio, sum }
 
 data Share { ion: Component, amount: Ratio }
@@ -134,6 +134,16 @@ fn Fit.beats(self, other: Fit) -> Bool {
   other.is_flagged() and not @is_flagged()
 }
 
+fn Fit.atoms_listed(self, side: [Listed]) -> Ratio {
+  words = side.map(listed => listed.word())
+  total(@solution.atoms.filter(share => words.has(share.ion.element) or words.has(share.ion.ion())))
+}
+
+fn Fit.percent_for(self, line: RatioLine) -> Ratio? {
+  right = @atoms_listed(line.right)
+  if right.sign() == 0 { none } else { ratio(100).times(@atoms_listed(line.left)).over(right) }
+}
+
 // Collects the report's lines, leaving out the blank ones.
 type Page { is_exact: Bool, lines: List<Text> = [] }
 
@@ -152,6 +162,7 @@ pub fn report(case: Case) -> List<Text> {
       page.add_balance(fit, total(moles))
       page.add_sites(fit)
       page.add_formula(fit)
+      page.add_ratios(fit)
     }
   }
 
@@ -284,6 +295,15 @@ fn Page.add_formula(edit self, fit: Fit) {
   sites = List.filled_by(fit.held.size, at => "S{at}({@listed(fit.held[at]) else "empty"})")
   @lines.push("Formula: {sites.join(" ")} O{fit.mineral.oxygens_text()}")
   if @listed(fit.left_over) is some(ions) { @lines.push("Left over: {ions}") }
+}
+
+fn Page.add_ratios(edit self, fit: Fit) {
+  values = fit.mineral.ratios().map(line => match fit.percent_for(line) {
+    some(percent) => "{line.name.name} {@number(percent, 2)}%"
+    none => "{line.name.name} -"
+  })
+
+  if not values.is_empty() { @lines.push("Ratios: {values.join(", ")}") }
 }
 
 fn Page.listed(self, shares: [Share]) -> Text? {

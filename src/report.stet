@@ -5,6 +5,7 @@ import ./amounts { Amount }
 import ./analysis { Sample }
 import ./balance { Formula, Outcome, Working }
 import ./chemistry { Ion }
+import ./end_members
 import ./fraction { Fraction }
 import ./ranking { Fit }
 import ./template { Count }
@@ -35,7 +36,7 @@ pub fn for_sample(sample: Sample, fits: [Fit], worked: Size, style: Style) -> Te
     sections.push("-- {printable(fit.template.name)} --\n")
     sections.push(balance_steps(fit, moles, style))
     sections.push(site_table(fit, style))
-    sections.push(formula_line(fit, style))
+    sections.push(formula_line(fit, style) + ratios_line(fit, style))
   }
 
   sections.join("\n")
@@ -232,6 +233,17 @@ fn formula_line(fit: Fit, style: Style) -> Text {
   }
 
   text
+}
+
+fn ratios_line(fit: Fit, style: Style) -> Text {
+  if fit.template.ratios.is_empty() { return "" }
+
+  values = fit.template.ratios.map(ratio => {
+    value = end_members.share(ratio, fit.balance.formula).map(share => style.percent(share))
+    "{printable(ratio.name)} {value else "-"}"
+  })
+
+  "Ratios: {values.join(", ")}\n"
 }
 
 fn ion_list(formula: Formula, held: [Amount], style: Style) -> Text {

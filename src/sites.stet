@@ -10,7 +10,7 @@ import ./template { Occupant, Site }
 pub data FilledSite { held: List<Amount>, empty: Nat }
 pub data Filling { sites: List<FilledSite>, left_over: List<Amount> }
 
-spec fn lists(occupants: [Occupant], ion: Ion) -> Bool {
+pub spec fn lists(occupants: [Occupant], ion: Ion) -> Bool {
   any occupant in occupants { stands_for(occupant, ion) }
 }
 
