@@ -117,12 +117,15 @@ type Analyses = List<Analysis> where 1 <= it.size <= 3
 type Minerals = List<Mineral> where 1 <= it.size <= 6
 type Top = Int where 0 <= it <= 7
 
+// A mineral's number wraps around, so that there's always one with that name.
+pub type Choice = top(Top) | mineral(u8)
+
 // The samples are named s0, s1 and so on, the minerals m0, and each mineral's sites S0.
 pub data Case {
   column_order: [u8; 9],
   analyses: Analyses,
   minerals: Minerals,
-  top: Top?,
+  choice: Choice?,
   is_exact: Bool,
 }
 
@@ -161,7 +164,18 @@ pub fn Case.templates_file(self) -> Text {
   text
 }
 
+pub fn Case.top(self) -> Top? {
+  if @choice is some(:top(count)) { count } else { none }
+}
+
+pub fn Case.mineral(self) -> Text? {
+  if @choice is some(:mineral(number)) { "m{Int(number) % @minerals.size}" } else { none }
+}
+
 pub fn Case.options(self) -> Text {
-  top = if @top is some(count) { " --top {count}" } else { "" }
-  if @is_exact { "{top} --exact" } else { top }
+  var text = ""
+  if @top() is some(count) { text.add(" --top {count}") }
+  if @mineral() is some(name) { text.add(" --mineral {name}") }
+  if @is_exact { text.add(" --exact") }
+  text
 }

@@ -20,18 +20,25 @@ data Options {
   weights: cli.File,    // a CSV file of elements and their atomic weights
   templates: cli.File,  // a text file of minerals, with their oxygen counts and sites
   top: Size?,           // print the working for only this many of the best templates
+  mineral: Text?,       // use the template with exactly this name, whatever its fit
   exact: Bool,          // print fractions in place of rounded decimals
-}
+} where top is none or mineral is none, "--top can't be used with --mineral"
 
 Options is cli.Cli {
   analyses as "ANALYSES",
   weights as "-w --weights FILE",
   templates as "-t --templates FILE",
-  top as "--top N"
+  top as "--top N",
+  mineral as "--mineral NAME"
+}
+
+fn Options.worked(self) -> report.Worked {
+  if @mineral is some(name) { return :named(name) }
+  if @top is some(count) { :best(count) } else { :all }
 }
 
 // The ways that a run can fail. Each one holds the message for the user.
-type Failure = bad_input(Text) | read_failed(Text) | write_failed(Text)
+type Failure = bad_input(Text) | bad_option(Text) | read_failed(Text) | write_failed(Text)
 
 fn load<T: Owned>(file: cli.File, parse: fn(Str) -> T fails Mistake) -> T {
   text = io.read_text(file.path()) catch e { fail Failure.read_failed("{e.unquoted()}") }
@@ -51,13 +58,17 @@ fn run(options: Options) {
   atomic_weights = load(options.weights, text => weights.parse(text))
   samples = load(options.analyses, text => analysis.parse(text, atomic_weights))
   templates = load(options.templates, text => template.parse(text))
+  if options.mineral is some(name) and not templates.any(each => each.name == name) {
+    fail Failure.bad_option("{options.templates.text()} has no mineral named \"{name}\"")
+  }
+
   style: report.Style = if options.exact { :exact } else { :rounded }
 
   io.with_stdout(
     print => for index, sample in samples {
       if index > 0 { print("\n") }
       fits = ranking.rank(sample.cations(), templates)
-      print(report.for_sample(sample, fits, options.top else fits.size, style))
+      print(report.for_sample(sample, fits, options.worked(), style))
     }
   ) catch e {
     fail Failure.write_failed("the output is incomplete: {e.text()}")
@@ -73,7 +84,7 @@ fn main() -> u8 {
   run(options) catch failure {
     return match failure {
       :bad_input(message) => report_error(1, message)
-      :read_failed(message) => report_error(2, message)
+      :bad_option(message) | :read_failed(message) => report_error(2, message)
       :write_failed(message) => report_error(3, message)
     }
   }

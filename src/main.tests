@@ -542,6 +542,79 @@ test "--top shortens the working, and never the ranking or its flags" with scena
   })
 }
 
+test "--mineral shows only that template's working, under the whole ranking" with scenarios {
+  with_analyses("", () => {
+    minerals = """
+      mineral olivine
+      oxygens 4
+      ratio Fo: Mg / Mg Fe2+
+      site T 1: Si
+      site M 2: Mg Fe2+ Fe3+
+      mineral pyroxene
+      oxygens 6
+      site T 2: Si Al
+      site M1 1: Al Fe3+ Mg Fe2+
+      site M2 1: Mg Fe2+ Ca Na
+      ratio Wo: Ca / Ca Mg Fe
+      ratio Jd: Al / Na
+      ratio M: Mg Fe / Si
+      """
+    analyses = "sample,SiO2,FeOT,MgO\ngreen,42,10.08,50.4\n"
+    expect report_on(analyses, minerals, "--mineral pyroxene") == """
+      == Sample green ==
+
+      Oxide  Weight %  Molar mass  Cation moles  Oxygen moles
+      SiO2     42.000      60.000       0.70000       1.40000
+      FeOT     10.080      72.000       0.14000       0.14000
+      MgO      50.400      40.000       1.26000       1.26000
+      Total   102.480                   2.10000       2.80000
+
+      Rank  Template  Misfit  Left over  Unfilled  Charge balance
+         1  olivine    0.00%     0.0000    0.0000  solved
+         2  pyroxene  36.59%     0.9268    0.5366  FLAGGED: needs Fe2+ = -1.0667
+
+      -- pyroxene --
+
+      With all iron as Fe2+, 6 oxygens balance 4.5000 cations.
+      Scaled to the sites' 4.0000 cations, the charge is 10.6667 and the iron is 0.2667.
+      Fe3+ = the oxygens' charge of 12.0000 - 10.6667 = 1.3333
+      Fe2+ = 0.2667 - Fe3+ = -1.0667
+      FLAGGED: iron can't be negative. Even with no Fe2+, the charge is 1.0667 too low.
+      The formula is scaled to the oxygens instead, and has 4.3902 cations.
+      Atoms = cation moles x 2.0906
+
+      Ion        Atoms       T      M1      M2  Left over
+      Si4+      1.4634  1.4634       -       -          -
+      Fe3+      0.2927       -  0.2927       -          -
+      Mg2+      2.6341       -  0.7073  1.0000     0.9268
+      Total     4.3902  1.4634  1.0000  1.0000     0.9268
+      Empty             0.5366       -       -
+      Capacity          2.0000  1.0000  1.0000
+
+      Formula: T(Si4+ 1.4634) M1(Fe3+ 0.2927, Mg2+ 0.7073) M2(Mg2+ 1.0000) O6
+      Left over: Mg2+ 0.9268
+      Ratios: Wo 0.00%, Jd -, M 200.00%
+
+      """
+  })
+}
+
+test "a mineral that no template has exactly is refused by name" with scenarios {
+  with_analyses("sample,SiO2\na,100\n", () => {
+    name = each("Olivine", "oliv", "olivines", "")
+    expect run_command("{command} --mineral={name}")
+      == refusal(2, "templates has no mineral named \"{name}\"")
+  })
+}
+
+test "--top is refused beside --mineral" with scenarios {
+  with_analyses("sample,SiO2\na,100\n", () => {
+    outcome = run_command("{command} --top {each(0, 1)} --mineral olivine")
+    expect outcome.exit_code == 2 and outcome.stdout == ""
+    expect outcome.stderr.contains("--top can't be used with --mineral")
+  })
+}
+
 test "a sample's name can't send codes to the terminal" with scenarios {
   with_analyses("sample,SiO2,LOI\n\"a\u{1b}[2J\nb\",100,\u{1b}\n", () => {
     output = run_command(command).stdout

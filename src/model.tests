@@ -158,7 +158,8 @@ pub fn report(case: Case) -> List<Text> {
     moles = page.add_moles(analysis, case.columns())
     fits = List.filled_by(case.minerals.size, each => fit_of(moles, "m{each}", case.minerals[each]))
     ranked = page.add_ranking(fits)
-    for fit in ranked.first_items(case.top else fits.size) {
+    for fit in ranked.first_items(case.top() else fits.size) {
+      if case.mineral() is some(name) and name != fit.name { continue }
       page.add_balance(fit, total(moles))
       page.add_sites(fit)
       page.add_formula(fit)

@@ -22,8 +22,19 @@ fn Style.number(self, value: Fraction, places: Size = 4) -> Text {
 
 fn Style.percent(self, share: Fraction) -> Text { "{@number(share.times(100), 2)}%" }
 
-// The fits have to be ranked already. All are listed, and the first `worked` get their working.
-pub fn for_sample(sample: Sample, fits: [Fit], worked: Size, style: Style) -> Text {
+// Which templates get their working printed.
+pub type Worked = all | best(Size) | named(Text)
+
+fn Worked.includes(self, position: Int, fit: Fit) -> Bool {
+  match self {
+    :all => true
+    :best(count) => position < count
+    :named(name) => fit.template.name == name
+  }
+}
+
+// The fits have to be ranked already. All are listed, whichever of them are worked.
+pub fn for_sample(sample: Sample, fits: [Fit], worked: Worked, style: Style) -> Text {
   proved require ranking.is_best_first(fits)
 
   var sections: List<Text> = [
@@ -32,7 +43,8 @@ pub fn for_sample(sample: Sample, fits: [Fit], worked: Size, style: Style) -> Te
     ranking_table(fits, style),
   ]
   moles = fraction.total(sample.readings.map(reading => reading.cation_moles()))
-  for fit in fits.first_items(worked) {
+  for position, fit in fits {
+    if not worked.includes(position, fit) { continue }
     sections.push("-- {printable(fit.template.name)} --\n")
     sections.push(balance_steps(fit, moles, style))
     sections.push(site_table(fit, style))

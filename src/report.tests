@@ -66,7 +66,7 @@ fn Case.printed(self) -> Text {
     }
   }
 
-  for_sample(sample, ranking.rank(sample.cations(), template.parse(lines)), 1, :exact)
+  for_sample(sample, ranking.rank(sample.cations(), template.parse(lines)), :all, :exact)
 }
 
 // `shortfall` is how far below zero an iron would be, and is 0 if the template isn't flagged.
