@@ -1,5 +1,5 @@
 // The table of analyses, which has a row for each sample and a column for each oxide.
-import ./amounts { Amount, Moles }
+import ./amounts { Amount, Moles, Proportions }
 import ./chemistry { Oxide }
 import ./fraction { Fraction, Positive }
 import ./input { Mistake, Row }
@@ -70,14 +70,21 @@ pub fn Sample.cations(self) -> List<Amount> {
     }
   }
 
-  moles =
-    @readings.map(reading => Moles { ion: reading.column.oxide.ion, moles: reading.cation_moles() })
-  found = amounts.proportions(moles)
-  prove every at, reading in @readings {
-    reading.has_moles(found.amounts[at].parts.value(), found.parts_per_mole.value())
+  @proportions().amounts
+}
+
+// Returns the same numbers, with how many of them make a mole in 100 g of the sample.
+pub fn Sample.proportions(self) -> Proportions {
+  claim amounts.all_parts(result.amounts) > 0
+  claim result.amounts.size == @readings.size
+  claim every at, reading in @readings {
+    result.amounts[at].ion == reading.column.oxide.ion
+      and reading.has_moles(result.amounts[at].parts.value(), result.parts_per_mole.value())
   }
 
-  found.amounts
+  moles =
+    @readings.map(reading => Moles { ion: reading.column.oxide.ion, moles: reading.cation_moles() })
+  amounts.proportions(moles)
 }
 
 pub fn parse(text: Str, weights: Weights) -> List<Sample> {

@@ -323,7 +323,7 @@ fn normalize(cations: [Amount], charge: Nat, factor: Nat, scale: Positive) -> Fo
   Formula { amounts: normalized, scale }
 }
 
-fn total_iron(cations: [Amount]) -> Nat {
+pub fn total_iron(cations: [Amount]) -> Nat {
   claim result.value() == iron_parts(cations)
 
   amounts.total(cations.filter(cation => cation.ion.is_iron()))

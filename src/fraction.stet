@@ -73,6 +73,13 @@ pub fn Fraction.times(self, n: Int) -> Fraction {
   Fraction { numerator: @numerator.mul(natural(n)), denominator: @denominator }
 }
 
+pub fn Fraction.scaled_by(self, factor: Fraction) -> Fraction {
+  Fraction {
+    numerator: @numerator.mul(factor.numerator),
+    denominator: @denominator.mul(factor.denominator),
+  }
+}
+
 pub fn Fraction.over(self, divisor: Fraction) -> Fraction {
   require not divisor.is_zero()
 
