@@ -1,9 +1,12 @@
 // The table of analyses, which has a row for each sample and a column for each oxide.
 import ./amounts { Amount, Moles, Proportions }
-import ./chemistry { Oxide }
+import ./chemistry { Ion, Oxide }
 import ./fraction { Fraction, Positive }
 import ./input { Mistake, Row }
 import ./weights { Weights }
+
+// `columns` has every oxide column in the file's order, even one that's empty.
+pub data Analyses { columns: List<OxideColumn>, samples: List<Sample> }
 
 pub data Sample {
   name: Text,
@@ -87,7 +90,23 @@ pub fn Sample.proportions(self) -> Proportions {
   amounts.proportions(moles)
 }
 
-pub fn parse(text: Str, weights: Weights) -> List<Sample> {
+// Returns the ions that these samples' formulas can hold, in the columns' order. Both kinds of iron
+// come at its first column.
+pub fn Analyses.ions(self) -> List<Ion> {
+  var ions = List<Ion>()
+  for column in @columns {
+    if column.oxide.ion.is_iron() {
+      ions.push_unique(chemistry.ferric)
+      ions.push_unique(chemistry.ferrous)
+    } else {
+      ions.push(column.oxide.ion)
+    }
+  }
+
+  ions
+}
+
+pub fn parse(text: Str, weights: Weights) -> Analyses {
   rows = input.read_rows(text)
   if rows.size < 2 {
     fail Mistake { message: "expected a header and at least one sample" }
@@ -95,7 +114,10 @@ pub fn parse(text: Str, weights: Weights) -> List<Sample> {
 
   check_names_column(rows[0], rows[1..])
   columns = parse_header(rows[0], weights)
-  rows[1..].map(row => parse_sample(row, columns))
+  Analyses {
+    columns: columns.filter_map(column => if column is :oxide(found) { found } else { none }),
+    samples: rows[1..].map(row => parse_sample(row, columns)),
+  }
 }
 
 // A table with no names would otherwise lose its first oxide to them.

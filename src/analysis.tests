@@ -1,7 +1,7 @@
 import unicode
 
 fn read(text: Str) -> List<Sample> {
-  parse(text, weights.parse("O,16\nSi,28\nAl,27\nFe,56\nMg,24"))
+  parse(text, weights.parse("O,16\nSi,28\nAl,27\nFe,56\nMg,24")).samples
 }
 
 // Lists each sample's name, and the exact moles of each of its cations.
@@ -43,6 +43,16 @@ test "iron is given in parts or as a total, but never as both" {
     == ["a: FeO=1/2 Fe2O3=1/2", "b: FeOT=1"]
   expect mistake_in("sample,{each("FeO", "Fe2O3", "Fe2O3t")},FeO*\na,1,1")
     == "2: total iron is given beside other iron, so it would count twice"
+}
+
+test "each oxide column has its ion, even if it's empty, and iron has both at its first" {
+  atomic_weights = weights.parse("O,16\nSi,28\nFe,56\nMn,55")
+  (text, expected) = each(
+    ("sample,MnO,FeO,H2O,,SiO2,Fe2O3,FeOT,Mn2O3\na,,,1,,60,,,", "Mn2+ Fe3+ Fe2+ Si4+ Mn3+"),
+    ("sample,SiO2,Fe2O3T\na,60,1", "Si4+ Fe3+ Fe2+"),
+    ("sample,SiO2\na,60", "Si4+"),
+  )
+  expect parse(text, atomic_weights).ions().map(ion => ion.name()).join(" ") == expected
 }
 
 test "a mistake in the header is refused" {

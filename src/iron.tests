@@ -6,7 +6,7 @@ const olivine = "oxygens 4; site T 1: Si; site M 2: Mg Fe"
 // Returns the exact FeO and Fe2O3 of a file's one sample, as a template with these lines.
 fn oxides_of(analyses: Str, lines: Str, weights_file: Str = with_iron) -> Text {
   atomic_weights = weights.parse(weights_file)
-  sample = analysis.parse(analyses, atomic_weights)[0]
+  sample = analysis.parse(analyses, atomic_weights).samples[0]
   formula = balance.solve(sample.cations(), fixtures.mineral("m", lines)).formula
   oxides = recalculate(sample, formula, atomic_weights)
   "{oxides.feo.exact_text()} {oxides.fe2o3.exact_text()}"

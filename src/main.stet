@@ -56,7 +56,7 @@ fn run(options: Options) {
   }
 
   atomic_weights = load(options.weights, text => weights.parse(text))
-  samples = load(options.analyses, text => analysis.parse(text, atomic_weights))
+  analyses = load(options.analyses, text => analysis.parse(text, atomic_weights))
   templates = load(options.templates, text => template.parse(text))
   if options.mineral is some(name) and not templates.any(each => each.name == name) {
     fail Failure.bad_option("{options.templates.text()} has no mineral named \"{name}\"")
@@ -65,7 +65,7 @@ fn run(options: Options) {
   style: report.Style = if options.exact { :exact } else { :rounded }
 
   io.with_stdout(
-    print => for index, sample in samples {
+    print => for index, sample in analyses.samples {
       if index > 0 { print("\n") }
       fits = ranking.rank(sample.cations(), templates)
       print(report.for_sample(sample, fits, options.worked(), style))

@@ -50,7 +50,7 @@ fn Case.oxygens(self) -> F64 {
 fn Case.printed(self) -> Text {
   headings = Component.all.map(component => component.heading).join(",")
   cells = @percents.map(percent => "{percent}").join(",")
-  sample = analysis.parse("sample,{headings}\na,{cells}", weights.parse(weights_file))[0]
+  sample = analysis.parse("sample,{headings}\na,{cells}", weights.parse(weights_file)).samples[0]
 
   var lines = "mineral m\noxygens {@oxygens().to_fixed(2)}\n"
   for at, site in @sites {
