@@ -144,6 +144,26 @@ pub fn places(fits: [Fit]) -> List<Int> {
   numbers
 }
 
+// A fit, its place, and the names of the other templates that share that place.
+pub data Standing { fit: Fit, place: Int, tied_with: List<Text> }
+
+// Returns the standing of the template with this name, which has to be there, or else of the first.
+pub fn standing(fits: [Fit], mineral: Text?) -> Standing {
+  proved require is_best_first(fits)
+
+  chosen = fits.find_where(fit => mineral is none or mineral == fit.template.name)
+    else panic("an unknown mineral is refused, and so is a file with no templates")
+  fit = fits[chosen]
+  var tied_with = List<Text>()
+  for at, other in fits {
+    if at != chosen and not is_better(fit, other) and not is_better(other, fit) {
+      tied_with.push(other.template.name)
+    }
+  }
+
+  Standing { fit, place: places(fits)[chosen], tied_with }
+}
+
 // A flag only breaks a tie, since analytical error is enough to flag the right mineral.
 fn is_better(a: Fit, b: Fit) -> Bool {
   claim result == a.beats(b)

@@ -49,3 +49,23 @@ test "a flag breaks a tie" {
   balanced = mineral("balanced", "oxygens 2; site A 1: Mg; site B 1: Ca")
   expect ranked("MgO=1", [flagged, balanced]) == "1 balanced 1, 2 flagged 1"
 }
+
+// Gives the chosen template's place and name, and then those that it ties with.
+fn standing_of(cations: Str, name: Text?, templates: [Template]) -> Text {
+  found = standing(rank(fixtures.cations(cations), templates), name)
+  "{found.place} {found.fit.template.name} ({found.tied_with.join(" ")})"
+}
+
+test "a standing is the first template's, or the named one's among them all" {
+  expect standing_of("SiO2=1", none, candidates()) == "1 quartz (coesite)"
+  expect standing_of("SiO2=1", "coesite", candidates()) == "1 coesite (quartz)"
+  expect standing_of("SiO2=1", "enstatite", candidates()) == "3 enstatite ()"
+  expect standing_of("SiO2=1 MgO=2", "coesite", candidates()) == "3 coesite (quartz)"
+}
+
+test "an equal misfit isn't a tie if only one template is flagged" {
+  flagged = mineral("flagged", "oxygens 1; site A 0.5: Mg")
+  balanced = mineral("balanced", "oxygens 2; site A 1: Mg; site B 1: Ca")
+  expect standing_of("MgO=1", none, [flagged, balanced]) == "1 balanced ()"
+  expect standing_of("MgO=1", "flagged", [flagged, balanced]) == "2 flagged ()"
+}
