@@ -62,6 +62,11 @@ spec fn Reading.has_moles(self, parts: Int, parts_per_mole: Int) -> Bool {
       * parts_per_mole
 }
 
+// Adds up the weight percents of the oxides that are used.
+pub fn Sample.total_weight(self) -> Fraction {
+  fraction.total(@readings.map(reading => reading.weight_percent))
+}
+
 // Returns whole numbers in the proportions of the sample's cation moles, in the columns' order.
 pub fn Sample.cations(self) -> List<Amount> {
   claim amounts.all_parts(result) > 0

@@ -1,4 +1,4 @@
-// Reads the command line and the input files, and prints a report for each sample.
+// Reads the command line and the input files, and prints a report or a table's row for each sample.
 import cli
 import io
 import system
@@ -6,6 +6,7 @@ import ./analysis
 import ./input { Mistake }
 import ./ranking
 import ./report
+import ./results
 import ./template
 import ./weights
 
@@ -21,15 +22,19 @@ data Options {
   templates: cli.File,  // a text file of minerals, with their oxygen counts and sites
   top: Size?,           // print the working for only this many of the best templates
   mineral: Text?,       // use the template with exactly this name, whatever its fit
+  as_table: Bool,       // print CSV with a row for each sample, in place of the report
   exact: Bool,          // print fractions in place of rounded decimals
-} where top is none or mineral is none, "--top can't be used with --mineral"
+}
+  where top is none or (mineral is none and not as_table),
+    "--top can't be used with --mineral or --table"
 
 Options is cli.Cli {
   analyses as "ANALYSES",
   weights as "-w --weights FILE",
   templates as "-t --templates FILE",
   top as "--top N",
-  mineral as "--mineral NAME"
+  mineral as "--mineral NAME",
+  as_table as "--table"
 }
 
 fn Options.worked(self) -> report.Worked {
@@ -64,13 +69,21 @@ fn run(options: Options) {
 
   style: report.Style = if options.exact { :exact } else { :rounded }
 
-  io.with_stdout(
-    print => for index, sample in analyses.samples {
-      if index > 0 { print("\n") }
-      fits = ranking.rank(sample.cations(), templates)
-      print(report.for_sample(sample, fits, options.worked(), style))
+  io.with_stdout(print => {
+    if options.as_table {
+      // The heading depends on which templates the rows use, so they're all found first.
+      rows = results.rows(analyses.samples, templates, options.mineral)
+      columns = results.Columns(analyses, templates, rows)
+      print(columns.heading())
+      for row in rows { print(columns.line(row, atomic_weights, style)) }
+    } else {
+      for index, sample in analyses.samples {
+        if index > 0 { print("\n") }
+        fits = ranking.rank(sample.cations(), templates)
+        print(report.for_sample(sample, fits, options.worked(), style))
+      }
     }
-  ) catch e {
+  }) catch e {
     fail Failure.write_failed("the output is incomplete: {e.text()}")
   }
 }

@@ -602,16 +602,17 @@ test "--mineral shows only that template's working, under the whole ranking" wit
 test "a mineral that no template has exactly is refused by name" with scenarios {
   with_analyses("sample,SiO2\na,100\n", () => {
     name = each("Olivine", "oliv", "olivines", "")
-    expect run_command("{command} --mineral={name}")
+    expect run_command("{command} --mineral={name} {each("", "--table")}")
       == refusal(2, "templates has no mineral named \"{name}\"")
   })
 }
 
-test "--top is refused beside --mineral" with scenarios {
+test "--top is refused beside --mineral or --table" with scenarios {
   with_analyses("sample,SiO2\na,100\n", () => {
-    outcome = run_command("{command} --top {each(0, 1)} --mineral olivine")
+    other = each("--mineral olivine", "--table", "--table --mineral olivine")
+    outcome = run_command("{command} --top {each(0, 1)} {other}")
     expect outcome.exit_code == 2 and outcome.stdout == ""
-    expect outcome.stderr.contains("--top can't be used with --mineral")
+    expect outcome.stderr.contains("--top can't be used with --mineral or --table")
   })
 }
 
@@ -660,7 +661,8 @@ test "a mistake in a cations line names its file and line" with scenarios {
 test "a mistake in a ratio line names its file and line" with scenarios {
   with_analyses("sample,SiO2\na,100\n", () => {
     write_file("templates", "{templates}\nratio Fo: Mg / Mg Fe2+\nratio Fo: Mg / Mg Fe")
-    expect run_command(command) == refusal(1, "templates:10: olivine already has a ratio Fo")
+    expect run_command("{command} {each("", "--table")}")
+      == refusal(1, "templates:10: olivine already has a ratio Fo")
   })
 }
 

@@ -13,14 +13,16 @@ import ./template { Count }
 // How numbers are printed. Nothing is rounded before this.
 pub type Style = rounded | exact
 
-fn Style.number(self, value: Fraction, places: Size = 4) -> Text {
+pub fn Style.number(self, value: Fraction, places: Size = 4) -> Text {
   match self {
     :rounded => value.decimal_text(places)
     :exact => value.exact_text()
   }
 }
 
-fn Style.percent(self, share: Fraction) -> Text { "{@number(share.times(100), 2)}%" }
+pub fn Style.percent_number(self, share: Fraction) -> Text { @number(share.times(100), 2) }
+
+fn Style.percent(self, share: Fraction) -> Text { "{@percent_number(share)}%" }
 
 // Which templates get their working printed.
 pub type Worked = all | best(Size) | named(Text)
@@ -66,7 +68,7 @@ fn moles_table(sample: Sample, style: Style) -> Text {
     ])
   }
 
-  total_weight = fraction.total(sample.readings.map(reading => reading.weight_percent))
+  total_weight = sample.total_weight()
   total_text = style.number(total_weight, 3)
   rows.push([
     "Total",
@@ -82,8 +84,7 @@ fn moles_table(sample: Sample, style: Style) -> Text {
   }
 
   if is_far_from_100(total_weight) {
-    range = "{lowest_total} to {highest_total}"
-    text.add("WARNING: the oxides total {total_text}, outside {range}. Check the weights.\n")
+    text.add("WARNING: the oxides total {total_text}, outside {usual_totals}. Check the weights.\n")
   }
 
   text
@@ -91,9 +92,10 @@ fn moles_table(sample: Sample, style: Style) -> Text {
 
 const lowest_total = 80
 const highest_total = 105
+pub const usual_totals = "{lowest_total} to {highest_total}"
 
 // Such a total is often a slip in typing. It isn't refused, since partial analyses are real.
-fn is_far_from_100(total: Fraction) -> Bool {
+pub fn is_far_from_100(total: Fraction) -> Bool {
   spec denominator = total.denominator.value()
   claim result == not (80 * denominator <= total.numerator.value() <= 105 * denominator)
 
@@ -122,7 +124,7 @@ fn ranking_table(fits: [Fit], style: Style) -> Text {
   unicode.format_table(rows, [:right, :left, :right, :right, :right, :left])
 }
 
-fn verdict(outcome: Outcome, style: Style) -> Text {
+pub fn verdict(outcome: Outcome, style: Style) -> Text {
   match outcome {
     :solved => "solved"
     :undetermined => "balanced with no Fe3+"
@@ -233,18 +235,25 @@ fn Style.cell(self, atoms: Fraction) -> Text {
 }
 
 fn formula_line(fit: Fit, style: Style) -> Text {
-  formula = fit.balance.formula
-  var text = "Formula:"
-  for at, filled in fit.filling.sites {
-    text.add(" {printable(fit.template.sites[at].name)}({ion_list(formula, filled.held, style)})")
-  }
-
-  text.add(" O{count_text(fit.template.oxygens)}\n")
-  if not fit.score.left_over.is_zero() {
-    text.add("Left over: {ion_list(formula, fit.filling.left_over, style)}\n")
-  }
-
+  var text = "Formula: {formula_text(fit, style)}\n"
+  if left_over_text(fit, style) is some(ions) { text.add("Left over: {ions}\n") }
   text
+}
+
+pub fn formula_text(fit: Fit, style: Style) -> Text {
+  formula = fit.balance.formula
+  var text = ""
+  for at, filled in fit.filling.sites {
+    text.add("{printable(fit.template.sites[at].name)}({ion_list(formula, filled.held, style)}) ")
+  }
+
+  text.add("O{count_text(fit.template.oxygens)}")
+  text
+}
+
+pub fn left_over_text(fit: Fit, style: Style) -> Text? {
+  if fit.score.left_over.is_zero() { return none }
+  ion_list(fit.balance.formula, fit.filling.left_over, style)
 }
 
 fn ratios_line(fit: Fit, style: Style) -> Text {
@@ -294,4 +303,4 @@ fn number_table(rows: [List<Text>]) -> Text {
 }
 
 // Keeps a cell's line breaks and escape codes from disturbing the report.
-fn printable(text: Str) -> Text { printf.replace_control_chars(text) }
+pub fn printable(text: Str) -> Text { printf.replace_control_chars(text) }
