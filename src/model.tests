@@ -1,6 +1,6 @@
-// Works out a whole report by the textbook recipe in README.md, slowly and exactly. It shares no
-// code with the program, and doesn't line up its tables.
-import ./cases { Analysis, Case, CationsLine, Component, Listed, Mineral, RatioLine }
+// Works out a whole report or table by the textbook recipe in README.md, slowly and exactly. It
+// shares no code with the program, and doesn't line up its tables.
+import ./cases { Analysis, Case, CationsLine, Component, Listed, Mineral, RatioLine, RatioName }
 import ./ratio { Ratio, ratio, sum }
 
 data Share { ion: Component, amount: Ratio }
@@ -198,24 +198,26 @@ fn Page.add_moles(edit self, analysis: Analysis, columns: [Component]) -> List<S
 // Returns the fits in their ranked order.
 fn Page.add_ranking(edit self, fits: [Fit]) -> List<Fit> {
   @lines.push("Rank Template Misfit Left over Unfilled Charge balance")
-  places = fits.map(fit => 1 + fits.count(other => other.beats(fit)))
+  places = fits.map(fit => place_of(fit, fits))
   var ranked = List<Fit>()
   for place in 1..=fits.size {
     for at, fit in fits {
       if places[at] != place { continue }
-      verdict = match negative_iron(fit.solution.asked) {
-        some(iron) => "FLAGGED: needs {iron.ion.ion()} = {@number(iron.amount)}"
-        none => if fit.is_undetermined() { "balanced with no Fe3+" } else { "solved" }
-      }
-
       misfit = @number(fit.misfit.times(ratio(100)), 2)
       atoms = "{@number(total(fit.left_over))} {@number(fit.unfilled)}"
-      @lines.push("{place} {fit.name} {misfit}% {atoms} {verdict}")
+      @lines.push("{place} {fit.name} {misfit}% {atoms} {@verdict(fit)}")
       ranked.push(fit)
     }
   }
 
   ranked
+}
+
+fn Page.verdict(self, fit: Fit) -> Text {
+  match negative_iron(fit.solution.asked) {
+    some(iron) => "FLAGGED: needs {iron.ion.ion()} = {@number(iron.amount)}"
+    none => if fit.is_undetermined() { "balanced with no Fe3+" } else { "solved" }
+  }
 }
 
 fn Page.add_balance(edit self, fit: Fit, moles: Ratio) {
@@ -292,9 +294,13 @@ fn Page.add_row(edit self, label: Str, values: [Ratio]) {
   @lines.push("{label} {cells.join(" ")}")
 }
 
-fn Page.add_formula(edit self, fit: Fit) {
+fn Page.formula(self, fit: Fit) -> Text {
   sites = List.filled_by(fit.held.size, at => "S{at}({@listed(fit.held[at]) else "empty"})")
-  @lines.push("Formula: {sites.join(" ")} O{fit.mineral.oxygens_text()}")
+  "{sites.join(" ")} O{fit.mineral.oxygens_text()}"
+}
+
+fn Page.add_formula(edit self, fit: Fit) {
+  @lines.push("Formula: {@formula(fit)}")
   if @listed(fit.left_over) is some(ions) { @lines.push("Left over: {ions}") }
 }
 
@@ -311,4 +317,92 @@ fn Page.listed(self, shares: [Share]) -> Text? {
   present = shares.filter(share => share.amount.sign() != 0)
   if present.is_empty() { return none }
   present.map(share => "{share.ion.ion()} {@number(share.amount)}").join(", ")
+}
+
+// A sample's row in the table.
+data Entry { analysis: Analysis, moles: List<Share>, fit: Fit, place: Int, tied: List<Text> }
+
+fn entry_for(analysis: Analysis, case: Case) -> Entry {
+  var unprinted = Page { is_exact: true }
+  moles = unprinted.add_moles(analysis, case.columns())
+  fits = List.filled_by(case.minerals.size, at => fit_of(moles, "m{at}", case.minerals[at]))
+  name = case.mineral() else unprinted.add_ranking(fits)[0].name
+  fit = fits.filter(each => each.name == name)[0]
+  place = place_of(fit, fits)
+  tied = fits.filter(each => each.name != name and place_of(each, fits) == place)
+  Entry { analysis, moles, fit, place, tied: tied.map(each => each.name) }
+}
+
+fn place_of(fit: Fit, fits: [Fit]) -> Int { 1 + fits.count(other => other.beats(fit)) }
+
+// Returns each row's cells, beside their headings.
+pub fn results(case: Case) -> List<List<(Text, Text)>> {
+  page = Page { is_exact: case.is_exact }
+  entries = case.analyses.map(analysis => entry_for(analysis, case))
+  var names = List<RatioName>()
+  for at, mineral in case.minerals {
+    if entries.all(entry => entry.fit.name != "m{at}") { continue }
+    for line in mineral.ratios() { names.push_unique(line.name) }
+  }
+
+  List.filled_by(entries.size, at => page.cells("s{at}", entries[at], case.columns(), names))
+}
+
+fn Page.cells(
+  self,
+  sample: Str,
+  entry: Entry,
+  columns: [Component],
+  names: [RatioName],
+) -> List<(Text, Text)> {
+  fit = entry.fit
+  var cells: List<(Text, Text)> = [
+    ("sample", sample),
+    ("mineral", fit.name),
+    ("rank", "{entry.place}"),
+    ("tied with", entry.tied.join("; ")),
+    ("misfit %", @number(fit.misfit.times(ratio(100)), 2)),
+    ("charge balance", @verdict(fit)),
+  ]
+  cells.append(@weight_cells(entry))
+
+  for at, column in columns {
+    if column.element == "Fe" and columns[..at].any(earlier => earlier.element == "Fe") { continue }
+    ions: List<Component> = if column.element == "Fe" { [:ferric, :ferrous] } else { [column] }
+    for ion in ions {
+      cells.push((ion.ion(), @number(amount_of(fit.solution.atoms, ion))))
+    }
+  }
+
+  for name in names {
+    var cell = ""
+    for line in fit.mineral.ratios() {
+      if line.name == name and fit.percent_for(line) is some(percent) { cell = @number(percent, 2) }
+    }
+
+    cells.push(("{name.name} %", cell))
+  }
+
+  cells.push(("formula", @formula(fit)))
+  cells.push(("left over", @listed(fit.left_over) else ""))
+  cells
+}
+
+fn Page.weight_cells(self, entry: Entry) -> List<(Text, Text)> {
+  // Each ion's atoms are scaled back to its moles in 100 g, and weighed as its oxide.
+  moles = scaled(entry.fit.solution.atoms, total(entry.moles).over(total(entry.fit.solution.atoms)))
+  weights = moles.map(share => Share {
+    ion: share.ion,
+    amount: share.amount.times(share.ion.molar_mass()).over(ratio(share.ion.cations)),
+  })
+
+  given = sum(Component.all.filter_map(column => entry.analysis.weight_percent(column)))
+  is_far = given.is_below(ratio(80)) or ratio(105).is_below(given)
+  [
+    ("total", @number(given, 3)),
+    ("warning", if is_far { "total outside 80 to 105" } else { "" }),
+    ("FeO", @number(amount_of(weights, :ferrous), 3)),
+    ("Fe2O3", @number(amount_of(weights, :ferric), 3)),
+    ("new total", @number(total(weights), 3)),
+  ]
 }

@@ -1,6 +1,9 @@
 // These tests run the real main with --table, on a simulated machine.
+import csv
 import server/scenarios { run_command }
+import ./cases { Case }
 import ./main as program
+import ./model
 
 const weights_file = "O,16\nSi,28\nTi,48\nAl,27\nFe,56\nMg,24\nCa,40\nNa,23\nK,39\n"
 
@@ -151,4 +154,59 @@ test "a table with no iron needs no weight for Fe, and hides no trace" with scen
     cloudy,coesite,1,quartz; low tridymite,0.002,FLAGGED: needs Fe2+ = -0.00001,96.001,,0.000,0.000,96.001,1.0000,0.00001,T(Si4+ 1.0000) O2,Al3+ 0.00001
 
     """
+}
+
+const silica = "oxygens 2\nsite T 1: Si\n"
+
+test "a cell is quoted only if it holds a comma or a quote" with scenarios {
+  (typed, printed) = each(
+    ("\"a,b\"", "\"a,b\""),
+    ("\"5\"\"\"", "\"5\"\"\""),
+    ("\"a; b\"", "a; b"),
+    ("=A1", "=A1"),
+    ("\u{feff}a", "\u{feff}a"),
+    ("\"a\nb\u{1b}\"", "a\u{fffd}b\u{fffd}"),
+    ("", "on line 2"),
+  )
+  lines = table_of("sample,SiO2\n{typed},100", "mineral quartz\n{silica}").lines()
+  expect lines.size == 2 and lines[1].starts_with("{printed},quartz,1,")
+}
+
+test "the names in a templates file can't break a row or a heading" with scenarios {
+  minerals = "mineral a, b\n{silica}ratio \"Q\"\u{1b}: Si / Si\nmineral c,\td\n{silica}"
+  lines = table_of("sample,SiO2\ns,100", minerals).lines()
+  expect lines[0].ends_with(",Si4+,\"\"\"Q\"\"\u{fffd} %\",formula,left over")
+  expect lines[1].starts_with("s,\"a, b\",1,\"c,\u{fffd}d\",0.00,")
+}
+
+test "only the templates that the rows use order the ratios' columns" with scenarios {
+  minerals = """
+    mineral unused
+    oxygens 1
+    site A 1: Ca
+    ratio C: Ca / Ca
+    ratio Ca: Ca / Ca
+    mineral quartz
+    {silica}
+    ratio B: Si / Si
+    ratio C: Si / Si
+    mineral periclase
+    oxygens 1
+    site A 1: Mg
+    ratio A: Mg / Mg
+    ratio B: Mg / Mg
+    """
+  expect table_of("sample,SiO2,MgO\na,,100\nb,100,", minerals)
+    .contains(",Mg2+,B %,C %,A %,formula,")
+}
+
+test "the whole table matches an exact model" (drawn: Case) with scenarios {
+  // --top is refused beside --table.
+  case = if drawn.top() is none { drawn } else { Case { ..drawn, choice: none } }
+  printed =
+    table_of(case.analyses_file(), case.templates_file(), case.options(), cases.weights_file)
+  expected = model.results(case)
+  lines = csv.rows(printed, ',')
+  expect lines[0] == expected[0].map(((heading, _)) => heading)
+  expect lines[1..] == expected.map(cells => cells.map(((_, cell)) => cell))
 }
