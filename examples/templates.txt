@@ -1,10 +1,11 @@
 # Oxygen counts are on a water-free basis. Sites fill from the top down, and each takes its ions
-# from left to right.
+# from left to right. A ratio is 100 times the atoms on its left, over those on its right.
 
 mineral olivine
   oxygens 4
   site T 1: Si P Al
   site M 2: Mg Fe2+ Mn Ni Ca Fe3+ Cr Ti Al
+  ratio Fo: Mg / Mg Fe2+
 
 # The tetrahedral site is split to limit its Al. Otherwise every garnet would fit a pyroxene too.
 mineral pyroxene
@@ -13,17 +14,26 @@ mineral pyroxene
   site T2 0.3: Si Al Fe3+
   site M1 1: Al Fe3+ Ti Cr V Mg Fe2+ Mn
   site M2 1: Mg Fe2+ Mn Li Ca Na
+  ratio Wo: Ca / Ca Mg Fe
+  ratio En: Mg / Ca Mg Fe
+  ratio Fs: Fe / Ca Mg Fe
 
 mineral garnet
   oxygens 12
   site Z 3: Si Al
   site Y 2: Al Ti Cr V Fe3+
   site X 3: Ca Mn Mg Fe2+ Na
+  ratio Alm: Fe2+ / Fe2+ Mg Mn2+ Ca
+  ratio Prp: Mg / Fe2+ Mg Mn2+ Ca
+  ratio Sps: Mn2+ / Fe2+ Mg Mn2+ Ca
 
 mineral feldspar
   oxygens 8
   site T 4: Si Al Fe3+
   site A 1: K Na Ca Ba Sr
+  ratio An: Ca / Ca Na K
+  ratio Ab: Na / Ca Na K
+  ratio Or: K / Ca Na K
 
 mineral spinel
   oxygens 4
@@ -49,6 +59,7 @@ mineral amphibole
   site C 5: Al Ti Cr Fe3+ Mg Fe2+ Mn
   site B 2: Mg Fe2+ Mn Ca Na
   optional A 1: Na K Ca
+  ratio XMg: Mg / Mg Fe2+
 
 # The same sites, with Fe3+ estimated on 13 cations. That doesn't suit an Fe-Mg amphibole.
 mineral Ca-Na amphibole
@@ -59,6 +70,7 @@ mineral Ca-Na amphibole
   site C 5: Al Ti Cr Fe3+ Mg Fe2+ Mn
   site B 2: Mg Fe2+ Mn Ca Na
   optional A 1: Na K Ca
+  ratio XMg: Mg / Mg Fe2+
 
 mineral biotite
   oxygens 11
@@ -67,6 +79,7 @@ mineral biotite
   optional M' 0.3: Mg Fe2+ Mn
   site I 0.85: K Na Ba Ca
   optional I' 0.15: K Na Ba Ca
+  ratio XMg: Mg / Mg Fe2+
 
 mineral quartz
   oxygens 2

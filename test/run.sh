@@ -33,11 +33,26 @@ then
   exit 1
 fi
 
+# Each sample's ratios come after its 22 other cells, and no earlier cell has a comma.
+expect_exit 0 run "$examples/analyses.csv" --table
+cut -d , -f 2,23-33 out > ratios
+diff - ratios <<'END'
+mineral,Fo %,Wo %,En %,Fs %,Alm %,Prp %,Sps %,An %,Ab %,Or %,XMg %
+garnet,,,,,70.26,18.22,2.70,,,,
+olivine,90.16,,,,,,,,,,
+spinel,,,,,,,,,,,
+pyroxene,,43.08,43.51,13.42,,,,,,,
+feldspar,,,,,,,,50.12,48.43,1.45,
+amphibole,,,,,,,,,,,59.31
+biotite,,,,,,,,,,,48.83
+END
+
 # This is a tenth of a mole of ideal riebeckite.
 printf 'sample,SiO2,FeOT,Na2O\nriebeckite,48.0664,35.922,6.1979\n' > riebeckite.csv
 expect_exit 0 run riebeckite.csv --top 1 --exact
 expect_text out '-- Ca-Na amphibole --'
 expect_text out 'Formula: T1(Si4+ 6) T2(Si4+ 2) C(Fe3+ 2, Fe2+ 3) B(Na+ 2) A(empty) O23'
+expect_text out 'Ratios: XMg 0%'
 
 expect_exit 2 run missing
 expect_text err 'no such file or folder'
@@ -46,6 +61,8 @@ expect_text err 'no such file or folder'
 run_on_full_disk() { run "$@" > /dev/full; }
 if [ -c /dev/full ]; then
   expect_exit 3 run_on_full_disk "$examples/analyses.csv"
+  expect_text err 'the output is incomplete'
+  expect_exit 3 run_on_full_disk "$examples/analyses.csv" --table
   expect_text err 'the output is incomplete'
 fi
 
