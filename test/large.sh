@@ -17,6 +17,8 @@ awk 'BEGIN {
 "$PROGRAM" many.csv -w "$examples/weights.csv" -t "$examples/templates.txt" > out
 expect_count 5000 '^   1  garnet '
 expect_count 55000 '^Formula: '
+"$PROGRAM" many.csv -w "$examples/weights.csv" -t "$examples/templates.txt" --table > out
+expect_count 5000 '^s[0-9]*,garnet,1,'
 
 # 6,000 templates, which is about as many minerals as are known.
 awk 'BEGIN {
@@ -36,6 +38,15 @@ awk 'BEGIN {
 expect_count 1 '^   1  m6000 .* solved$'
 expect_count 1 '^Scaled to 3000.0000 cations without Aa .* Zz, '
 expect_count 5999 'FLAGGED'
+
+# 6,000 templates that all tie, and the last has 6,000 ratios.
+awk 'BEGIN {
+  for (i = 1; i <= 6000; i++) printf "mineral m%d\noxygens 2\nsite T 1: Si\n", i
+  for (i = 1; i <= 6000; i++) printf "ratio r%d: Si / Si\n", i
+}' > tied.txt
+"$PROGRAM" quartz.csv -w "$examples/weights.csv" -t tied.txt --table --mineral m6000 > out
+expect_count 1 ',Si4+,r1 %,.*,r6000 %,formula,'
+expect_count 1 '^quartz,m6000,1,m1; .*; m5999,0.00,.*,100.00,T(Si4+ 1.0000) O2,$'
 
 # A trace in the thousandth decimal place isn't rounded away.
 printf 'sample,SiO2,MgO\nquartz,100,0.%01000d\n' 1 > trace.csv
@@ -61,3 +72,11 @@ printf 'O,16\nSi,28\nMg,1%060000d\n' 0 > heavy.csv
 expect_quick plain.csv heavy.csv
 printf 'O,0.%060000d\nSi,0.%060000d\nMg,24\n' 1 1 > light.csv
 expect_quick plain.csv light.csv
+
+# Nor does the time to weigh such a trace of iron for the table.
+printf 'sample,SiO2,FeO\nquartz,100,0.%060000d\n' 1 > iron.csv
+(
+  ulimit -t 30
+  exec "$PROGRAM" iron.csv -w "$examples/weights.csv" -t "$examples/templates.txt" --table
+) > out
+expect_count 1 '^quartz,quartz,1,.*,100.000,,0.000,0\.0*1,100.000,'
