@@ -15,6 +15,12 @@ claim before report.for_sample(sample, fits, _, _) {
   any template.parse(_) returned templates { ranking.is_ranking(fits, sample.cations(), templates) }
 }
 
+// The table's rows are found for all the samples that were read, and against all the templates.
+claim before results.rows(samples, templates, _) {
+  (any analysis.parse(_, _) returned analyses { analyses.samples == samples })
+    and (any template.parse(_) returned all_templates { all_templates == templates })
+}
+
 // Turns oxide analyses into atoms per formula, and ranks mineral templates by how well they fit.
 data Options {
   analyses: cli.File,

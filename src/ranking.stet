@@ -147,21 +147,42 @@ pub fn places(fits: [Fit]) -> List<Int> {
 // A fit, its place, and the names of the other templates that share that place.
 pub data Standing { fit: Fit, place: Int, tied_with: List<Text> }
 
+spec fn place_of(fit: Fit, fits: [Fit]) -> Int { 1 + fits.count(other => other.beats(fit)) }
+
+spec fn others_in_place(fit: Fit, place: Int, among: [Fit], fits: [Fit]) -> [Text] {
+  among
+    .filter(other => other.template.name != fit.template.name and place_of(other, fits) == place)
+    .map(other => other.template.name)
+}
+
+// The fit is one of these, unchanged, and its place and ties are those among them all.
+pub spec fn Standing.is_among(self, fits: [Fit], mineral: Text?) -> Bool {
+  fits.has(@fit)
+    and (if mineral is some(name) { @fit.template.name == name } else { @fit == fits[0] })
+    and @place == place_of(@fit, fits)
+    and @tied_with == others_in_place(@fit, @place, fits, fits)
+}
+
 // Returns the standing of the template with this name, which has to be there, or else of the first.
 pub fn standing(fits: [Fit], mineral: Text?) -> Standing {
   proved require is_best_first(fits)
+  claim result.is_among(fits, mineral)
 
   chosen = fits.find_where(fit => mineral is none or mineral == fit.template.name)
     else panic("an unknown mineral is refused, and so is a file with no templates")
   fit = fits[chosen]
+  numbers = places(fits)
+  place = numbers[chosen]
   var tied_with = List<Text>()
   for at, other in fits {
-    if at != chosen and not is_better(fit, other) and not is_better(other, fit) {
+    invariant tied_with == others_in_place(fit, place, fits[..at], fits)
+
+    if other.template.name != fit.template.name and numbers[at] == place {
       tied_with.push(other.template.name)
     }
   }
 
-  Standing { fit, place: places(fits)[chosen], tied_with }
+  Standing { fit, place, tied_with }
 }
 
 // A flag only breaks a tie, since analytical error is enough to flag the right mineral.

@@ -14,6 +14,15 @@ pub data Row { sample: Sample, standing: Standing }
 
 // Each row is from the template with this name, which has to be there, or else from the best.
 pub fn rows(samples: [Sample], templates: [Template], mineral: Text?) -> List<Row> {
+  // Each sample has one row, which is taken from its own ranking against all the templates.
+  claim result.size == samples.size
+  claim every at, sample in samples {
+    result[at].sample == sample and any fits: List<Fit> {
+      ranking.is_ranking(fits, sample.cations(), templates)
+        and result[at].standing.is_among(fits, mineral)
+    }
+  }
+
   samples.map(sample => {
     Row { sample, standing: ranking.standing(ranking.rank(sample.cations(), templates), mineral) }
   })
