@@ -4,7 +4,7 @@ import ./amounts { Amount, all_parts }
 import ./balance { Balance, Formula }
 import ./fraction { Fraction }
 import ./sites { Filling }
-import ./template { Template }
+import ./template { Ratio, Template }
 
 pub data Fit { template: Template, balance: Balance, filling: Filling, score: Score }
 
@@ -229,4 +229,13 @@ fn score(template: Template, formula: Formula, filling: Filling) -> Score {
     unfilled: formula.atoms(unfilled),
     misfit: Fraction { numerator: left_over.add(unfilled), denominator: capacity },
   }
+}
+
+// A template's ratios have no say in its formula, its sites or its score.
+pub proof fn ratios_change_no_fit(cations: [Amount], template: Template, ratios: List<Ratio>) {
+  require all_parts(cations) > 0
+
+  spec fit = try_template(cations, template)
+  spec other = try_template(cations, Template { ..template, ratios })
+  claim other.balance == fit.balance and other.filling == fit.filling and other.score == fit.score
 }
