@@ -99,15 +99,8 @@ proof fn shares_add_up(a: Quotient, b: Quotient, whole: Quotient, a_parts: Int, 
   require b.equals(whole.top * b_parts, (a_parts + b_parts) * whole.bottom)
   claim a.plus(b).equals(whole.top, whole.bottom) and a.is_to(b, a_parts, b_parts)
 
-  parts = a_parts + b_parts
-  bottom = a.bottom * b.bottom
-  a_top = a.top * b.bottom
-  b_top = b.top * a.bottom
-  prove parts > 0
-  prove a_top * (parts * whole.bottom) == whole.top * a_parts * bottom
-  prove b_top * (parts * whole.bottom) == whole.top * b_parts * bottom
-  cancel((a_top + b_top) * whole.bottom, whole.top * bottom, parts)
-  cancel(a_top * b_parts, b_top * a_parts, parts * whole.bottom)
+  sum = a.plus(b)
+  cancel(sum.top * whole.bottom, whole.top * sum.bottom, a_parts + b_parts)
 }
 
 proof fn cancel(a: Int, b: Int, factor: Int) {
