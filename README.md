@@ -1,6 +1,6 @@
 # mineral-formula
 
-Turns oxide analyses into atoms per formula. For each sample and each mineral template, it normalizes in exact fractions, solves charge balance for Fe2+ and Fe3+, and fills the sites. It prints the working, and ranks the templates by fit.
+Turns oxide analyses into atoms per formula. For each sample and each mineral template, it normalizes in exact fractions, solves charge balance for Fe2+ and Fe3+, and fills the sites. It prints the working, and ranks the templates by fit, or prints a table of results for a spreadsheet.
 
     stet build -o tmp/mineral-formula
     tmp/mineral-formula examples/analyses.csv --weights examples/weights.csv --templates examples/templates.txt --top 1
@@ -12,9 +12,30 @@ Among the working for the first sample, that prints:
        2  amphibole          2.47%     0.1280    0.2678  balanced with no Fe3+
        3  biotite            8.94%     0.1070    0.6078  FLAGGED: needs Fe3+ = -0.6010
 
-`--top N` prints the working for only the best N templates, and still ranks them all. `--exact` prints fractions in place of rounded decimals.
+`--top N` prints the working for only the best N templates, and still ranks them all. `--mineral NAME` prints the working for only the template with exactly that name, whatever its fit. `--exact` prints fractions in place of rounded decimals. `--top` can't be used with `--mineral` or `--table`.
 
-It exits with 0 even if a template is flagged, with 1 for a mistake in a file, with 2 for a wrong option or a file that can't be read, and with 3 if output was lost. If its reader stops early, as `head` does, it ends quietly with 141.
+It exits with 0 even if a template is flagged, with 1 for a mistake in a file, with 2 for a wrong option, an unknown mineral or a file that can't be read, and with 3 if output was lost. If its reader stops early, as `head` does, it ends quietly with 141.
+
+## The results table
+`--table` prints CSV in place of the report, with a row for each sample. With the example weights and templates, these analyses
+
+    sample,SiO2,FeOT,MgO
+    green grain,40.95,9.55,49.10
+    black cube,,92.10,0.20
+
+give this table:
+
+    sample,mineral,rank,tied with,misfit %,charge balance,total,warning,FeO,Fe2O3,new total,Si4+,Fe3+,Fe2+,Mg2+,Fo %,formula,left over
+    green grain,olivine,1,,0.44,FLAGGED: needs Fe3+ = -0.0118,99.600,,9.550,0.000,99.600,1.0044,0.0000,0.1959,1.7953,90.16,"T(Si4+ 1.0000) M(Mg2+ 1.7953, Fe2+ 0.1959) O4",Si4+ 0.0044
+    black cube,spinel,1,,0.00,solved,92.300,,30.462,68.501,99.163,0.0000,2.0000,0.9884,0.0116,,"B(Fe3+ 2.0000) A(Mg2+ 0.0116, Fe2+ 0.9884) O4",
+
+- A row comes from the first template in the sample's ranking, or from the one that `--mineral` names. Either way, `rank` and `tied with` are among all the templates.
+- `FeO` and `Fe2O3` are the sample's iron, however it was given, split as the formula splits it. **In a flagged row, that puts all the iron in one of them,** which moves ratios such as Fo too.
+- `new total` is those two plus the other oxides that are used. It tells hematite from magnetite: both templates fit pure iron oxide, but only the right one totals about 100.
+- The atoms, left-overs included, have a column for each oxide column. Iron has two, `Fe3+` and `Fe2+`.
+- Each ratio of the templates that the rows use has a column. Its cell is empty if it has no value, or if the row's template lacks it.
+
+Cells are printed as in the report. A spreadsheet may take a name that starts with `=` for a formula, or an exact `1/2` for a date, so import such columns as text.
 
 ## The three files
 The ones in examples/ are a place to start. Their analyses are made up, and their templates are simplified.
@@ -53,6 +74,14 @@ The cations of all the elements that aren't listed are scaled to add up to the c
 
 The example `Ca-Na amphibole` uses the 13-cation line, and gives ideal riebeckite its 2 Fe3+, where the plain `amphibole` gives it none. **This Fe3+ is an estimate, and it can run high.** The scheme doesn't suit Fe-Mg amphiboles such as cummingtonite, since it assumes that no Fe, Mg or Mn is in the B site.
 
+A template may have any number of `ratio` lines, for end members and the like:
+
+    ratio Fo: Mg / Mg Fe2+
+
+The value is 100 times the formula's atoms on the left, over those on the right, left-overs included. Ions are written as in a site, and one that's matched twice on a side counts once. The name is one word, and since `#` starts a comment, write `XMg` and not `Mg#`. The template's working then ends with a line such as `Ratios: Fo 90.16%`, which has `-` if the right side is zero.
+
+The examples have Fo for olivine, Wo, En and Fs for pyroxene, Alm, Prp and Sps for garnet, An, Ab and Or for feldspar, and XMg for the amphiboles and biotite. The pyroxene's count all the iron, and the others only Fe2+.
+
 ## The method
 1. Each weight percent becomes moles of cations, and all the iron is pooled as Fe2+.
 2. The cations are scaled to the sites' total capacity, or as the template's `cations` line says. The charge that the oxygens still need is the Fe3+, and the rest of the iron is Fe2+ (Droop, 1987).
@@ -75,20 +104,25 @@ A small flag is usually analytical error. A low misfit only says that the atoms 
 - The left-over atoms, the unfilled room and the misfit are those of the filled sites, as defined above.
 - Each template is ranked once, and none comes after one that fits worse. Among equal misfits the unflagged come first, and then the file's order decides.
 
-It's also proved that the report doesn't start until all three files have been accepted.
+For the table, each sample that was read gets one row, in order, which is taken unchanged from such a ranking. It's the first template's, or the named one's, with its rank and all the other templates of that rank.
 
-These steps are proved alone, and their use by the readers and the report is only tested:
+It's also proved that a template's ratios change nothing in its formula, flag, sites or misfit, and that neither the report nor the table starts until all three files have been accepted.
+
+These steps are proved alone, and their use by the readers, the report and the table is only tested:
 - A decimal that's accepted as a weight is read exactly, and a molar mass is the exact sum of its atomic weights.
 - Rounding to a given number of places goes to the nearest, with halves going up.
 - The place at which a small amount first stops rounding to zero is found exactly.
 - A total calls for a warning exactly when it's below 80 or above 105.
 - A template's rank is one more than the number that beat it.
 - The list of ions to print has each ion that's present, once.
+- FeO and Fe2O3 together hold exactly a sample's iron, in exactly a formula's proportion of Fe2+ to Fe3+. With no iron, both are zero.
+- A ratio is exactly a formula's atoms on its left over those on its right, with each ion counted once on a side. It has no value exactly when the right is zero.
 
-**The proofs stop** at the samples and templates that the readers return, and at the ranking that the report is given. So these are **only tested**:
+**The proofs stop** at the samples and templates that the readers return, and at the ranking that the report is given and the rows that the table is given. So these are **only tested**:
 - Reading the three files and the options, refusing mistakes, and the exit codes.
 - All of the printed text, including that every sample, site, left-over atom, flag and warning appears in it. That takes in the figures that only the report works out, such as oxygen moles and totals, and the lowest terms of `--exact`.
+- The table's columns, quoting and totals, that its cells agree with the report, and which working `--top` and `--mineral` show.
 
-On generated files with several samples and templates, every line that the command prints is compared with a separate exact model, rounded and with `--exact`. A floating-point model also checks the atoms, sites, mismatches and misfits. Both follow the method above, so they don't show that it suits a given mineral.
+On generated files with several samples and templates, every line of the report and every cell of the table is compared with a separate exact model, rounded and with `--exact`. A floating-point model also checks the atoms, sites, mismatches and misfits. Both follow the method above, so they don't show that it suits a given mineral.
 
-**Checked at run time:** as each value is made, that no denominator is zero, a sample has an oxide, a template has a site, and its counts are above 0. The readers refuse input that would break these, so a failure would be a bug, and would stop the program.
+**Checked at run time:** as each value is made, that no denominator is zero, a sample has an oxide, a template has a site, and its counts are above 0. So is that a sample with iron has a weight for Fe, and that the named mineral is in the ranking. The program refuses input that would break these, so a failure would be a bug, and would stop the program.
