@@ -31,7 +31,7 @@ give this table:
 
 - A row comes from the first template in the sample's ranking, or from the one that `--mineral` names. Either way, `rank` and `tied with` are among all the templates.
 - `FeO` and `Fe2O3` are the sample's iron, however it was given, split as the formula splits it. **In a flagged row, that puts all the iron in one of them,** which moves ratios such as Fo too.
-- `new total` is those two plus the other oxides that are used. It tells hematite from magnetite: both templates fit pure iron oxide, but only the right one totals about 100.
+- `new total` is those two plus the other oxides that are used. It tells hematite from magnetite: pure iron oxide fits both the `ilmenite` and the `spinel` template, so try each with `--mineral`, and see which totals about 100.
 - The atoms, left-overs included, have a column for each oxide column. Iron has two, `Fe3+` and `Fe2+`.
 - Each ratio of the templates that the rows use has a column. Its cell is empty if it has no value, or if the row's template lacks it.
 
@@ -80,7 +80,7 @@ A template may have any number of `ratio` lines, for end members and the like:
 
 The value is 100 times the formula's atoms on the left, over those on the right, left-overs included. Ions are written as in a site, and one that's matched twice on a side counts once. The name is one word, and since `#` starts a comment, write `XMg` and not `Mg#`. The template's working then ends with a line such as `Ratios: Fo 90.16%`, which has `-` if the right side is zero.
 
-The examples have Fo for olivine, Wo, En and Fs for pyroxene, Alm, Prp and Sps for garnet, An, Ab and Or for feldspar, and XMg for the amphiboles and biotite. The pyroxene's count all the iron, and the others only Fe2+.
+The examples have Fo for olivine, Wo, En and Fs for pyroxene, Alm, Prp and Sps for garnet, An, Ab and Or for feldspar, and XMg for the amphiboles and biotite. Pyroxene's ratios count all the iron, while Fo, XMg and garnet's count only Fe2+.
 
 ## The method
 1. Each weight percent becomes moles of cations, and all the iron is pooled as Fe2+.
