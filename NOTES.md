@@ -1,8 +1,8 @@
 # Notes
 
 ## Open questions about the spec
-1. "With no iron, Fe needs no atomic weight": does that cover a file with an iron column that's empty? For now it doesn't. Every oxide column needs its cation's weight, with or without `--table`.
-2. May a ratio's name hold a slash, as in `ratio Fe3+/Fe: Fe3+ / Fe`? For now it may. The name is any one word before the colon, and only the slashes after the colon are counted.
+1. Should `--measured-iron` drop a template's flag? The ticket that added it words the charge balance as `iron as measured`, and doesn't mention flags. SPEC.md and rule 4 require them, so for now the flag and its mismatch stay, beside the measured formula: `FLAGGED: needs Fe3+ = -0.0089; iron as measured`. The working keeps the steps that lead to the flag.
+2. Should `--measured-iron` override a `cations` line? That ticket scales to the oxygens, and doesn't mention the line. Rule 8 holds an unflagged formula to the line's count, which leaves only one split of the iron. So for now, if that isn't the measured split, the template is worked as without the option, and says `solved`.
 
 ## Rules that must always hold
 1. Every calculated atom is either assigned to a site or listed as left over.
@@ -16,13 +16,15 @@
 9. A row's FeO and Fe2O3 together hold exactly the sample's iron, in exactly its formula's proportion of Fe2+ to Fe3+.
 10. Each sample has one row in the table, which agrees with its report and hides no flag, warning, tie or left-over atom.
 11. Ratios and `--mineral` change no formula or ranking.
+12. A formula that's marked `iron as measured` has exactly the sample's own proportion of Fe2+ to Fe3+.
+13. `--measured-iron` changes no answer for a sample unless it gives both FeO and Fe2O3 above zero.
 
 ## Other rules
 - The misfit is the atoms left over plus the room left in required sites, as a share of all the sites' capacity. A flag only breaks ties.
 - Among templates with the same misfit, the unflagged come first. Any that still tie share a rank, and stay in the file's order.
 - There's no tolerance: any negative iron is flagged, however little.
-- A flagged formula stays on its template's oxygens, with all the iron in the one state that comes closest.
-- A measured FeO and Fe2O3 are pooled, and charge balance splits the iron again.
+- A flagged formula stays on its template's oxygens. Unless its iron is as measured, it's all in the one state that comes closest.
+- Without `--measured-iron`, a measured FeO and Fe2O3 are pooled, and charge balance splits the iron again.
 - With optional sites and no `cations` line, charge balance allows a range of Fe3+, and the least is taken, even where the report says "solved".
 - A template has at most one `cations` line. Its count needn't match the sites, and it may list any plain element, even Fe. One that's listed twice is left out once, and printed twice.
 - A sample whose used oxides total below 80 or above 105 gets a warning, which changes nothing else. The exact total decides, so 79.9999 gets one though it's printed as 80.000.
@@ -31,9 +33,10 @@
 - Only iron changes its charge. Every other cation keeps the charge of its oxide, so mixed oxides such as Fe3O4 are refused.
 - One mistake in any file stops the run before anything is printed. That includes two lines with only a CR between them, an unknown or repeated column, a negative number or one with an exponent, a sample with no oxides, and a sample that gives total iron beside other iron.
 - A first column is refused if its heading is an oxide. So is one that holds only numbers, unless they count 1, 2, 3 and so on, or its heading is blank or has one of these words: sample, name, label, id, number, no, nr, analysis, point, pt, spot, grain. A mistyped first column that holds a word, such as `tr`, passes for names.
+- Every oxide column needs its cation's atomic weight, even an empty iron column.
 - A template may list elements that have no atomic weight or aren't in the analyses.
 - The table's ratio columns are in the order that their names first appear among the templates that its rows use. A template that no row uses has no say in that order.
 - Ratio names differ by case, so `Fo` and `fo` get a column each. One named `misfit` gets a second column headed `misfit %`.
-- A ratio's slash needs no spaces around it.
+- A ratio's slash needs no spaces around it. Its name may hold a slash too, as in `Fe3+/Fe`.
 - The table's lines end in LF. A control character in a name, even a line break, is printed as U+FFFD, as in the report.
 - An unknown `--mineral` is only refused once the three files have been accepted, so a mistake in a file is reported first.
