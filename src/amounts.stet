@@ -34,6 +34,18 @@ pub fn total(amounts: [Amount]) -> Nat {
   sum
 }
 
+pub fn total_of(ion: Ion, amounts: [Amount]) -> Nat {
+  claim result.value() == parts_of(amounts, ion)
+
+  total(amounts.filter(amount => amount.ion == ion))
+}
+
+pub fn total_without(elements: [Text], amounts: [Amount]) -> Nat {
+  claim result.value() == parts_without(elements, amounts)
+
+  total(amounts.filter(amount => not elements.has(amount.ion.element)))
+}
+
 pub fn charge(amounts: [Amount]) -> Nat {
   claim result.value() == all_charge(amounts)
 

@@ -2,9 +2,9 @@
 //
 // The cations are scaled to fill the template's sites, or as its `cations` line says, with all iron
 // counted as Fe2+. Whatever charge the oxygens still need is then made up by turning that much iron
-// into Fe3+.
+// into Fe3+. A formula can keep a sample's measured split in place of that one.
 import big { Nat }
-import ./amounts { Amount, all_charge, all_parts, parts_of, parts_without }
+import ./amounts { Amount, all_charge, all_parts, parts_of, parts_without, total_of, total_without }
 import ./chemistry { Ion, ferric, ferrous }
 import ./fraction { Fraction, Positive, minus, natural }
 import ./template { Scheme, Site, Template }
@@ -16,7 +16,11 @@ pub data Formula { amounts: List<Amount>, scale: Positive }
 // undetermined if optional sites are partly empty with only Fe2+, so that no Fe3+ is needed.
 pub type Outcome = solved | undetermined | negative_ferric(Fraction) | negative_ferrous(Fraction)
 
-pub data Balance { working: Working, outcome: Outcome, formula: Formula }
+// How the iron is shared between Fe2+ and Fe3+.
+pub type Split = by_charge | as_measured
+
+// The working and the outcome are always those of charge balance, and `split` is the formula's.
+pub data Balance { working: Working, outcome: Outcome, formula: Formula, split: Split }
 
 // The steps on the way to a formula, with all the iron counted as Fe2+.
 pub data Working {
@@ -38,7 +42,7 @@ fn as_atoms(parts: Nat, scale: Positive) -> Fraction {
 pub fn Formula.atoms_of(self, ion: Ion, among: [Amount]) -> Fraction {
   claim result.equals(parts_of(among, ion), 1000 * @scale.value())
 
-  @atoms(amounts.total(among.filter(amount => amount.ion == ion)))
+  @atoms(total_of(ion, among))
 }
 
 pub fn Outcome.is_flagged(self) -> Bool {
@@ -206,7 +210,7 @@ fn choose_basis(cations: [Amount], template: Template) -> Basis {
   claim result.lowest.value() <= result.highest.value()
 
   if template.scheme is some(scheme) {
-    counted = amounts.total(cations.filter(cation => not scheme.without.has(cation.ion.element)))
+    counted = total_without(scheme.without, cations)
     count = natural(scheme.count.units)
     if not counted.is_zero() {
       return Basis { scheme, counted, lowest: count, highest: count }
@@ -221,7 +225,42 @@ fn choose_basis(cations: [Amount], template: Template) -> Basis {
   }
 }
 
-pub fn solve(cations: [Amount], template: Template) -> Balance {
+// A measured split is only kept if the sample has both kinds of iron.
+pub fn solve(cations: [Amount], template: Template, wanted: Split) -> Balance {
+  proved require all_parts(cations) > 0
+
+  balance = solve_by_charge(cations, template)
+  if wanted is :by_charge or not has_both_irons(cations) { return balance }
+
+  // Unless it's flagged, a template has to meet its `cations` line, and only one split can.
+  formula = measured_formula(cations, template)
+  if balance.working.scheme is some(scheme)
+      and not balance.outcome.is_flagged()
+      and not formula.meets(scheme) {
+    return balance
+  }
+
+  Balance { ..balance, formula, split: :as_measured }
+}
+
+fn has_both_irons(cations: [Amount]) -> Bool {
+  not total_of(ferrous, cations).is_zero() and not total_of(ferric, cations).is_zero()
+}
+
+// Scales the cations to the template's oxygens, with their iron as it was given.
+fn measured_formula(cations: [Amount], template: Template) -> Formula {
+  proved require all_parts(cations) > 0
+
+  oxygen_charge = natural(template.oxygens.units).mul(natural(2))
+  measured_charge = charge_as_ferrous(cations).add(total_of(ferric, cations))
+  normalize(cations, oxygen_charge, oxygen_charge, measured_charge)
+}
+
+fn Formula.meets(self, scheme: Scheme) -> Bool {
+  total_without(scheme.without, @amounts).compare(natural(scheme.count.units).mul(@scale)) == 0
+}
+
+fn solve_by_charge(cations: [Amount], template: Template) -> Balance {
   proved require all_parts(cations) > 0
   claim result.solves(cations, template)
 
@@ -261,6 +300,7 @@ pub fn solve(cations: [Amount], template: Template) -> Balance {
       working,
       outcome: if has_too_few { :negative_ferric(excess) } else { :undetermined },
       formula: normalize(cations, oxygen_charge, oxygen_charge, all_ferrous),
+      split: :by_charge,
     }
   }
 
@@ -269,6 +309,7 @@ pub fn solve(cations: [Amount], template: Template) -> Balance {
       working,
       outcome: :negative_ferrous(as_atoms(minus(needed_charge, most_charge), basis.counted)),
       formula: normalize(cations, oxygen_charge, oxygen_charge, all_ferric),
+      split: :by_charge,
     }
   }
 
@@ -276,6 +317,7 @@ pub fn solve(cations: [Amount], template: Template) -> Balance {
     working,
     outcome: :solved,
     formula: normalize(cations, oxygen_charge, target, basis.counted),
+    split: :by_charge,
   }
 }
 

@@ -198,7 +198,7 @@ fn try_template(cations: [Amount], template: Template) -> Fit {
   proved require all_parts(cations) > 0
   claim result.template == template and result.is_right_for(cations)
 
-  balanced = balance.solve(cations, template)
+  balanced = balance.solve(cations, template, :by_charge)
   filling = sites.fill(balanced.formula, template.sites)
   Fit { template, balance: balanced, score: score(template, balanced.formula, filling), filling }
 }
