@@ -3,6 +3,7 @@ import cli
 import io
 import system
 import ./analysis
+import ./balance { Split }
 import ./input { Mistake }
 import ./ranking
 import ./report
@@ -16,7 +17,7 @@ claim before report.for_sample(sample, fits, _, _) {
 }
 
 // The table's rows are found for all the samples that were read, and against all the templates.
-claim before results.rows(samples, templates, _) {
+claim before results.rows(samples, templates, _, _) {
   (any analysis.parse(_, _) returned analyses { analyses.samples == samples })
     and (any template.parse(_) returned all_templates { all_templates == templates })
 }
@@ -28,6 +29,7 @@ data Options {
   templates: cli.File,  // a text file of minerals, with their oxygen counts and sites
   top: Size?,           // print the working for only this many of the best templates
   mineral: Text?,       // use the template with exactly this name, whatever its fit
+  measured_iron: Bool,  // keep the iron as given, in a sample with both FeO and Fe2O3
   as_table: Bool,       // print CSV with a row for each sample, in place of the report
   exact: Bool,          // print fractions in place of rounded decimals
 }
@@ -46,6 +48,10 @@ Options is cli.Cli {
 fn Options.worked(self) -> report.Worked {
   if @mineral is some(name) { return :named(name) }
   if @top is some(count) { :best(count) } else { :all }
+}
+
+fn Options.split(self) -> Split {
+  if @measured_iron { :as_measured } else { :by_charge }
 }
 
 // The ways that a run can fail. Each one holds the message for the user.
@@ -78,14 +84,14 @@ fn run(options: Options) {
   io.with_stdout(print => {
     if options.as_table {
       // The heading depends on which templates the rows use, so they're all found first.
-      rows = results.rows(analyses.samples, templates, options.mineral)
+      rows = results.rows(analyses.samples, templates, options.mineral, options.split())
       columns = results.Columns(analyses, templates, rows)
       print(columns.heading())
       for row in rows { print(columns.line(row, atomic_weights, style)) }
     } else {
       for index, sample in analyses.samples {
         if index > 0 { print("\n") }
-        fits = ranking.rank(sample.cations(), templates)
+        fits = ranking.rank(sample.cations(), templates, options.split())
         print(report.for_sample(sample, fits, options.worked(), style))
       }
     }

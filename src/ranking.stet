@@ -1,7 +1,7 @@
 // Tries every template on a sample, and ranks them.
 import big { Nat }
 import ./amounts { Amount, all_parts }
-import ./balance { Balance, Formula }
+import ./balance { Balance, Formula, Split }
 import ./fraction { Fraction }
 import ./sites { Filling }
 import ./template { Ratio, Template }
@@ -69,7 +69,7 @@ pub spec fn is_ranking(fits: [Fit], cations: [Amount], templates: [Template]) ->
 }
 
 // Returns the best fit first. Templates that tie stay in the order that they were given.
-pub fn rank(cations: [Amount], templates: [Template]) -> List<Fit> {
+pub fn rank(cations: [Amount], templates: [Template], wanted: Split) -> List<Fit> {
   proved require all_parts(cations) > 0
   claim is_ranking(result, cations, templates)
 
@@ -81,7 +81,7 @@ pub fn rank(cations: [Amount], templates: [Template]) -> List<Fit> {
     // Ties stay in order because a new fit goes after its equals,
     invariant keeps_order_of_ties(fits, templates)
 
-    fit = try_template(cations, template)
+    fit = try_template(cations, template, wanted)
 
     // and all of those were listed before it.
     prove every each in fits { is_listed_before(each.template, template, templates) }
@@ -194,11 +194,11 @@ fn is_better(a: Fit, b: Fit) -> Bool {
     or (order == 0 and b.balance.outcome.is_flagged() and not a.balance.outcome.is_flagged())
 }
 
-fn try_template(cations: [Amount], template: Template) -> Fit {
+fn try_template(cations: [Amount], template: Template, wanted: Split) -> Fit {
   proved require all_parts(cations) > 0
   claim result.template == template and result.is_right_for(cations)
 
-  balanced = balance.solve(cations, template, :by_charge)
+  balanced = balance.solve(cations, template, wanted)
   filling = sites.fill(balanced.formula, template.sites)
   Fit { template, balance: balanced, score: score(template, balanced.formula, filling), filling }
 }
@@ -232,10 +232,15 @@ fn score(template: Template, formula: Formula, filling: Filling) -> Score {
 }
 
 // A template's ratios have no say in its formula, its sites or its score.
-pub proof fn ratios_change_no_fit(cations: [Amount], template: Template, ratios: List<Ratio>) {
+pub proof fn ratios_change_no_fit(
+  cations: [Amount],
+  template: Template,
+  ratios: List<Ratio>,
+  wanted: Split,
+) {
   require all_parts(cations) > 0
 
-  spec fit = try_template(cations, template)
-  spec other = try_template(cations, Template { ..template, ratios })
+  spec fit = try_template(cations, template, wanted)
+  spec other = try_template(cations, Template { ..template, ratios }, wanted)
   claim other.balance == fit.balance and other.filling == fit.filling and other.score == fit.score
 }

@@ -3,7 +3,7 @@ import printf
 import unicode
 import ./amounts { Amount }
 import ./analysis { Sample }
-import ./balance { Formula, Outcome, Working }
+import ./balance { Balance, Formula, Working }
 import ./chemistry { Ion }
 import ./end_members
 import ./fraction { Fraction }
@@ -117,20 +117,23 @@ fn ranking_table(fits: [Fit], style: Style) -> Text {
       style.percent(fit.score.misfit),
       style.number(fit.score.left_over),
       style.number(fit.score.unfilled),
-      verdict(fit.balance.outcome, style),
+      verdict(fit.balance, style),
     ])
   }
 
   unicode.format_table(rows, [:right, :left, :right, :right, :right, :left])
 }
 
-pub fn verdict(outcome: Outcome, style: Style) -> Text {
-  match outcome {
+pub fn verdict(balanced: Balance, style: Style) -> Text {
+  by_charge: Text = match balanced.outcome {
     :solved => "solved"
     :undetermined => "balanced with no Fe3+"
     :negative_ferric(gap) => "FLAGGED: needs Fe3+ = -{style.number(gap)}"
     :negative_ferrous(gap) => "FLAGGED: needs Fe2+ = -{style.number(gap)}"
   }
+
+  if balanced.split is :by_charge { return by_charge }
+  if balanced.outcome.is_flagged() { "{by_charge}; iron as measured" } else { "iron as measured" }
 }
 
 fn balance_steps(fit: Fit, sample_moles: Fraction, style: Style) -> Text {
@@ -139,9 +142,19 @@ fn balance_steps(fit: Fit, sample_moles: Fraction, style: Style) -> Text {
   trial_cations = style.number(fit.balance.working.cations_on_oxygens)
   cations = formula.atoms(amounts.total(formula.amounts))
 
-  var text = "With all iron as Fe2+, {oxygens} oxygens balance {trial_cations} cations.\n"
-  text.add(iron_steps(fit, style))
-  if fit.balance.outcome.is_flagged() {
+  is_measured = fit.balance.split is :as_measured
+  is_flagged = fit.balance.outcome.is_flagged()
+
+  // Measured iron needs no splitting, but these steps also show where a flag comes from.
+  var text = ""
+  if not is_measured or is_flagged {
+    text.add("With all iron as Fe2+, {oxygens} oxygens balance {trial_cations} cations.\n")
+    text.add(iron_steps(fit, style))
+  }
+
+  if is_measured {
+    text.add("With iron as measured, {oxygens} oxygens balance {style.number(cations)} cations.\n")
+  } else if is_flagged {
     text.add(
       "The formula is scaled to the oxygens instead, and has {style.number(cations)} cations.\n"
     )

@@ -66,7 +66,12 @@ fn Case.printed(self) -> Text {
     }
   }
 
-  for_sample(sample, ranking.rank(sample.cations(), template.parse(lines)), :all, :exact)
+  for_sample(
+    sample,
+    ranking.rank(sample.cations(), template.parse(lines), :by_charge),
+    :all,
+    :exact,
+  )
 }
 
 // `shortfall` is how far below zero an iron would be, and is 0 if the template isn't flagged.

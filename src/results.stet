@@ -1,6 +1,7 @@
 // Lays out the results as CSV, with a row for each sample. Its wording comes from the report, so
 // that the two agree.
 import ./analysis { Analyses, Sample }
+import ./balance { Split }
 import ./chemistry { Ion }
 import ./end_members
 import ./fraction { Fraction }
@@ -13,7 +14,7 @@ import ./weights { Weights }
 pub data Row { sample: Sample, standing: Standing }
 
 // Each row is from the template with this name, which has to be there, or else from the best.
-pub fn rows(samples: [Sample], templates: [Template], mineral: Text?) -> List<Row> {
+pub fn rows(samples: [Sample], templates: [Template], mineral: Text?, wanted: Split) -> List<Row> {
   // Each sample has one row, which is taken from its own ranking against all the templates.
   claim result.size == samples.size
   claim every at, sample in samples {
@@ -24,7 +25,8 @@ pub fn rows(samples: [Sample], templates: [Template], mineral: Text?) -> List<Ro
   }
 
   samples.map(sample => {
-    Row { sample, standing: ranking.standing(ranking.rank(sample.cations(), templates), mineral) }
+    fits = ranking.rank(sample.cations(), templates, wanted)
+    Row { sample, standing: ranking.standing(fits, mineral) }
   })
 }
 
@@ -59,7 +61,7 @@ pub fn Columns.line(self, row: Row, atomic_weights: Weights, style: Style) -> Te
     "{row.standing.place}",
     row.standing.tied_with.join("; "),
     style.percent_number(fit.score.misfit),
-    report.verdict(fit.balance.outcome, style),
+    report.verdict(fit.balance, style),
   ]
   cells.append(
     weight_cells(row.sample, iron.recalculate(row.sample, formula, atomic_weights), style)

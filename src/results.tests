@@ -156,6 +156,69 @@ test "a table with no iron needs no weight for Fe, and hides no trace" with scen
     """
 }
 
+test "--measured-iron applies to just the samples with both FeO and Fe2O3" with scenarios {
+  minerals = """
+    mineral magnetite
+    oxygens 4
+    site B 2: Fe3+ Fe2+
+    site A 1: Fe2+
+    mineral hematite
+    oxygens 3
+    site M 2: Fe3+ Fe2+
+    """
+  analyses = """
+    sample,FeO,Fe2O3,FeOT
+    red,7.2,80,
+    black,28.8,64,
+    probe,93,,
+    zero,93,0,
+    limit,<0.1,99,
+    total,,,93
+    """
+  expect table_of(analyses, minerals, "--measured-iron") == """
+    sample,mineral,rank,tied with,misfit %,charge balance,total,warning,FeO,Fe2O3,new total,Fe3+,Fe2+,formula,left over
+    red,hematite,1,,3.13,iron as measured,87.200,,7.200,80.000,87.200,1.8750,0.1875,"M(Fe3+ 1.8750, Fe2+ 0.1250) O3",Fe2+ 0.0625
+    black,magnetite,1,,0.00,iron as measured,92.800,,28.800,64.000,92.800,2.0000,1.0000,B(Fe3+ 2.0000) A(Fe2+ 1.0000) O4,
+    probe,magnetite,1,hematite,0.00,solved,93.000,,31.000,68.889,99.889,2.0000,1.0000,B(Fe3+ 2.0000) A(Fe2+ 1.0000) O4,
+    zero,magnetite,1,hematite,0.00,solved,93.000,,31.000,68.889,99.889,2.0000,1.0000,B(Fe3+ 2.0000) A(Fe2+ 1.0000) O4,
+    limit,magnetite,1,hematite,0.00,solved,99.000,,29.700,66.000,95.700,2.0000,1.0000,B(Fe3+ 2.0000) A(Fe2+ 1.0000) O4,
+    total,magnetite,1,hematite,0.00,solved,93.000,,31.000,68.889,99.889,2.0000,1.0000,B(Fe3+ 2.0000) A(Fe2+ 1.0000) O4,
+
+    """
+  expect table_of(analyses, minerals) == """
+    sample,mineral,rank,tied with,misfit %,charge balance,total,warning,FeO,Fe2O3,new total,Fe3+,Fe2+,formula,left over
+    red,magnetite,1,hematite,0.00,solved,87.200,,26.400,58.667,85.067,2.0000,1.0000,B(Fe3+ 2.0000) A(Fe2+ 1.0000) O4,
+    black,magnetite,1,hematite,0.00,solved,92.800,,28.800,64.000,92.800,2.0000,1.0000,B(Fe3+ 2.0000) A(Fe2+ 1.0000) O4,
+    probe,magnetite,1,hematite,0.00,solved,93.000,,31.000,68.889,99.889,2.0000,1.0000,B(Fe3+ 2.0000) A(Fe2+ 1.0000) O4,
+    zero,magnetite,1,hematite,0.00,solved,93.000,,31.000,68.889,99.889,2.0000,1.0000,B(Fe3+ 2.0000) A(Fe2+ 1.0000) O4,
+    limit,magnetite,1,hematite,0.00,solved,99.000,,29.700,66.000,95.700,2.0000,1.0000,B(Fe3+ 2.0000) A(Fe2+ 1.0000) O4,
+    total,magnetite,1,hematite,0.00,solved,93.000,,31.000,68.889,99.889,2.0000,1.0000,B(Fe3+ 2.0000) A(Fe2+ 1.0000) O4,
+
+    """
+}
+
+test "measured FeO and Fe2O3 come back exactly, and so does the total" with scenarios {
+  minerals = """
+    mineral garnet
+    oxygens 12
+    site Z 3: Si Al
+    site Y 2: Al Fe3+
+    site X 3: Ca Fe2+
+    ratio Fe3+/Fe: Fe3+ / Fe
+    """
+  analyses = """
+    sample,SiO2,Al2O3,Fe2O3,FeO,CaO
+    reduced,36,10.2,8,14.4,28
+    no iron,36,20.4,,,33.6
+    """
+  expect table_of(analyses, minerals, "--measured-iron --exact") == """
+    sample,mineral,rank,tied with,misfit %,charge balance,total,warning,FeO,Fe2O3,new total,Si4+,Al3+,Fe3+,Fe2+,Ca2+,Fe3+/Fe %,formula,left over
+    reduced,garnet,1,,650/47,iron as measured,483/5,,72/5,8,483/5,144/47,48/47,24/47,48/47,120/47,100/3,"Z(Si4+ 3) Y(Al3+ 48/47, Fe3+ 24/47) X(Ca2+ 120/47, Fe2+ 21/47) O12","Si4+ 3/47, Fe2+ 27/47"
+    no iron,garnet,1,,0,solved,90,,0,0,90,3,2,0,0,3,,Z(Si4+ 3) Y(Al3+ 2) X(Ca2+ 3) O12,
+
+    """
+}
+
 const silica = "oxygens 2\nsite T 1: Si\n"
 
 test "a cell is quoted only if it holds a comma or a quote" with scenarios {
