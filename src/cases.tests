@@ -44,6 +44,10 @@ pub fn Analysis.weight_percent(self, component: Component) -> Ratio? {
   }
 }
 
+pub fn Analysis.has_both_irons(self) -> Bool {
+  @weight_percent(:ferrous) is not none and @weight_percent(:ferric) is not none
+}
+
 // A word in a site's list. Calcium has no atomic weight, and is in no analysis.
 pub type Listed = element(Component) | ion(Component) | calcium
 
@@ -127,6 +131,7 @@ pub data Case {
   minerals: Minerals,
   choice: Choice?,
   is_exact: Bool,
+  wants_measured_iron: Bool,
 }
 
 pub fn Case.columns(self) -> List<Component> {
@@ -176,6 +181,7 @@ pub fn Case.options(self) -> Text {
   var text = ""
   if @top() is some(count) { text.add(" --top {count}") }
   if @mineral() is some(name) { text.add(" --mineral {name}") }
+  if @wants_measured_iron { text.add(" --measured-iron") }
   if @is_exact { text.add(" --exact") }
   text
 }

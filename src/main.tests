@@ -901,3 +901,15 @@ test "ratio lines add a line to their template's working, and change nothing els
       == printed_lines(Case { ..case, minerals })
   })
 }
+
+test "--measured-iron changes nothing for a sample without both FeO and Fe2O3" (drawn: Case)
+    with scenarios {
+  with_analyses("", () => {
+    // If every sample has both, there's nothing to compare.
+    analyses = drawn.analyses.filter(analysis => not analysis.has_both_irons())
+    if analyses.is_empty() { return }
+
+    expect printed_lines(Case { ..drawn, analyses, wants_measured_iron: true })
+      == printed_lines(Case { ..drawn, analyses, wants_measured_iron: false })
+  })
+}

@@ -29,7 +29,13 @@ fn with_ferric(shares: [Share], ferric: Ratio) -> List<Share> {
 
 // `asked` is the formula that charge balance asks for, in which an iron may be negative. `line` is
 // the `cations` line that it was scaled by.
-data Solution { trial_cations: Ratio, line: CationsLine?, asked: List<Share>, atoms: List<Share> }
+data Solution {
+  trial_cations: Ratio,
+  line: CationsLine?,
+  asked: List<Share>,
+  atoms: List<Share>,
+  is_measured: Bool,
+}
 
 fn counted(shares: [Share], line: CationsLine) -> Ratio {
   total(shares.filter(share => not line.elements().has(share.ion.element)))
@@ -54,7 +60,7 @@ fn on_sites(trial: [Share], mineral: Mineral) -> List<Share> {
   with_ferric(scaled(trial, ideal.over(found)), ferric)
 }
 
-fn solve(moles: [Share], mineral: Mineral) -> Solution {
+fn solve(moles: [Share], mineral: Mineral, has_measured_iron: Bool) -> Solution {
   oxygens = mineral.oxygens()
   pooled = with_ferric(moles, ratio(0))
   trial = with_oxygens(pooled, oxygens)
@@ -66,13 +72,18 @@ fn solve(moles: [Share], mineral: Mineral) -> Solution {
     none => on_sites(trial, mineral)
   }
 
+  // A measured split gives way to an unflagged `cations` line that asks for another.
+  measured = with_oxygens(with_ferric(moles, amount_of(moles, :ferric)), oxygens)
+  is_measured =
+    has_measured_iron and (line is none or negative_iron(asked) is not none or asked == measured)
   atoms = match negative_iron(asked)?.ion {
+    _ if is_measured => measured
     none => asked
     some(:ferric) => trial
     else => with_oxygens(with_ferric(pooled, amount_of(pooled, :ferrous)), oxygens)
   }
 
-  Solution { trial_cations: total(trial), line, asked, atoms }
+  Solution { trial_cations: total(trial), line, asked, atoms, is_measured }
 }
 
 fn negative_iron(asked: [Share]) -> Share? {
@@ -95,8 +106,14 @@ data Fit {
   misfit: Ratio,
 }
 
-fn fit_of(moles: [Share], name: Str, mineral: Mineral) -> Fit {
-  solution = solve(moles, mineral)
+fn fits_of(moles: [Share], analysis: Analysis, case: Case) -> List<Fit> {
+  has_measured_iron = case.wants_measured_iron and analysis.has_both_irons()
+  List.filled_by(case.minerals.size, at => {
+    fit_of(solve(moles, case.minerals[at], has_measured_iron), "m{at}", case.minerals[at])
+  })
+}
+
+fn fit_of(solution: Solution, name: Str, mineral: Mineral) -> Fit {
   var left_over = copy solution.atoms, held = List<List<Share>>(), unfilled = ratio(0)
   by_falling_charge =
     List.filled_by(left_over.size, at => at).sorted_by(at => -left_over[at].ion.charge)
@@ -156,7 +173,7 @@ pub fn report(case: Case) -> List<Text> {
   for at, analysis in case.analyses {
     page.lines.push("== Sample s{at} ==")
     moles = page.add_moles(analysis, case.columns())
-    fits = List.filled_by(case.minerals.size, each => fit_of(moles, "m{each}", case.minerals[each]))
+    fits = fits_of(moles, analysis, case)
     ranked = page.add_ranking(fits)
     for fit in ranked.first_items(case.top() else fits.size) {
       if case.mineral() is some(name) and name != fit.name { continue }
@@ -215,16 +232,32 @@ fn Page.add_ranking(edit self, fits: [Fit]) -> List<Fit> {
 
 fn Page.verdict(self, fit: Fit) -> Text {
   match negative_iron(fit.solution.asked) {
-    some(iron) => "FLAGGED: needs {iron.ion.ion()} = {@number(iron.amount)}"
+    some(iron) => {
+      suffix = if fit.solution.is_measured { "; iron as measured" } else { "" }
+      "FLAGGED: needs {iron.ion.ion()} = {@number(iron.amount)}{suffix}"
+    }
+    none if fit.solution.is_measured => "iron as measured"
     none => if fit.is_undetermined() { "balanced with no Fe3+" } else { "solved" }
   }
 }
 
 fn Page.add_balance(edit self, fit: Fit, moles: Ratio) {
-  oxygens = fit.mineral.oxygens_text()
-  trial_cations = @number(fit.solution.trial_cations)
   cations = total(fit.solution.atoms)
   @lines.push("-- {fit.name} --")
+  if fit.is_flagged() or not fit.solution.is_measured { @add_iron_steps(fit) }
+  if fit.solution.is_measured {
+    oxygens = fit.mineral.oxygens_text()
+    @lines.push("With iron as measured, {oxygens} oxygens balance {@number(cations)} cations.")
+  } else if fit.is_flagged() {
+    @lines.push("The formula is scaled to the oxygens instead, and has {@number(cations)} cations.")
+  }
+
+  @lines.push("Atoms = cation moles x {@number(cations.over(moles))}")
+}
+
+fn Page.add_iron_steps(edit self, fit: Fit) {
+  oxygens = fit.mineral.oxygens_text()
+  trial_cations = @number(fit.solution.trial_cations)
   @lines.push("With all iron as Fe2+, {oxygens} oxygens balance {trial_cations} cations.")
   if fit.is_undetermined() {
     @lines.push(
@@ -240,10 +273,7 @@ fn Page.add_balance(edit self, fit: Fit, moles: Ratio) {
     @lines.push(
       "FLAGGED: iron can't be negative. Even with no {iron.ion.ion()}, the charge is {gap}."
     )
-    @lines.push("The formula is scaled to the oxygens instead, and has {@number(cations)} cations.")
   }
-
-  @lines.push("Atoms = cation moles x {@number(cations.over(moles))}")
 }
 
 fn Page.add_split(edit self, solution: Solution, oxygens: Ratio) {
@@ -325,7 +355,7 @@ data Entry { analysis: Analysis, moles: List<Share>, fit: Fit, place: Int, tied:
 fn entry_for(analysis: Analysis, case: Case) -> Entry {
   var unprinted = Page { is_exact: true }
   moles = unprinted.add_moles(analysis, case.columns())
-  fits = List.filled_by(case.minerals.size, at => fit_of(moles, "m{at}", case.minerals[at]))
+  fits = fits_of(moles, analysis, case)
   name = case.mineral() else unprinted.add_ranking(fits)[0].name
   fit = fits.filter(each => each.name == name)[0]
   place = place_of(fit, fits)
