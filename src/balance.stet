@@ -100,13 +100,50 @@ pub fn room(sites: [Site]) -> Nat {
 }
 
 // All that `solve` promises. It's a spec function so that callers can promise it too.
-pub spec fn Balance.solves(self, cations: [Amount], template: Template) -> Bool {
+pub spec fn Balance.solves(self, cations: [Amount], template: Template, wanted: Split) -> Bool {
   @working.scheme == applicable_scheme(cations, template)
     and @formula.is_neutral(template)
     and @formula.keeps_shares_of(cations)
     and @outcome.is_right_for(cations, template, @working.scheme)
-    and @formula.agrees_with(@outcome, template, @working.scheme)
     and @working.is_right_for(cations, template)
+    and (@split is :as_measured)
+      == (is_measured(cations, wanted) and @allows_measured(cations, template))
+    and match @split {
+      :by_charge => @formula.agrees_with(@outcome, template, @working.scheme)
+      :as_measured => @formula.keeps_split_of(cations)
+        and (@outcome.is_flagged() or @formula.keeps_count_of(@working.scheme))
+    }
+}
+
+// Whether a measured split was asked for, and the sample has one.
+pub spec fn is_measured(cations: [Amount], wanted: Split) -> Bool {
+  wanted is :as_measured and parts_of(cations, ferrous) > 0 and parts_of(cations, ferric) > 0
+}
+
+// The cations' charge, with their Fe3+ as it was given.
+spec fn measured_charge(cations: [Amount]) -> Int {
+  charge_with_iron_as(2, cations) + parts_of(cations, ferric)
+}
+
+// Only an unflagged `cations` line rules a measured split out, if it would miss the line's count.
+spec fn Balance.allows_measured(self, cations: [Amount], template: Template) -> Bool {
+  if @working.scheme is some(scheme) and not @outcome.is_flagged() {
+    measured_charge(cations) * scheme.count.units
+      == 2 * template.oxygens.units * parts_without(scheme.without, cations)
+  }
+}
+
+// Fe3+ has the same share of the iron as in the sample.
+spec fn Formula.keeps_split_of(self, cations: [Amount]) -> Bool {
+  iron_parts(@amounts) > 0
+    and parts_of(@amounts, ferric) * iron_parts(cations)
+      == parts_of(cations, ferric) * iron_parts(@amounts)
+}
+
+spec fn Formula.keeps_count_of(self, scheme: Scheme?) -> Bool {
+  if scheme is some(named) {
+    parts_without(named.without, @amounts) == named.count.units * @scale.value()
+  }
 }
 
 // The formula's charge balances its oxygens, whether or not it's flagged.
@@ -182,8 +219,9 @@ pub proof fn keeps_to_scheme(
   cations: [Amount],
   template: Template,
   scheme: Scheme,
+  wanted: Split,
 ) {
-  require balance.solves(cations, template)
+  require balance.solves(cations, template, wanted)
   require template.scheme == scheme and parts_without(scheme.without, cations) > 0
 
   spec count = scheme.count.units
@@ -228,6 +266,7 @@ fn choose_basis(cations: [Amount], template: Template) -> Basis {
 // A measured split is only kept if the sample has both kinds of iron.
 pub fn solve(cations: [Amount], template: Template, wanted: Split) -> Balance {
   proved require all_parts(cations) > 0
+  claim result.solves(cations, template, wanted)
 
   balance = solve_by_charge(cations, template)
   if wanted is :by_charge or not has_both_irons(cations) { return balance }
@@ -249,11 +288,18 @@ fn has_both_irons(cations: [Amount]) -> Bool {
 
 // Scales the cations to the template's oxygens, with their iron as it was given.
 fn measured_formula(cations: [Amount], template: Template) -> Formula {
-  proved require all_parts(cations) > 0
+  proved require parts_of(cations, ferric) > 0
+  claim result.is_neutral(template) and result.keeps_shares_of(cations)
+  claim result.keeps_split_of(cations)
+  claim result.scale.value() == measured_charge(cations)
+  claim every elements: List<Text> {
+    parts_without(elements, result.amounts)
+      == 2 * template.oxygens.units * parts_without(elements, cations)
+  }
 
   oxygen_charge = natural(template.oxygens.units).mul(natural(2))
-  measured_charge = charge_as_ferrous(cations).add(total_of(ferric, cations))
-  normalize(cations, oxygen_charge, oxygen_charge, measured_charge)
+  charge = charge_as_ferrous(cations).add(total_of(ferric, cations))
+  normalize(cations, oxygen_charge, oxygen_charge, charge)
 }
 
 fn Formula.meets(self, scheme: Scheme) -> Bool {
@@ -262,7 +308,7 @@ fn Formula.meets(self, scheme: Scheme) -> Bool {
 
 fn solve_by_charge(cations: [Amount], template: Template) -> Balance {
   proved require all_parts(cations) > 0
-  claim result.solves(cations, template)
+  claim result.solves(cations, template, :by_charge)
 
   basis = choose_basis(cations, template)
   spec needed = 2 * template.oxygens.units * counted_parts(basis.scheme, cations)

@@ -13,13 +13,18 @@ import ./weights
 
 // A sample is only reported with its own ranking, against all the templates that were read.
 claim before report.for_sample(sample, fits, _, _) {
-  any template.parse(_) returned templates { ranking.is_ranking(fits, sample.cations(), templates) }
+  any template.parse(_) returned templates {
+    any Options.split(_) returned wanted {
+      ranking.is_ranking(fits, sample.cations(), templates, wanted)
+    }
+  }
 }
 
 // The table's rows are found for all the samples that were read, and against all the templates.
-claim before results.rows(samples, templates, _, _) {
+claim before results.rows(samples, templates, _, wanted) {
   (any analysis.parse(_, _) returned analyses { analyses.samples == samples })
     and (any template.parse(_) returned all_templates { all_templates == templates })
+    and (any Options.split(_) returned chosen { chosen == wanted })
 }
 
 // Turns oxide analyses into atoms per formula, and ranks mineral templates by how well they fit.

@@ -14,8 +14,8 @@ pub data Score { left_over: Fraction, unfilled: Fraction, misfit: Fraction }
 
 // The formula and flag come from these cations and the fit's template, the sites hold that formula,
 // and the score is that of those sites.
-pub spec fn Fit.is_right_for(self, cations: [Amount]) -> Bool {
-  @balance.solves(cations, @template)
+pub spec fn Fit.is_right_for(self, cations: [Amount], wanted: Split) -> Bool {
+  @balance.solves(cations, @template, wanted)
     and @filling.shares_out(@balance.formula, @template.sites)
     and @score.measures(@template, @balance.formula, @filling)
 }
@@ -60,10 +60,15 @@ spec fn keeps_order_of_ties(fits: [Fit], templates: [Template]) -> Bool {
 }
 
 // Each template has one fit, which is right for these cations, and the fits are in order.
-pub spec fn is_ranking(fits: [Fit], cations: [Amount], templates: [Template]) -> Bool {
+pub spec fn is_ranking(
+  fits: [Fit],
+  cations: [Amount],
+  templates: [Template],
+  wanted: Split,
+) -> Bool {
   fits.size == templates.size
     and is_permutation(fits.map(fit => fit.template), templates)
-    and (every fit in fits { fit.is_right_for(cations) })
+    and (every fit in fits { fit.is_right_for(cations, wanted) })
     and is_best_first(fits)
     and keeps_order_of_ties(fits, templates)
 }
@@ -71,7 +76,7 @@ pub spec fn is_ranking(fits: [Fit], cations: [Amount], templates: [Template]) ->
 // Returns the best fit first. Templates that tie stay in the order that they were given.
 pub fn rank(cations: [Amount], templates: [Template], wanted: Split) -> List<Fit> {
   proved require all_parts(cations) > 0
-  claim is_ranking(result, cations, templates)
+  claim is_ranking(result, cations, templates, wanted)
 
   var fits = List<Fit>()
   for done, template in templates {
@@ -196,7 +201,7 @@ fn is_better(a: Fit, b: Fit) -> Bool {
 
 fn try_template(cations: [Amount], template: Template, wanted: Split) -> Fit {
   proved require all_parts(cations) > 0
-  claim result.template == template and result.is_right_for(cations)
+  claim result.template == template and result.is_right_for(cations, wanted)
 
   balanced = balance.solve(cations, template, wanted)
   filling = sites.fill(balanced.formula, template.sites)
@@ -243,4 +248,10 @@ pub proof fn ratios_change_no_fit(
   spec fit = try_template(cations, template, wanted)
   spec other = try_template(cations, Template { ..template, ratios }, wanted)
   claim other.balance == fit.balance and other.filling == fit.filling and other.score == fit.score
+}
+
+// Asking for measured iron changes nothing for a sample that lacks either kind of iron.
+pub proof fn one_iron_changes_no_fit(cations: [Amount], template: Template) {
+  require all_parts(cations) > 0 and not balance.is_measured(cations, :as_measured)
+  claim try_template(cations, template, :as_measured) == try_template(cations, template, :by_charge)
 }

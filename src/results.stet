@@ -19,7 +19,7 @@ pub fn rows(samples: [Sample], templates: [Template], mineral: Text?, wanted: Sp
   claim result.size == samples.size
   claim every at, sample in samples {
     result[at].sample == sample and any fits: List<Fit> {
-      ranking.is_ranking(fits, sample.cations(), templates)
+      ranking.is_ranking(fits, sample.cations(), templates, wanted)
         and result[at].standing.is_among(fits, mineral)
     }
   }
