@@ -20,6 +20,19 @@ expect_count 55000 '^Formula: '
 "$PROGRAM" many.csv -w "$examples/weights.csv" -t "$examples/templates.txt" --table > out
 expect_count 5000 '^s[0-9]*,garnet,1,'
 
+# The same garnets, with their iron measured.
+sed '1s/FeOT/FeO/; 1s/$/,Fe2O3/; 2,$s/$/,0.75/' many.csv > measured.csv
+run_measured() {
+  "$PROGRAM" measured.csv -w "$examples/weights.csv" -t "$examples/templates.txt" \
+    --measured-iron "$@" > out
+}
+
+run_measured
+expect_count 5000 '^   1  garnet .*iron as measured$'
+expect_count 55000 '^Formula: '
+run_measured --table
+expect_count 5000 '^s[0-9]*,garnet,1,.*iron as measured,\([0-9.]*\),,32\.[0-9]*,0\.750,\1,'
+
 # 6,000 templates, which is about as many minerals as are known.
 awk 'BEGIN {
   for (i = 1; i <= 6000; i++) printf "mineral m%d\noxygens %d\nsite T 3000: Si\n", i, i

@@ -54,6 +54,15 @@ expect_text out '-- Ca-Na amphibole --'
 expect_text out 'Formula: T1(Si4+ 6) T2(Si4+ 2) C(Fe3+ 2, Fe2+ 3) B(Na+ 2) A(empty) O23'
 expect_text out 'Ratios: XMg 0%'
 
+# This is the example biotite, with its iron measured.
+printf 'sample,SiO2,TiO2,Al2O3,Fe2O3,FeO,MnO,MgO,Na2O,K2O\n' > biotite.csv
+printf 'brown flake,36.10,3.00,16.40,3.00,17.10,0.20,10.60,0.20,9.50\n' >> biotite.csv
+expect_exit 0 run biotite.csv --top 1
+expect_text out 'Ratios: XMg 48.83%'
+expect_exit 0 run biotite.csv --top 1 --measured-iron
+expect_text out 'With iron as measured, 11 oxygens balance 7.7596 cations.'
+expect_text out 'Ratios: XMg 52.49%'
+
 expect_exit 2 run missing
 expect_text err 'no such file or folder'
 
