@@ -12,7 +12,7 @@ Among the working for the first sample, that prints:
        2  amphibole          2.47%     0.1280    0.2678  balanced with no Fe3+
        3  biotite            8.94%     0.1070    0.6078  FLAGGED: needs Fe3+ = -0.6010
 
-`--top N` prints the working for only the best N templates, and still ranks them all. `--mineral NAME` prints the working for only the template with exactly that name, whatever its fit. `--exact` prints fractions in place of rounded decimals. `--top` can't be used with `--mineral` or `--table`.
+`--top N` prints the working for only the best N templates, and still ranks them all. `--mineral NAME` prints the working for only the template with exactly that name, whatever its fit. `--exact` prints fractions in place of rounded decimals. `--measured-iron` keeps a sample's own FeO and Fe2O3. `--top` can't be used with `--mineral` or `--table`.
 
 It exits with 0 even if a template is flagged, with 1 for a mistake in a file, with 2 for a wrong option, an unknown mineral or a file that can't be read, and with 3 if output was lost. If its reader stops early, as `head` does, it ends quietly with 141.
 
@@ -30,12 +30,24 @@ give this table:
     black cube,spinel,1,,0.00,solved,92.300,,30.462,68.501,99.163,0.0000,2.0000,0.9884,0.0116,,"B(Fe3+ 2.0000) A(Mg2+ 0.0116, Fe2+ 0.9884) O4",
 
 - A row comes from the first template in the sample's ranking, or from the one that `--mineral` names. Either way, `rank` and `tied with` are among all the templates.
-- `FeO` and `Fe2O3` are the sample's iron, however it was given, split as the formula splits it. **In a flagged row, that puts all the iron in one of them,** which moves ratios such as Fo too.
+- `FeO` and `Fe2O3` are the sample's iron, however it was given, split as the formula splits it. **In a flagged row, that puts all the iron in one of them,** which moves ratios such as Fo too. But a row that says `iron as measured` has them as they were given.
 - `new total` is those two plus the other oxides that are used. It tells hematite from magnetite: pure iron oxide fits both the `ilmenite` and the `spinel` template, so try each with `--mineral`, and see which totals about 100.
 - The atoms, left-overs included, have a column for each oxide column. Iron has two, `Fe3+` and `Fe2+`.
 - Each ratio of the templates that the rows use has a column. Its cell is empty if it has no value, or if the row's template lacks it.
 
 Cells are printed as in the report. A spreadsheet may take a name that starts with `=` for a formula, or an exact `1/2` for a date, so import such columns as text.
+
+## Measured iron
+Textbook and wet-chemical analyses give FeO and Fe2O3 separately. They're normally pooled, and `--measured-iron` keeps them apart in each sample that gives both above zero. Its FeO becomes Fe2+, its Fe2O3 becomes Fe3+, and the formula is scaled to the template's oxygens. The sites, misfit, rank and ratios follow from that formula, so the ranking can tell a hematite from a magnetite.
+
+The ranking and the table then say `iron as measured`, and the table's `new total` equals its `total`. In the working, one line replaces those that split the iron:
+
+    With iron as measured, 11 oxygens balance 7.7596 cations.
+
+A sample with total iron, only one of the two oxides or no iron is worked as without the option, even in the same file. Two rules still hold for a measured one:
+
+- **A flag stays.** If charge balance would need negative iron, you get both, as in `FLAGGED: needs Fe3+ = -0.0089; iron as measured`. The formula is the measured one, and the working also shows the steps that lead to the flag.
+- **An unflagged `cations` line keeps its count,** which only one split of the iron can meet. Unless that's the measured split, the template is worked as without the option, and says `solved`. So for a measured amphibole, use a template with no such line, as in `--mineral amphibole`.
 
 ## The three files
 The ones in examples/ are a place to start. Their analyses are made up, and their templates are simplified.
@@ -83,6 +95,8 @@ The value is 100 times the formula's atoms on the left, over those on the right,
 The examples have Fo for olivine, Wo, En and Fs for pyroxene, Alm, Prp and Sps for garnet, An, Ab and Or for feldspar, and XMg for the amphiboles and biotite. Pyroxene's ratios count all the iron, while Fo, XMg and garnet's count only Fe2+.
 
 ## The method
+For measured iron, steps 1 to 3 only decide the flag, apart from the `cations` rule above.
+
 1. Each weight percent becomes moles of cations, and all the iron is pooled as Fe2+.
 2. The cations are scaled to the sites' total capacity, or as the template's `cations` line says. The charge that the oxygens still need is the Fe3+, and the rest of the iron is Fe2+ (Droop, 1987).
 3. If either would be negative, the template is **flagged** with that amount. Its formula is then scaled to the oxygens, with all the iron in the other state. If no `cations` line applies and there are only too few cations for the optional sites, there's no flag, and Fe3+ is taken as 0.
@@ -95,8 +109,10 @@ A small flag is usually analytical error. A low misfit only says that the atoms 
 **Proved,** for every input on which the calculation finishes. A sample is only ever handed to the report with its own ranking against all the templates that were read, and in that ranking:
 - The cations are in the exact proportions of the sample's weights over their molar masses, times the cations in each oxide.
 - Every formula's charge equals its oxygens', and its elements keep those proportions. All its iron is Fe2+ or Fe3+, and no amount can be negative.
-- A template is flagged exactly when charge balance would need negative iron, and the mismatch is exactly that amount. Its formula then has none of that kind of iron.
+- A template is flagged exactly when charge balance would need negative iron, and the mismatch is exactly that amount. Unless it's marked as measured, its formula then has none of that kind of iron.
 - A `cations` line applies exactly when the sample has an element that it doesn't list. Its template is then flagged exactly when that scale needs negative iron. Otherwise it's solved, and the counted cations add up to exactly the line's count.
+- In a formula that's marked as measured, Fe3+ has exactly the sample's own share of the iron, and the rest is Fe2+.
+- A formula is marked so exactly when that's asked for, the sample has both kinds of iron, and it wouldn't miss the count of an unflagged `cations` line.
 - The trial cations, charge and iron that lead to the split are exact.
 - Every atom of every ion in a formula is in one of its template's sites or among the left-overs.
 - No site holds more than its capacity, or an ion that it doesn't list.
@@ -106,7 +122,7 @@ A small flag is usually analytical error. A low misfit only says that the atoms 
 
 For the table, each sample that was read gets one row, in order, which is taken unchanged from such a ranking. It's the first template's, or the named one's, with its rank and all the other templates of that rank.
 
-It's also proved that a template's ratios change nothing in its formula, flag, sites or misfit, and that neither the report nor the table starts until all three files have been accepted.
+It's also proved that a template's ratios change nothing in its formula, flag, sites or misfit, that asking for measured iron changes none of those for a sample that lacks either kind of iron, and that neither the report nor the table starts until all three files have been accepted.
 
 These steps are proved alone, and their use by the readers, the report and the table is only tested:
 - A decimal that's accepted as a weight is read exactly, and a molar mass is the exact sum of its atomic weights.
@@ -121,8 +137,8 @@ These steps are proved alone, and their use by the readers, the report and the t
 **The proofs stop** at the samples and templates that the readers return, and at the ranking that the report is given and the rows that the table is given. So these are **only tested**:
 - Reading the three files and the options, refusing mistakes, and the exit codes.
 - All of the printed text, including that every sample, site, left-over atom, flag and warning appears in it. That takes in the figures that only the report works out, such as oxygen moles and totals, and the lowest terms of `--exact`.
-- The table's columns, quoting and totals, that its cells agree with the report, and which working `--top` and `--mineral` show.
+- The table's columns, quoting and totals, that measured FeO and Fe2O3 come back as given, that its cells agree with the report, and which working `--top` and `--mineral` show.
 
-On generated files with several samples and templates, every line of the report and every cell of the table is compared with a separate exact model, rounded and with `--exact`. A floating-point model also checks the atoms, sites, mismatches and misfits. Both follow the method above, so they don't show that it suits a given mineral.
+On generated files with several samples and templates, every line of the report and every cell of the table is compared with a separate exact model, rounded and with `--exact`, with and without `--measured-iron`. A floating-point model also checks the atoms, sites, mismatches and misfits without that option. Both follow the method above, so they don't show that it suits a given mineral.
 
 **Checked at run time:** as each value is made, that no denominator is zero, a sample has an oxide, a template has a site, and its counts are above 0. So is that a sample with iron has a weight for Fe, and that the named mineral is in the ranking. The program refuses input that would break these, so a failure would be a bug, and would stop the program.
