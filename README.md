@@ -99,46 +99,65 @@ For measured iron, steps 1 to 3 only decide the flag, apart from the `cations` r
 
 1. Each weight percent becomes moles of cations, and all the iron is pooled as Fe2+.
 2. The cations are scaled to the sites' total capacity, or as the template's `cations` line says. The charge that the oxygens still need is the Fe3+, and the rest of the iron is Fe2+ (Droop, 1987).
-3. If either would be negative, the template is **flagged** with that amount. Its formula is then scaled to the oxygens, with all the iron in the other state. If no `cations` line applies and there are only too few cations for the optional sites, there's no flag, and Fe3+ is taken as 0.
+3. If either would be negative, the template is **flagged** with that amount. Its formula is then scaled to the oxygens, with all the iron in the other state. Optional sites may stay empty, unless a `cations` line applies. So a negative Fe3+ is worked out again with the cations scaled to just the required sites. If it's still negative, the flag shows that amount. If not, there's no flag, and Fe3+ is taken as 0.
 4. The sites are filled, and what doesn't fit is left over.
 5. The **misfit** is the atoms left over plus the room left in required sites, as a share of all the sites' capacity. The lowest ranks first.
 
 A small flag is usually analytical error. A low misfit only says that the atoms fit: a loose template fits many things, and no analysis can tell polymorphs apart.
 
 ## What's proved and what's tested
-**Proved,** for every input on which the calculation finishes. A sample is only ever handed to the report with its own ranking against all the templates that were read, and in that ranking:
-- The cations are in the exact proportions of the sample's weights over their molar masses, times the cations in each oxide.
-- Every formula's charge equals its oxygens', and its elements keep those proportions. All its iron is Fe2+ or Fe3+, and no amount can be negative.
-- A template is flagged exactly when charge balance would need negative iron, and the mismatch is exactly that amount. Unless it's marked as measured, its formula then has none of that kind of iron.
-- A `cations` line applies exactly when the sample has an element that it doesn't list. Its template is then flagged exactly when that scale needs negative iron. Otherwise it's solved, and the counted cations add up to exactly the line's count.
-- In a formula that's marked as measured, Fe3+ has exactly the sample's own share of the iron, and the rest is Fe2+.
-- A formula is marked so exactly when that's asked for, the sample has both kinds of iron, and it wouldn't miss the count of an unflagged `cations` line.
-- The trial cations, charge and iron that lead to the split are exact.
-- Every atom of every ion in a formula is in one of its template's sites or among the left-overs.
+The calculation is proved, for every input on which it finishes. Reading the input and printing the results are only tested.
+
+### Proved
+The report and the table start only once all three files have been accepted. Both use each sample's own ranking against all the templates, and these rules hold in it.
+
+**The formula**
+- Its elements are in exactly the proportions that the sample's weights and molar masses give.
+- Its charge balances its oxygens exactly. All its iron is Fe2+ or Fe3+, and no amount is negative.
+- The cations, charge and iron that steps 2 and 3 of the method work from are exact.
+
+**Flags**
+- A template is flagged exactly when charge balance would need negative iron, as in step 3, and the mismatch is exactly that amount. This is judged on the pooled iron, even with `--measured-iron`.
+- A flagged formula has none of the kind of iron that would be negative, unless its iron is as measured.
+- A `cations` line applies exactly when the sample has an element that it doesn't list. The flag is then judged at the line's count, and with no flag, the counted cations add up to exactly that count.
+
+**Measured iron**
+- A formula that's marked as measured has exactly the sample's own proportion of Fe2+ to Fe3+.
+- It's marked so exactly when that's asked for and the sample has both kinds of iron, with one exception: an unflagged template whose `cations` count the measured split would miss. That template's iron is split by charge balance.
+- Unless a sample has both kinds, asking for measured iron changes no formula, flag, site or misfit.
+
+**Sites**
+- Every atom is in a site or among the left-overs.
 - No site holds more than its capacity, or an ion that it doesn't list.
-- An ion only gets past a site that lists it if that site is full of ions that it lists no later. That includes the order of a plain element's ions.
-- The left-over atoms, the unfilled room and the misfit are those of the filled sites, as defined above.
+- Sites fill in the template's order, and each takes its ions in the order that it lists them, with a plain element's highest charge first.
+
+**The ranking**
+- The left-over atoms, the unfilled room and the misfit are exactly those of the filled sites, as in step 5.
 - Each template is ranked once, and none comes after one that fits worse. Among equal misfits the unflagged come first, and then the file's order decides.
+- A template's ratios change none of its formula, flag, sites or misfit.
+- Each sample gets one row for the table, in order. It holds the first template's result, or the named one's, with its rank and all the templates that tie with it.
 
-For the table, each sample that was read gets one row, in order, which is taken unchanged from such a ranking. It's the first template's, or the named one's, with its rank and all the other templates of that rank.
-
-It's also proved that a template's ratios change nothing in its formula, flag, sites or misfit, that asking for measured iron changes none of those for a sample that lacks either kind of iron, and that neither the report nor the table starts until all three files have been accepted.
-
-These steps are proved alone, and their use by the readers, the report and the table is only tested:
-- A decimal that's accepted as a weight is read exactly, and a molar mass is the exact sum of its atomic weights.
-- Rounding to a given number of places goes to the nearest, with halves going up.
-- The place at which a small amount first stops rounding to zero is found exactly.
+### Proved as single steps
+Each of these steps is proved, but that the program uses it in the right place is only tested.
+- A decimal weight is read exactly, and a molar mass is the exact sum of its atomic weights.
+- Rounding goes to the nearest, with halves going up. The first decimal place at which a tiny amount shows is found exactly.
 - A total calls for a warning exactly when it's below 80 or above 105.
-- A template's rank is one more than the number that beat it.
-- The list of ions to print has each ion that's present, once.
-- FeO and Fe2O3 together hold exactly a sample's iron, in exactly a formula's proportion of Fe2+ to Fe3+. With no iron, both are zero.
-- A ratio is exactly a formula's atoms on its left over those on its right, with each ion counted once on a side. It has no value exactly when the right is zero.
+- A rank in the report is one more than the number of templates that beat it.
+- The ions listed for a site, a formula or its left-overs are those that are present, once each.
+- The table's FeO and Fe2O3 together hold exactly the sample's iron, in the formula's proportion of Fe2+ to Fe3+. With no iron, both are zero.
+- A ratio is exactly the atoms on its left over those on its right, with each ion counted once on a side. It has no value exactly when the right is zero.
 
-**The proofs stop** at the samples and templates that the readers return, and at the ranking that the report is given and the rows that the table is given. So these are **only tested**:
-- Reading the three files and the options, refusing mistakes, and the exit codes.
-- All of the printed text, including that every sample, site, left-over atom, flag and warning appears in it. That takes in the figures that only the report works out, such as oxygen moles and totals, and the lowest terms of `--exact`.
-- The table's columns, quoting and totals, that measured FeO and Fe2O3 come back as given, that its cells agree with the report, and which working `--top` and `--mineral` show.
+### Only tested
+- Reading the three files, refusing mistakes, and the exit codes. That includes which columns and cells count as FeO and Fe2O3, and that total iron is never taken for a measured split.
+- That each option is read and passed on, including `--measured-iron` and `--mineral`, and which working is shown.
+- All of the printed text, including that every sample, site, left-over atom, flag and warning appears in it. So are the figures that are worked out only for printing, such as oxygen moles, totals and the lowest terms of `--exact`.
+- The table's columns, quoting and totals, that measured FeO and Fe2O3 come back as given, and that its cells agree with the report.
 
 On generated files with several samples and templates, every line of the report and every cell of the table is compared with a separate exact model, rounded and with `--exact`, with and without `--measured-iron`. A floating-point model also checks the atoms, sites, mismatches and misfits without that option. Both follow the method above, so they don't show that it suits a given mineral.
 
-**Checked at run time:** as each value is made, that no denominator is zero, a sample has an oxide, a template has a site, and its counts are above 0. So is that a sample with iron has a weight for Fe, and that the named mineral is in the ranking. The program refuses input that would break these, so a failure would be a bug, and would stop the program.
+### Checked on every run
+The program refuses input that would break these rules, and checks them again as it works. A failure there would be a bug, and would stop it.
+- No denominator is zero.
+- A sample has an oxide, and if it has iron, Fe has an atomic weight.
+- A template has a site, and its counts are above 0.
+- The mineral that `--mineral` names is in the ranking.
