@@ -781,10 +781,79 @@ test "a flag and its working stay beside measured iron" with scenarios {
   })
 }
 
-test "a template is worked as before if measured iron would miss its cations line" with scenarios {
+test "a cations line decides a measured formula's flag, and not its iron" with scenarios {
   with_analyses("", () => {
-    analyses = "sample,SiO2,FeO,Fe2O3,Na2O\nriebeckite,48,28.8,8,6.2\n"
-    expect report_on(analyses, on_13, "--measured-iron") == report_on(analyses, on_13)
+    minerals = """
+      mineral magnetite
+      oxygens 4
+      cations 3
+      site B 2: Fe3+ Fe2+
+      site A 1: Fe2+
+      """
+    analyses = """
+      sample,SiO2,Fe2O3,FeO
+      rusty,,80,18
+      sandy,60,16,7.2
+      """
+    expect report_on(analyses, minerals, "--measured-iron --exact") == """
+      == Sample rusty ==
+
+      Oxide  Weight %  Molar mass  Cation moles  Oxygen moles
+      Fe2O3        80         160             1           3/2
+      FeO          18          72           1/4           1/4
+      Total        98                       5/4           7/4
+
+      Rank  Template    Misfit  Left over  Unfilled  Charge balance
+         1  magnetite  500/21%        2/7       3/7  iron as measured
+
+      -- magnetite --
+
+      With iron as measured, 4 oxygens balance 20/7 cations.
+      Atoms = cation moles x 16/7
+
+      Ion       Atoms  B    A  Left over
+      Fe3+       16/7  2    -        2/7
+      Fe2+        4/7  -  4/7          -
+      Total      20/7  2  4/7        2/7
+      Empty            -  3/7
+      Capacity         2    1
+
+      Formula: B(Fe3+ 2) A(Fe2+ 4/7) O4
+      Left over: Fe3+ 2/7
+
+      == Sample sandy ==
+
+      Oxide  Weight %  Molar mass  Cation moles  Oxygen moles
+      SiO2         60          60             1             2
+      Fe2O3        16         160           1/5          3/10
+      FeO        36/5          72          1/10          1/10
+      Total     416/5                     13/10          12/5
+
+      Rank  Template    Misfit  Left over  Unfilled  Charge balance
+         1  magnetite  1250/9%        5/3       5/2  FLAGGED: needs Fe3+ = -34/13; iron as measured
+
+      -- magnetite --
+
+      With all iron as Fe2+, 4 oxygens balance 52/23 cations.
+      Scaled to 3 cations, the charge is 138/13 and the iron is 9/13.
+      Fe3+ = the oxygens' charge of 8 - 138/13 = -34/13
+      Fe2+ = 9/13 - Fe3+ = 43/13
+      FLAGGED: iron can't be negative. Even with no Fe3+, the charge is 34/13 too high.
+      With iron as measured, 4 oxygens balance 13/6 cations.
+      Atoms = cation moles x 5/3
+
+      Ion       Atoms    B  A  Left over
+      Si4+        5/3    -  -        5/3
+      Fe3+        1/3  1/3  -          -
+      Fe2+        1/6  1/6  -          -
+      Total      13/6  1/2  -        5/3
+      Empty            3/2  1
+      Capacity           2  1
+
+      Formula: B(Fe3+ 1/3, Fe2+ 1/6) A(empty) O4
+      Left over: Si4+ 5/3
+
+      """
   })
 }
 

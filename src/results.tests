@@ -219,6 +219,54 @@ test "measured FeO and Fe2O3 come back exactly, and so does the total" with scen
     """
 }
 
+test "measured iron wins over a cations line, which still splits total iron" with scenarios {
+  minerals = """
+    mineral amphibole
+    oxygens 23
+    site T1 6: Si
+    site T2 2: Si Al
+    site C 5: Al Ti Cr Fe3+ Mg Fe2+ Mn
+    site B 2: Mg Fe2+ Mn Ca Na
+    optional A 1: Na K Ca
+    ratio XMg: Mg / Mg Fe2+
+
+    mineral Ca-Na amphibole
+    oxygens 23
+    cations 13 without Ca Na K
+    site T1 6: Si
+    site T2 2: Si Al
+    site C 5: Al Ti Cr Fe3+ Mg Fe2+ Mn
+    site B 2: Mg Fe2+ Mn Ca Na
+    optional A 1: Na K Ca
+    ratio XMg: Mg / Mg Fe2+
+    """
+  masses = """
+    O,15.999
+    Si,28.085
+    Ti,47.867
+    Al,26.982
+    Fe,55.845
+    Mn,54.938
+    Mg,24.305
+    Ca,40.078
+    Na,22.990
+    K,39.098
+    """
+  analyses = """
+    sample,SiO2,TiO2,Al2O3,Fe2O3,FeO,MnO,MgO,CaO,Na2O,K2O
+    kaersutite,39.9,5.5,14.0,7.5,4.0,0.1,12.5,11.0,2.5,1.6
+    riebeckite,51.2,0.3,0.8,16.5,19.5,0.4,1.5,0.5,6.6,0.3
+    probe,51.2,0.3,0.8,,34.35,0.4,1.5,0.5,6.6,0.3
+    """
+  expect table_of(analyses, minerals, "--measured-iron", masses) == """
+    sample,mineral,rank,tied with,misfit %,charge balance,total,warning,FeO,Fe2O3,new total,Si4+,Ti4+,Al3+,Fe3+,Fe2+,Mn2+,Mg2+,Ca2+,Na+,K+,XMg %,formula,left over
+    kaersutite,amphibole,1,Ca-Na amphibole,1.33,iron as measured,98.600,,4.000,7.500,98.600,5.7868,0.6001,2.3930,0.8185,0.4852,0.0123,2.7026,1.7093,0.7030,0.2960,84.78,"T1(Si4+ 5.7868) T2(Al3+ 2.0000) C(Al3+ 0.3930, Ti4+ 0.6001, Fe3+ 0.8185, Mg2+ 2.7026, Fe2+ 0.4852, Mn2+ 0.0006) B(Mn2+ 0.0117, Ca2+ 1.7093, Na+ 0.2790) A(Na+ 0.4240, K+ 0.2960) O23",
+    riebeckite,amphibole,1,Ca-Na amphibole,0.48,iron as measured,97.600,,19.500,16.500,97.600,7.9088,0.0349,0.1456,1.9179,2.5190,0.0523,0.3454,0.0828,1.9766,0.0591,12.06,"T1(Si4+ 6.0000) T2(Si4+ 1.9088, Al3+ 0.0912) C(Al3+ 0.0544, Ti4+ 0.0349, Fe3+ 1.9179, Mg2+ 0.3454, Fe2+ 2.5190, Mn2+ 0.0523) B(Ca2+ 0.0828, Na+ 1.9172) A(Na+ 0.0594, K+ 0.0591) O23",
+    probe,Ca-Na amphibole,1,,0.00,solved,95.950,,21.581,14.191,97.372,7.9550,0.0351,0.1465,1.6592,2.8041,0.0526,0.3474,0.0832,1.9882,0.0595,11.02,"T1(Si4+ 6.0000) T2(Si4+ 1.9550, Al3+ 0.0450) C(Al3+ 0.1015, Ti4+ 0.0351, Fe3+ 1.6592, Mg2+ 0.3474, Fe2+ 2.8041, Mn2+ 0.0526) B(Ca2+ 0.0832, Na+ 1.9168) A(Na+ 0.0714, K+ 0.0595) O23",
+
+    """
+}
+
 const silica = "oxygens 2\nsite T 1: Si\n"
 
 test "a cell is quoted only if it holds a comma or a quote" with scenarios {
