@@ -106,12 +106,10 @@ pub spec fn Balance.solves(self, cations: [Amount], template: Template, wanted: 
     and @formula.keeps_shares_of(cations)
     and @outcome.is_right_for(cations, template, @working.scheme)
     and @working.is_right_for(cations, template)
-    and (@split is :as_measured)
-      == (is_measured(cations, wanted) and @allows_measured(cations, template))
+    and (@split is :as_measured) == is_measured(cations, wanted)
     and match @split {
       :by_charge => @formula.agrees_with(@outcome, template, @working.scheme)
       :as_measured => @formula.keeps_split_of(cations)
-        and (@outcome.is_flagged() or @formula.keeps_count_of(@working.scheme))
     }
 }
 
@@ -125,25 +123,11 @@ spec fn measured_charge(cations: [Amount]) -> Int {
   charge_with_iron_as(2, cations) + parts_of(cations, ferric)
 }
 
-// Only an unflagged `cations` line rules a measured split out, if it would miss the line's count.
-spec fn Balance.allows_measured(self, cations: [Amount], template: Template) -> Bool {
-  if @working.scheme is some(scheme) and not @outcome.is_flagged() {
-    measured_charge(cations) * scheme.count.units
-      == 2 * template.oxygens.units * parts_without(scheme.without, cations)
-  }
-}
-
 // Fe3+ has the same share of the iron as in the sample.
 spec fn Formula.keeps_split_of(self, cations: [Amount]) -> Bool {
   iron_parts(@amounts) > 0
     and parts_of(@amounts, ferric) * iron_parts(cations)
       == parts_of(cations, ferric) * iron_parts(@amounts)
-}
-
-spec fn Formula.keeps_count_of(self, scheme: Scheme?) -> Bool {
-  if scheme is some(named) {
-    parts_without(named.without, @amounts) == named.count.units * @scale.value()
-  }
 }
 
 // The formula's charge balances its oxygens, whether or not it's flagged.
@@ -212,8 +196,8 @@ spec fn Working.is_right_for(self, cations: [Amount], template: Template) -> Boo
 }
 
 // What a `cations` line promises, without the targets that it shares with the sites. Where it
-// applies, the flag is raised exactly if that scale needs negative iron, and otherwise the counted
-// cations add up to its count.
+// applies, the flag is raised exactly if that scale needs negative iron. Otherwise the counted
+// cations add up to its count, unless the iron is as measured.
 pub proof fn keeps_to_scheme(
   balance: Balance,
   cations: [Amount],
@@ -229,10 +213,9 @@ pub proof fn keeps_to_scheme(
     - charge_with_iron_as(2, cations) * count
   spec ferrous_parts = iron_parts(cations) * count - ferric_parts
   claim balance.outcome.is_flagged() == (ferric_parts < 0 or ferrous_parts < 0)
-  claim if not balance.outcome.is_flagged() {
-    balance.outcome is :solved
-      and parts_without(scheme.without, balance.formula.amounts)
-        == count * balance.formula.scale.value()
+  claim balance.outcome.is_flagged() or balance.outcome is :solved
+  claim if not balance.outcome.is_flagged() and not is_measured(cations, wanted) {
+    parts_without(scheme.without, balance.formula.amounts) == count * balance.formula.scale.value()
   }
 }
 

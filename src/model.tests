@@ -60,7 +60,7 @@ fn on_sites(trial: [Share], mineral: Mineral) -> List<Share> {
   with_ferric(scaled(trial, ideal.over(found)), ferric)
 }
 
-fn solve(moles: [Share], mineral: Mineral, has_measured_iron: Bool) -> Solution {
+fn solve(moles: [Share], mineral: Mineral, is_measured: Bool) -> Solution {
   oxygens = mineral.oxygens()
   pooled = with_ferric(moles, ratio(0))
   trial = with_oxygens(pooled, oxygens)
@@ -72,12 +72,8 @@ fn solve(moles: [Share], mineral: Mineral, has_measured_iron: Bool) -> Solution 
     none => on_sites(trial, mineral)
   }
 
-  // A measured split gives way to an unflagged `cations` line that asks for another.
-  measured = with_oxygens(with_ferric(moles, amount_of(moles, :ferric)), oxygens)
-  is_measured =
-    has_measured_iron and (line is none or negative_iron(asked) is not none or asked == measured)
   atoms = match negative_iron(asked)?.ion {
-    _ if is_measured => measured
+    _ if is_measured => with_oxygens(with_ferric(moles, amount_of(moles, :ferric)), oxygens)
     none => asked
     some(:ferric) => trial
     else => with_oxygens(with_ferric(pooled, amount_of(pooled, :ferrous)), oxygens)

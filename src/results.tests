@@ -322,14 +322,18 @@ test "the whole table matches an exact model" (drawn: Case) with scenarios {
   expect lines[1..] == expected.map(cells => cells.map(((_, cell)) => cell))
 }
 
-test "a row marked as measured gives back the sample's FeO, Fe2O3 and total" (drawn: Case)
+test "any template gives back a measured sample's FeO, Fe2O3 and total" (drawn: Case)
     with scenarios {
-  case = Case { ..drawn, choice: none, is_exact: true, wants_measured_iron: true }
+  // The last choice is no --mineral at all.
+  number = each(0..=drawn.minerals.size)
+  choice: cases.Choice? = if number < drawn.minerals.size { :mineral(u8(number)) } else { none }
+  case = Case { ..drawn, choice, is_exact: true, wants_measured_iron: true }
   printed =
     table_of(case.analyses_file(), case.templates_file(), case.options(), cases.weights_file)
   for at, cells in csv.rows(printed, ',')[1..] {
     [_, _, _, _, _, verdict, total, _, feo, fe2o3, new_total, ..] = cells else panic("a short row")
-    if not verdict.contains("iron as measured") { continue }
+    expect verdict.contains("iron as measured") == case.analyses[at].has_both_irons()
+    if not case.analyses[at].has_both_irons() { continue }
 
     expect case.analyses[at].weight_percent(:ferrous)?.exact() == feo
     expect case.analyses[at].weight_percent(:ferric)?.exact() == fe2o3
