@@ -1,8 +1,7 @@
 # Notes
 
 ## Open questions about the spec
-1. Should `--measured-iron` drop a template's flag? The ticket that added it words the charge balance as `iron as measured`, and doesn't mention flags. SPEC.md and rule 4 require them, so for now the flag and its mismatch stay, beside the measured formula: `FLAGGED: needs Fe3+ = -0.0089; iron as measured`. The working keeps the steps that lead to the flag.
-2. Should `--measured-iron` override a `cations` line? That ticket scales to the oxygens, and doesn't mention the line. Rule 8 holds an unflagged formula to the line's count, which leaves only one split of the iron. So for now, if that isn't the measured split, the template is worked as without the option, and says `solved`.
+None.
 
 ## Rules that must always hold
 1. Every calculated atom is either assigned to a site or listed as left over.
@@ -12,11 +11,11 @@
 5. Every formula's charge balances its oxygens exactly, and its elements keep the proportions that the analysis gave.
 6. Nothing is rounded until it's printed.
 7. Every template is ranked, and none comes after one that fits worse.
-8. When a `cations` line applies, its template is flagged exactly when that scale needs negative iron, even if it has optional sites. Otherwise the counted cations add up to exactly its count. The line applies unless the sample has only the elements that it lists.
+8. When a `cations` line applies, its template is flagged exactly when that scale needs negative iron, even if it has optional sites. Otherwise the counted cations add up to exactly its count, unless the formula's iron is as measured. The line applies unless the sample has only the elements that it lists.
 9. A row's FeO and Fe2O3 together hold exactly the sample's iron, in exactly its formula's proportion of Fe2+ to Fe3+.
 10. Each sample has one row in the table, which agrees with its report and hides no flag, warning, tie or left-over atom.
 11. Ratios and `--mineral` change no formula or ranking.
-12. A formula that's marked `iron as measured` has exactly the sample's own proportion of Fe2+ to Fe3+.
+12. With `--measured-iron`, a sample that gives both FeO and Fe2O3 above zero keeps exactly that split under every template, and is marked `iron as measured`. Its flags are those that it has without the option.
 13. `--measured-iron` changes no answer for a sample unless it gives both FeO and Fe2O3 above zero.
 
 ## Other rules

@@ -44,10 +44,10 @@ The ranking and the table then say `iron as measured`, and the table's `new tota
 
     With iron as measured, 11 oxygens balance 7.7596 cations.
 
-A sample with total iron, only one of the two oxides or no iron is worked as without the option, even in the same file. Two rules still hold for a measured one:
+A sample with total iron, only one of the two oxides or no iron is worked as without the option, even in the same file. For a measured one:
 
 - **A flag stays.** If charge balance would need negative iron, you get both, as in `FLAGGED: needs Fe3+ = -0.0089; iron as measured`. The formula is the measured one, and the working also shows the steps that lead to the flag.
-- **An unflagged `cations` line keeps its count,** which only one split of the iron can meet. Unless that's the measured split, the template is worked as without the option, and says `solved`. So for a measured amphibole, use a template with no such line, as in `--mineral amphibole`.
+- **A `cations` line only decides the flag.** Measured iron wins over it, so the counted cations needn't add up to its count.
 
 ## The three files
 The ones in examples/ are a place to start. Their analyses are made up, and their templates are simplified.
@@ -95,7 +95,7 @@ The value is 100 times the formula's atoms on the left, over those on the right,
 The examples have Fo for olivine, Wo, En and Fs for pyroxene, Alm, Prp and Sps for garnet, An, Ab and Or for feldspar, and XMg for the amphiboles and biotite. Pyroxene's ratios count all the iron, while Fo, XMg and garnet's count only Fe2+.
 
 ## The method
-For measured iron, steps 1 to 3 only decide the flag, apart from the `cations` rule above.
+For measured iron, steps 1 to 3 only decide the flag.
 
 1. Each weight percent becomes moles of cations, and all the iron is pooled as Fe2+.
 2. The cations are scaled to the sites' total capacity, or as the template's `cations` line says. The charge that the oxygens still need is the Fe3+, and the rest of the iron is Fe2+ (Droop, 1987).
@@ -119,11 +119,11 @@ The report and the table start only once all three files have been accepted. Bot
 **Flags**
 - A template is flagged exactly when charge balance would need negative iron, as in step 3, and the mismatch is exactly that amount. This is judged on the pooled iron, even with `--measured-iron`.
 - A flagged formula has none of the kind of iron that would be negative, unless its iron is as measured.
-- A `cations` line applies exactly when the sample has an element that it doesn't list. The flag is then judged at the line's count, and with no flag, the counted cations add up to exactly that count.
+- A `cations` line applies exactly when the sample has an element that it doesn't list. The flag is then judged at the line's count, and with no flag, the counted cations add up to exactly that count, unless the iron is as measured.
 
 **Measured iron**
 - A formula that's marked as measured has exactly the sample's own proportion of Fe2+ to Fe3+.
-- It's marked so exactly when that's asked for and the sample has both kinds of iron, with one exception: an unflagged template whose `cations` count the measured split would miss. That template's iron is split by charge balance.
+- It's marked so exactly when that's asked for and the sample has both kinds of iron, whatever the template.
 - Unless a sample has both kinds, asking for measured iron changes no formula, flag, site or misfit.
 
 **Sites**

@@ -118,11 +118,6 @@ pub spec fn is_measured(cations: [Amount], wanted: Split) -> Bool {
   wanted is :as_measured and parts_of(cations, ferrous) > 0 and parts_of(cations, ferric) > 0
 }
 
-// The cations' charge, with their Fe3+ as it was given.
-spec fn measured_charge(cations: [Amount]) -> Int {
-  charge_with_iron_as(2, cations) + parts_of(cations, ferric)
-}
-
 // Fe3+ has the same share of the iron as in the sample.
 spec fn Formula.keeps_split_of(self, cations: [Amount]) -> Bool {
   iron_parts(@amounts) > 0
@@ -254,15 +249,7 @@ pub fn solve(cations: [Amount], template: Template, wanted: Split) -> Balance {
   balance = solve_by_charge(cations, template)
   if wanted is :by_charge or not has_both_irons(cations) { return balance }
 
-  // Unless it's flagged, a template has to meet its `cations` line, and only one split can.
-  formula = measured_formula(cations, template)
-  if balance.working.scheme is some(scheme)
-      and not balance.outcome.is_flagged()
-      and not formula.meets(scheme) {
-    return balance
-  }
-
-  Balance { ..balance, formula, split: :as_measured }
+  Balance { ..balance, formula: measured_formula(cations, template), split: :as_measured }
 }
 
 fn has_both_irons(cations: [Amount]) -> Bool {
@@ -274,19 +261,10 @@ fn measured_formula(cations: [Amount], template: Template) -> Formula {
   proved require parts_of(cations, ferric) > 0
   claim result.is_neutral(template) and result.keeps_shares_of(cations)
   claim result.keeps_split_of(cations)
-  claim result.scale.value() == measured_charge(cations)
-  claim every elements: List<Text> {
-    parts_without(elements, result.amounts)
-      == 2 * template.oxygens.units * parts_without(elements, cations)
-  }
 
   oxygen_charge = natural(template.oxygens.units).mul(natural(2))
   charge = charge_as_ferrous(cations).add(total_of(ferric, cations))
   normalize(cations, oxygen_charge, oxygen_charge, charge)
-}
-
-fn Formula.meets(self, scheme: Scheme) -> Bool {
-  total_without(scheme.without, @amounts).compare(natural(scheme.count.units).mul(@scale)) == 0
 }
 
 fn solve_by_charge(cations: [Amount], template: Template) -> Balance {

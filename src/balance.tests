@@ -116,12 +116,14 @@ test "measured iron hides no flag" {
     == "Mg2+ 32/13, Fe3+ 8/13, Fe2+ 8/13; needs Fe2+ -1; measured"
 }
 
-test "an unflagged cations line only keeps a measured split that meets its count" {
+test "an unflagged cations line keeps a measured split, whether or not that meets its count" {
   lines = "{amphibole}; cations 13 without Ca Na K"
-  riebeckite = "Si4+ 8, Na+ 2, Fe3+ 2, Fe2+ 3"
-  expect solved("SiO2=8 FeO=3 Fe2O3=2 Na2O=2", lines, :as_measured) == "{riebeckite}; measured"
-  expect solved("SiO2=8 {each("FeO=4 Fe2O3=1", "FeO=1 Fe2O3=4")} Na2O=2", lines, :as_measured)
-    == riebeckite
+  expect solved("SiO2=8 FeO=3 Fe2O3=2 Na2O=2", lines, :as_measured)
+    == "Si4+ 8, Na+ 2, Fe3+ 2, Fe2+ 3; measured"
+  expect solved("SiO2=8 FeO=4 Fe2O3=1 Na2O=2", lines, :as_measured)
+    == "Si4+ 368/45, Na+ 92/45, Fe3+ 46/45, Fe2+ 184/45; measured"
+  expect solved("SiO2=8 FeO=1 Fe2O3=4 Na2O=2", lines, :as_measured)
+    == "Si4+ 23/3, Na+ 23/12, Fe3+ 23/6, Fe2+ 23/24; measured"
 }
 
 test "a cations line that doesn't apply leaves measured iron alone" {
