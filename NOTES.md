@@ -1,7 +1,7 @@
 # Notes
 
 ## Open questions about the spec
-None.
+1. Should a nearly pure magnetite rank `spinel` first with no tie, as other spinels do? Without its measured iron it could be hematite, which the example `ilmenite` template covers. So for now a pure one ties with `ilmenite`, and one with a trace of silica and up to about 2% MgO can rank as a flagged `ilmenite`. Taking hematite out of that template would end both, but would call every hematite a perfect `spinel`.
 
 ## Rules that must always hold
 1. Every calculated atom is either assigned to a site or listed as left over.
@@ -39,3 +39,4 @@ None.
 - A ratio's slash needs no spaces around it. Its name may hold a slash too, as in `Fe3+/Fe`.
 - The table's lines end in LF. A control character in a name, even a line break, is printed as U+FFFD, as in the report.
 - An unknown `--mineral` is only refused once the three files have been accepted, so a mistake in a file is reported first.
+- With the example templates, Mg-Fe-Al-Cr spinels rank `spinel` first, with no tie, apart from the magnetites of question 1. The example olivine has no Al in its T site, and the example quartz no Ti, so a trace of either may be left over.

@@ -103,7 +103,10 @@ For measured iron, steps 1 to 3 only decide the flag.
 4. The sites are filled, and what doesn't fit is left over.
 5. The **misfit** is the atoms left over plus the room left in required sites, as a share of all the sites' capacity. The lowest ranks first.
 
-A small flag is usually analytical error. A low misfit only says that the atoms fit: a loose template fits many things, and no analysis can tell polymorphs apart.
+A small flag is usually analytical error. A low misfit only says that the atoms fit: a loose template fits many things, and no analysis can tell polymorphs apart. With the example templates:
+
+- A hornblende with little or no K2O can rank as a `pyroxene`. `--mineral amphibole` gets its amphibole formula.
+- A nearly pure magnetite can tie with `ilmenite`, whose template covers hematite, or with a trace of silica rank as a flagged one. `--mineral spinel` gets its spinel formula.
 
 ## What's proved and what's tested
 The calculation is proved, for every input on which it finishes. Reading the input and printing the results are only tested.
@@ -148,6 +151,7 @@ Each of these steps is proved, but that the program uses it in the right place i
 - A ratio is exactly the atoms on its left over those on its right, with each ion counted once on a side. It has no value exactly when the right is zero.
 
 ### Only tested
+- What the example templates call the example analyses, generated spinels and olivines, and a few oxide minerals.
 - Reading the three files, refusing mistakes, and the exit codes. That includes which columns and cells count as FeO and Fe2O3, and that total iron is never taken for a measured split.
 - That each option is read and passed on, including `--measured-iron` and `--mineral`, and which working is shown.
 - All of the printed text, including that every sample, site, left-over atom, flag and warning appears in it. So are the figures that are worked out only for printing, such as oxygen moles, totals and the lowest terms of `--exact`.

@@ -1,9 +1,10 @@
 # Oxygen counts are on a water-free basis. Sites fill from the top down, and each takes its ions
 # from left to right. A ratio is 100 times the atoms on its left, over those on its right.
 
+# The tetrahedral site takes no Al. Otherwise an Al spinel would fit an olivine too.
 mineral olivine
   oxygens 4
-  site T 1: Si P Al
+  site T 1: Si P
   site M 2: Mg Fe2+ Mn Ni Ca Fe3+ Cr Ti Al
   ratio Fo: Mg / Mg Fe2+
 
@@ -81,6 +82,7 @@ mineral biotite
   optional I' 0.15: K Na Ba Ca
   ratio XMg: Mg / Mg Fe2+
 
+# It takes no Ti. Otherwise rutile would fit it too.
 mineral quartz
   oxygens 2
-  site T 1: Si Al Ti
+  site T 1: Si Al

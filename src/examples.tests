@@ -53,8 +53,11 @@ test "any (Mg,Fe)(Al,Cr,Fe)2O4 is a spinel, with no tie" (
   titania: Trace,
   wanted: Split,
 ) {
-  // One has no trivalent ions, and the other is pure magnetite, which has a test of its own.
-  if al + cr == 0 and (ferric == 0 or mg == 0) { return }
+  // With no trivalent ions, there's no such formula.
+  if al + cr + ferric == 0 { return }
+
+  // Only its measured iron tells a nearly pure magnetite from a hematite.
+  split = if al + cr == 0 and mg <= 1 { Split.as_measured } else { wanted }
 
   trivalent = F64(al + cr + ferric)
   grams: List<(Str, F64)> = [
@@ -64,13 +67,18 @@ test "any (Mg,Fe)(Al,Cr,Fe)2O4 is a spinel, with no tie" (
     ("Cr2O3", 151.989 * F64(cr) / trivalent),
     ("Fe2O3", 159.687 * F64(ferric) / trivalent),
   ]
-  expect names_for(analysis_of(grams, [("SiO2", silica), ("TiO2", titania)]), wanted) == ["spinel"]
+  expect names_for(analysis_of(grams, [("SiO2", silica), ("TiO2", titania)]), split) == ["spinel"]
 }
 
-test "pure iron oxide could be hematite, unless its iron is measured" {
-  magnetite = "sample,FeO,Fe2O3\ns,31.03,68.97"
-  expect names_for(magnetite) == ["spinel or ilmenite"]
-  expect names_for(magnetite, :as_measured) == ["spinel"]
+test "a nearly pure magnetite fits hematite's template too, unless its iron is measured" {
+  magnetites = """
+    sample,SiO2,FeO,Fe2O3,MgO
+    pure,,31.03,68.97,
+    with traces,0.38,28.31,69.92,1.76
+    """
+  expect names_for(magnetites) == ["spinel or ilmenite", "ilmenite"]
+  expect rankings(magnetites)[1][0].balance.outcome.is_flagged()
+  expect names_for(magnetites, :as_measured) == ["spinel", "spinel"]
 }
 
 test "any (Mg,Fe)2SiO4 is an olivine, even with traces of Al" (
