@@ -875,6 +875,14 @@ test "a mistake names its file and line, and nothing is printed" with scenarios 
   })
 }
 
+test "a heading with an impossible ion is refused by name" with scenarios {
+  with_analyses("sample,SiO2,Al2O3,CaO,NaO\nx,55.6,28.1,10.3,5.5\n", () => {
+    write_file("weights", "O,16\nSi,28\nAl,27\nCa,40\nNa,23\n")
+    expect run_command("{command} {each("", "--table")}")
+      == refusal(1, "analyses:1: \"NaO\" gives Na a charge that it can't have. Expected Na+")
+  })
+}
+
 test "a mistake in the weights or the templates also stops all printing" with scenarios {
   with_analyses("sample,SiO2\na,100\n", () => {
     write_file("templates", "{templates}\nmineral last")
