@@ -1,4 +1,5 @@
 import unicode
+import ./fixtures { listed_charges }
 
 fn read(text: Str) -> List<Sample> {
   parse(text, weights.parse("O,16\nSi,28\nAl,27\nFe,56\nMg,24")).samples
@@ -146,4 +147,54 @@ test "the lines inside a quoted cell don't decide the separator" {
   expect read("sample,SiO2,F\na,60,\"\t\n\t\n\ta\"")[0].unused == ["F a"]
   name = "grain 4\ncore; dark\nrim; pale\nvein; white"
   expect read("sample,SiO2\n\"{name}\",60")[0].name == name
+}
+
+// Returns the mistake in a table, where every element that these tests use has an atomic weight.
+fn mistake_with_any_element(text: Str) -> Text? {
+  elements = listed_charges.map(((element, _)) => element) + ["O", "Mn", "Ti", "S", "Os", "Zn"]
+  atomic_weights = weights.parse(elements.map(element => "{element},16").join("\n"))
+  _ = parse(text, atomic_weights) catch mistake {
+    return "{mistake.line else 0}: {mistake.message}"
+  }
+
+  none
+}
+
+// Writes the simplest oxide in which the element has this charge.
+fn oxide_of(element: Str, charge: Int) -> Text {
+  formula = if charge % 2 == 0 { "{element}O{charge / 2}" } else { "{element}2O{charge}" }
+  formula.replace("O1", "O")
+}
+
+test "a listed element's heading is accepted for just its own charges, even over an empty column" {
+  (element, charges) = each(listed_charges)
+  charge = each(1..=9)
+  heading = oxide_of(element, charge)
+  mistake = mistake_with_any_element("sample,ZnO,{heading}\na,50,{each("50", "")}")
+  if charges.has(charge) {
+    expect mistake is none
+  } else {
+    expect mistake is some(text) and text.starts_with("1: \"{heading}\" gives {element} a charge")
+  }
+}
+
+test "a heading with a wrong charge doesn't pass for names, whatever is under it" {
+  (element, charges) = each(listed_charges)
+  charge = each(1..=9)
+  if charges.has(charge) { return }
+
+  heading = oxide_of(element, charge)
+  mistake = mistake_with_any_element("{heading},ZnO\n{each("5.5", "1", "tr", "")},50")
+  expect mistake is some(text) and text.starts_with("1: \"{heading}\" ")
+}
+
+test "nor does total iron with a wrong charge, or a charge that isn't whole" {
+  heading = each("FeO2T", "Fe2O*", "FeO3t", "Na3O", "Al3O4", "SiO9")
+  mistake = mistake_with_any_element(each("{heading},ZnO\ntr,50", "sample,ZnO,{heading}\na,50,"))
+  expect mistake is some(text) and text.starts_with("1: \"{heading}\" gives ")
+}
+
+test "other elements may have any charge" {
+  heading = oxide_of(each("Mn", "Ti", "S", "Os"), each(1..=8))
+  expect mistake_with_any_element("sample,{heading}\na,50") is none
 }

@@ -8,11 +8,32 @@ pub type Subscript = Int where 1 <= it <= 9
 
 pub data Ion { element: Text, charge: Charge }
 
-pub data Oxide { ion: Ion, cations: Subscript, oxygens: Subscript }
-  where cations * ion.charge == 2 * oxygens
+pub type Oxide {
+  pub readonly ion: Ion,
+  pub readonly cations: Subscript,
+  pub readonly oxygens: Subscript,
+} where cations * ion.charge == 2 * oxygens
+  claim can_have(@ion.element, @ion.charge)
 
 pub const ferrous = Ion { element: "Fe", charge: 2 }
 pub const ferric = Ion { element: "Fe", charge: 3 }
+pub const feo = Oxide { ion: ferrous, cations: 1, oxygens: 1 }
+pub const fe2o3 = Oxide { ion: ferric, cations: 2, oxygens: 3 }
+
+// The lowest and highest charge that an element may have.
+table charge_range(element: Str) -> (Charge, Charge) {
+  "Li" or "Na" or "K"          => (1, 1)
+  "Mg" or "Ca" or "Sr" or "Ba" => (2, 2)
+  "Al"                         => (3, 3)
+  "Si"                         => (4, 4)
+  "Fe"                         => (2, 3)
+  else                         => (1, max_charge)
+}
+
+pub fn can_have(element: Str, charge: Charge) -> Bool {
+  (lowest, highest) = charge_range(element)
+  lowest <= charge <= highest
+}
 
 pub fn Ion.is_iron(self) -> Bool {
   // The claims about charge balance call this too, so they wouldn't notice a slip in it.

@@ -17,3 +17,17 @@ pub fn cations(text: Str) -> List<Amount> {
 pub fn mineral(name: Str, lines: Str) -> Template {
   template.parse("mineral {name}\n{lines.replace(";", "\n")}")[0]
 }
+
+// Each element whose charges are checked, with the ones that it may have.
+pub const listed_charges: List<(Text, List<Int>)> = [
+  ("Li", [1]),
+  ("Na", [1]),
+  ("K", [1]),
+  ("Mg", [2]),
+  ("Ca", [2]),
+  ("Sr", [2]),
+  ("Ba", [2]),
+  ("Al", [3]),
+  ("Si", [4]),
+  ("Fe", [2, 3]),
+]

@@ -2,12 +2,9 @@
 import ./amounts { parts_of }
 import ./analysis { Sample }
 import ./balance { Formula, iron_parts }
-import ./chemistry { Oxide }
+import ./chemistry { fe2o3, feo }
 import ./fraction { Fraction }
 import ./weights { Weights }
-
-const feo = Oxide { ion: chemistry.ferrous, cations: 1, oxygens: 1 }
-const fe2o3 = Oxide { ion: chemistry.ferric, cations: 2, oxygens: 3 }
 
 // Both are weight percents.
 pub data Oxides { feo: Fraction, fe2o3: Fraction }
