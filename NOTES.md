@@ -17,6 +17,7 @@
 11. Ratios and `--mineral` change no formula or ranking.
 12. With `--measured-iron`, a sample that gives both FeO and Fe2O3 above zero keeps exactly that split under every template, and is marked `iron as measured`. Its flags are those that it has without the option.
 13. `--measured-iron` changes no answer for a sample unless it gives both FeO and Fe2O3 above zero.
+14. No accepted heading gives an element that README.md lists a charge outside that list, even if its column is empty or comes first.
 
 ## Other rules
 - The misfit is the atoms left over plus the room left in required sites, as a share of all the sites' capacity. A flag only breaks ties.
@@ -30,8 +31,8 @@
 - The cells of an unused column, such as H2O or LOI, aren't checked, and are shown as typed.
 - Printing rounds half up, so a printed row may not add up in its last place. An amount that isn't zero gets enough extra places to show that.
 - Only iron changes its charge. Every other cation keeps the charge of its oxide, so mixed oxides such as Fe3O4 are refused.
-- One mistake in any file stops the run before anything is printed. That includes two lines with only a CR between them, an unknown or repeated column, a negative number or one with an exponent, a sample with no oxides, and a sample that gives total iron beside other iron.
-- A first column is refused if its heading is an oxide. So is one that holds only numbers, unless they count 1, 2, 3 and so on, or its heading is blank or has one of these words: sample, name, label, id, number, no, nr, analysis, point, pt, spot, grain. A mistyped first column that holds a word, such as `tr`, passes for names.
+- One mistake in any file stops the run before anything is printed. That includes two lines with only a CR between them, an unknown or repeated column, a weight in an oxide's column that's negative or has an exponent, a sample with no oxides, and a sample that gives total iron beside other iron.
+- A first column is refused if its heading is an oxide. So is one that holds only numbers, unless they count 1, 2, 3 and so on, or its heading is blank or has one of these words: sample, name, label, id, number, no, nr, analysis, point, pt, spot, grain. A mistyped first column passes for names if it holds a negative number, an exponent or a word such as `tr`, unless its heading breaks rule 14.
 - Every oxide column needs its cation's atomic weight, even an empty iron column.
 - A template may list elements that have no atomic weight or aren't in the analyses.
 - The table's ratio columns are in the order that their names first appear among the templates that its rows use. A template that no row uses has no say in that order.

@@ -58,13 +58,14 @@ The ones in examples/ are a place to start. Their analyses are made up, and thei
     green grain,40.95,9.55,49.10
 
 - If the names are all numbers, head them `sample`, so that they aren't mistaken for weights.
-- Don't leave the names out. A first column of weights under a mistyped heading, such as `Si02`, is usually refused. But if it holds a word, such as `tr`, it passes for names, and its weights are lost.
+- Don't leave the names out. A first column of weights under a mistyped heading, such as `Si02`, is usually refused. But if it holds a negative number, an exponent or a word such as `tr`, it passes for names, and its weights are lost.
+- A heading with an [impossible charge](#charges), such as `NaO`, is refused, even if its column is empty or comes first.
 - Give iron as FeO and Fe2O3, or as a total: FeOT or Fe2O3T.
 - A blank, `-`, `n.d.`, `n.a.`, `b.d.`, `bdl` or any limit such as `<0.01` counts as none.
 - Formulas are water-free. Columns headed H2O, H2O+, H2O-, F, Cl, LOI, Total or Sum are shown and not used.
 - If the oxides that are used total below 80 or above 105, a warning is printed under them. The sample is still worked, since partial analyses are real.
 
-**Atomic weights** are a CSV file with rows such as `Si,28.085`. It has to have O, and the cation of every oxide column.
+**Atomic weights** are a CSV file with rows such as `Si,28.085`. It has to have O, and the cation of every oxide column. The weights are trusted as typed, so a slip such as `Fe,5.845` gets no warning.
 
 **Templates** give each mineral's water-free oxygen count, and its sites with their capacities and ions.
 
@@ -93,6 +94,19 @@ A template may have any number of `ratio` lines, for end members and the like:
 The value is 100 times the formula's atoms on the left, over those on the right, left-overs included. Ions are written as in a site, and one that's matched twice on a side counts once. The name is one word, and since `#` starts a comment, write `XMg` and not `Mg#`. The template's working then ends with a line such as `Ratios: Fo 90.16%`, which has `-` if the right side is zero.
 
 The examples have Fo for olivine, Wo, En and Fs for pyroxene, Alm, Prp and Sps for garnet, An, Ab and Or for feldspar, and XMg for the amphiboles and biotite. Pyroxene's ratios count all the iron, while Fo, XMg and garnet's count only Fe2+.
+
+### Charges
+These elements may have only these charges in a heading:
+
+| Charge | Elements |
+|-|-|
+| 1+ | Li, Na, K |
+| 2+ | Mg, Ca, Sr, Ba |
+| 3+ | Al |
+| 4+ | Si |
+| 2+ or 3+ | Fe |
+
+Other elements aren't checked, so MnO2 and Ti2O3 work, and so does a slip such as `TiO` for `TiO2`.
 
 ## The method
 For measured iron, steps 1 to 3 only decide the flag.

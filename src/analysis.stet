@@ -117,11 +117,21 @@ pub fn parse(text: Str, weights: Weights) -> Analyses {
     fail Mistake { message: "expected a header and at least one sample" }
   }
 
+  check_charges(rows[0])
   check_names_column(rows[0], rows[1..])
   columns = parse_header(rows[0], weights)
   Analyses {
     columns: columns.filter_map(column => if column is :oxide(found) { found } else { none }),
     samples: rows[1..].map(row => parse_sample(row, columns)),
+  }
+}
+
+// The first heading is checked too, or a slip such as NaO could pass for the heading of the names.
+fn check_charges(header: Row) {
+  for heading in header.cells {
+    if chemistry.wrongly_charged_element(formula_in(heading)) is some(element) {
+      fail Mistake { line: header.line, message: chemistry.wrong_charge_message(heading, element) }
+    }
   }
 }
 
@@ -195,11 +205,14 @@ fn parse_column(heading: Str, weights: Weights, line: Int) -> Column {
 
 // Also says whether the heading stands for all of the iron, as FeOT and Fe2O3* do.
 fn parse_oxide_heading(heading: Str) -> (Oxide, Bool)? {
-  if Oxide.parse(heading) is some(oxide) { return (oxide, false) }
+  formula = formula_in(heading)
+  (try Oxide.parse(formula), formula != heading)
+}
 
-  suffix = try total_iron_suffixes.first_where(each => heading.ends_with(each))
-  oxide = try Oxide.parse(heading.trim_suffix(suffix))
-  if oxide.ion.is_iron() { (oxide, true) } else { none }
+// Returns the heading without any suffix that marks total iron.
+fn formula_in(heading: Str) -> Str {
+  suffix = total_iron_suffixes.first_where(each => heading.ends_with(each)) else return heading
+  if heading.starts_with("Fe") { heading.trim_suffix(suffix) } else { heading }
 }
 
 fn parse_sample(row: Row, columns: [Column]) -> Sample {

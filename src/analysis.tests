@@ -139,8 +139,9 @@ test "names that count from 1, or aren't all numbers, may have any heading" {
   expect moles_in("Muestra,SiO2\n,60") == ["on line 2: SiO2=1"]
 }
 
-test "a mistyped first column that holds a word passes for names" {
-  expect moles_in("Ti02,SiO2\n0.4,60\ntr,30") == ["0.4: SiO2=1", "tr: SiO2=1/2"]
+test "a mistyped first column passes for names with a word, a negative number or an exponent" {
+  cell = each("tr", "-0.01", "1E-05")
+  expect moles_in("Ti02,SiO2\n0.4,60\n{cell},30") == ["0.4: SiO2=1", "{cell}: SiO2=1/2"]
 }
 
 test "the lines inside a quoted cell don't decide the separator" {

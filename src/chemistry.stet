@@ -20,19 +20,27 @@ pub const ferric = Ion { element: "Fe", charge: 3 }
 pub const feo = Oxide { ion: ferrous, cations: 1, oxygens: 1 }
 pub const fe2o3 = Oxide { ion: ferric, cations: 2, oxygens: 3 }
 
-// The lowest and highest charge that an element may have.
-table charge_range(element: Str) -> (Charge, Charge) {
+// The lowest and highest charge that an element may have, if its charges are checked.
+table charge_range(element: Str) -> (Charge, Charge)? {
   "Li" or "Na" or "K"          => (1, 1)
   "Mg" or "Ca" or "Sr" or "Ba" => (2, 2)
   "Al"                         => (3, 3)
   "Si"                         => (4, 4)
   "Fe"                         => (2, 3)
-  else                         => (1, max_charge)
+  else                         => none
 }
 
-pub fn can_have(element: Str, charge: Charge) -> Bool {
-  (lowest, highest) = charge_range(element)
-  lowest <= charge <= highest
+// Whether this many of the element's atoms can have this charge between them.
+pub fn can_have(element: Str, charge: Int, atoms: Subscript = 1) -> Bool {
+  (lowest, highest) = charge_range(element) else return true
+  lowest * atoms <= charge <= highest * atoms
+}
+
+// Words the refusal of an oxide or an ion, as it was typed, whose element can't have its charge.
+pub fn wrong_charge_message(typed: Str, element: Str) -> Text {
+  charges = List.filled_by(max_charge, at => at + 1).filter(charge => can_have(element, charge))
+  names = charges.map(charge => Ion { element, charge }.name())
+  "\"{typed}\" gives {element} a charge that it can't have. Expected {names.join(" or ")}"
 }
 
 pub fn Ion.is_iron(self) -> Bool {
@@ -56,17 +64,27 @@ pub fn cut_element(text: Str) -> (Str, Str)? {
 pub fn is_element(text: Str) -> Bool { cut_element(text) is some((_, "")) }
 
 // Reads a formula such as SiO2 or Al2O3. Its cations must all have one charge, so Fe3O4 is refused,
-// and iron has to be FeO or Fe2O3.
+// and one that their element can have, so NaO is too.
 pub fn Oxide.parse(text: Str) -> Oxide? {
-  (element, rest) = try cut_element(text)
-  (before_oxygen, after_oxygen) = rest.cut('O')
-  cations = try parse_subscript(before_oxygen)
-  oxygens = try parse_subscript(try after_oxygen)
+  (element, cations, oxygens) = try split_formula(text)
   if element == "O" or 2 * oxygens % cations != 0 { return none }
 
-  ion = Ion { element, charge: try Charge.of(2 * oxygens / cations) }
-  if ion.is_iron() and ion != ferrous and ion != ferric { return none }
-  Oxide { ion, cations, oxygens }
+  charge = try Charge.of(2 * oxygens / cations)
+  if not can_have(element, charge) { return none }
+  Oxide { ion: Ion { element, charge }, cations, oxygens }
+}
+
+// Returns the element of a formula such as NaO, which no mix of that element's charges can balance.
+pub fn wrongly_charged_element(formula: Str) -> Str? {
+  (element, cations, oxygens) = try split_formula(formula)
+  if can_have(element, 2 * oxygens, cations) { none } else { element }
+}
+
+// Returns a formula's element, and its numbers of cations and oxygens.
+fn split_formula(text: Str) -> (Str, Subscript, Subscript)? {
+  (element, rest) = try cut_element(text)
+  (before_oxygen, after_oxygen) = rest.cut('O')
+  (element, try parse_subscript(before_oxygen), try parse_subscript(try after_oxygen))
 }
 
 fn parse_subscript(text: Str) -> Subscript? {

@@ -12,5 +12,5 @@ test "an oxide's formula gives its cation's charge" {
 
 test "anything else isn't an oxide" {
   expect Oxide.parse(each("", "Si", "sio2", "Si02", "SiO0", "SiO22", "SiO₂", "OO", "O2")) is none
-  expect Oxide.parse(each("Fe3O4", "FeO3", "SiO9", "CaCO3")) is none
+  expect Oxide.parse(each("Fe3O4", "FeO3", "SiO9", "NaO", "CaCO3")) is none
 }
