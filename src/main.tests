@@ -915,6 +915,21 @@ test "a mistake in a ratio line names its file and line" with scenarios {
   })
 }
 
+test "an impossible ion in a ratio or a site is refused by name" with scenarios {
+  with_analyses("sample,SiO2,FeOT,MgO\nolivine,40.95,9.55,49.10\n", () => {
+    olivine = "mineral olivine\noxygens 4\nsite T 1: Si\n"
+    write_file("templates", "{olivine}site M 2: Mg Fe2+ Mn\nratio Fo: Mg / Mg Fe+\n")
+    expect run_command("{command} --table") == refusal(
+      1,
+      "templates:5: \"Fe+\" gives Fe a charge that it can't have. Expected Fe2+ or Fe3+",
+    )
+
+    write_file("templates", "{olivine}site M 2: Mg+ Fe2+ Mn\nratio Fo: Mg / Mg Fe2+\n")
+    expect run_command(command)
+      == refusal(1, "templates:4: \"Mg+\" gives Mg a charge that it can't have. Expected Mg2+")
+  })
+}
+
 test "a template's names can't send codes to the terminal" with scenarios {
   with_analyses("sample,SiO2\na,100\n", () => {
     write_file(
