@@ -33,7 +33,8 @@ pub data Site { name: Text, capacity: Count, occupants: List<Occupant>, is_optio
 pub data Ratio { name: Text, left: List<Occupant>, right: List<Occupant> }
 
 // With no charge, it stands for all of the element's ions.
-pub data Occupant { element: Text, charge: Charge? }
+pub type Occupant { pub readonly element: Text, pub readonly charge: Charge? }
+  claim if @charge is some(given) { chemistry.can_have(@element, given) }
 
 pub fn Occupant.matches(self, ion: Ion) -> Bool {
   @element == ion.element and (@charge is none or @charge == ion.charge)

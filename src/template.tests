@@ -1,3 +1,5 @@
+import ./fixtures { listed_charges }
+
 const quartz = "mineral quartz\noxygens 2\nsite T 1: Si\n"
 
 fn mistake_in(text: Str) -> Text {
@@ -137,6 +139,28 @@ test "a misspelled ion is refused" {
   ion = each("mg", "Fe3", "Fe0+", "Fe9+", "Mg,", "OH")
   line = each("site M 1: {ion}", "ratio R: Si {ion} / Si", "ratio R: Si / Si {ion}")
   expect mistake_in(quartz + line) == "4: \"{ion}\" isn't an ion, such as Mg or Fe3+"
+}
+
+fn lines_with(ion: Str) -> List<Text> {
+  ["site M 1: Mn {ion}", "optional M 1: {ion} Mn", "ratio R: {ion} / Si", "ratio R: Si / Si {ion}"]
+}
+
+test "a listed element's ion is accepted for just its own charges, wherever it's named" {
+  (element, charges) = each(listed_charges)
+  digit = each("", "1", "2", "3", "4", "5", "6", "7", "8")
+  ion = "{element}{digit}+"
+  mistake = mistake_in(quartz + each(lines_with(ion)))
+  if charges.has(digit.to_int() else 1) {
+    expect mistake == "none"
+  } else {
+    expect mistake.starts_with("4: \"{ion}\" gives {element} a charge")
+  }
+}
+
+test "a plain element is accepted, and so is any charge on an element that isn't listed" {
+  plain = listed_charges.map(((element, _)) => element)
+  word = each(plain + List.filled_by(8, at => "Mn{at + 1}+") + ["Ti3+", "S6+", "B3+", "C4+"])
+  expect mistake_in(quartz + each(lines_with(word))) == "none"
 }
 
 test "a comment that ends in a lone CR doesn't swallow the next site" {
