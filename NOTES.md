@@ -17,7 +17,7 @@
 11. Ratios and `--mineral` change no formula or ranking.
 12. With `--measured-iron`, a sample that gives both FeO and Fe2O3 above zero keeps exactly that split under every template, and is marked `iron as measured`. Its flags are those that it has without the option.
 13. `--measured-iron` changes no answer for a sample unless it gives both FeO and Fe2O3 above zero.
-14. No accepted heading gives an element that README.md lists a charge outside that list, even if its column is empty or comes first.
+14. No accepted heading, site or ratio gives an element a charge outside README.md's list, if it's on that list. That includes a heading whose column is empty or comes first.
 
 ## Other rules
 - The misfit is the atoms left over plus the room left in required sites, as a share of all the sites' capacity. A flag only breaks ties.

@@ -96,7 +96,7 @@ The value is 100 times the formula's atoms on the left, over those on the right,
 The examples have Fo for olivine, Wo, En and Fs for pyroxene, Alm, Prp and Sps for garnet, An, Ab and Or for feldspar, and XMg for the amphiboles and biotite. Pyroxene's ratios count all the iron, while Fo, XMg and garnet's count only Fe2+.
 
 ### Charges
-These elements may have only these charges in a heading:
+These elements may have only these charges. A heading, site or ratio that gives one of them another, as `NaO` and `Fe+` do, is refused.
 
 | Charge | Elements |
 |-|-|
@@ -106,7 +106,7 @@ These elements may have only these charges in a heading:
 | 4+ | Si |
 | 2+ or 3+ | Fe |
 
-Other elements aren't checked, so MnO2 and Ti2O3 work, and so does a slip such as `TiO` for `TiO2`.
+Other elements aren't checked, so MnO2 and Ti2O3 work, and so does a slip such as `TiO` for `TiO2`, or `Mn+` for `Mn2+`. A plain element has no charge to check.
 
 ## The method
 For measured iron, steps 1 to 3 only decide the flag.
@@ -127,6 +127,9 @@ The calculation is proved, for every input on which it finishes. Reading the inp
 
 ### Proved
 The report and the table start only once all three files have been accepted. Both use each sample's own ranking against all the templates, and these rules hold in it.
+
+**Charges**
+- No oxide column, site or ratio gives an element a charge that the program's list rules out. That its list is the one above, that the first heading is checked too and that possible charges are accepted are only tested.
 
 **The formula**
 - Its elements are in exactly the proportions that the sample's weights and molar masses give.

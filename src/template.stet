@@ -184,9 +184,7 @@ fn parse_ratio(line: Line) -> Ratio {
 }
 
 fn parse_ions(text: Str, line: Line) -> List<Occupant> {
-  text.words().map(word => {
-    parse_occupant(word) else fail line.mistake("\"{word}\" isn't an ion, such as Mg or Fe3+")
-  })
+  text.words().map(word => parse_occupant(word, line))
 }
 
 fn parse_count(text: Str, line: Line) -> Count {
@@ -199,11 +197,22 @@ fn parse_count(text: Str, line: Line) -> Count {
   fail line.mistake("\"{text}\" isn't a count of atoms, above 0 and with at most 3 decimal places")
 }
 
-fn parse_occupant(word: Str) -> Occupant? {
+fn parse_occupant(word: Str, line: Line) -> Occupant {
+  (element, charge) =
+    split_ion(word) else fail line.mistake("\"{word}\" isn't an ion, such as Mg or Fe3+")
+  if charge is some(given) and not chemistry.can_have(element, given) {
+    fail line.mistake(chemistry.wrong_charge_message(word, element))
+  }
+
+  Occupant { element, charge }
+}
+
+// Returns the word's element, and its charge if it has one.
+fn split_ion(word: Str) -> (Str, Charge?)? {
   (element, rest) = try chemistry.cut_element(word)
-  if rest.is_empty() { return Occupant { element, charge: none } }
+  if rest.is_empty() { return (element, none) }
 
   digits = try rest.strip_suffix("+")
   charge = if digits.is_empty() { 1 } else { try digits.parse_digits(10) }
-  Occupant { element, charge: try Charge.of(charge) }
+  (element, try Charge.of(charge))
 }
