@@ -883,6 +883,25 @@ test "a heading with an impossible ion is refused by name" with scenarios {
   })
 }
 
+test "ditto marks are refused at their row, in the names or an unused column" with scenarios {
+  names = """
+    sample,SiO2,FeOT,MgO
+    olivine,40.95,9.55,49.10
+    ",38.20,23.10,38.50
+    ",36.10,35.00,28.70
+    """
+  water = """
+    sample;SiO2;FeOT;MgO;H2O
+    a;40,95;9,55;49,10;0,2
+    b;38,20;23,10;38,50;"
+    c;36,10;35,00;28,70;"
+    """
+  with_analyses(each(names, water), () => {
+    message = "the quotes in this row look like ditto marks. Write out what they stand for"
+    expect run_command("{command} {each("", "--table")}") == refusal(1, "analyses:3: {message}")
+  })
+}
+
 test "a mistake in the weights or the templates also stops all printing" with scenarios {
   with_analyses("sample,SiO2\na,100\n", () => {
     write_file("templates", "{templates}\nmineral last")

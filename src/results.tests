@@ -267,6 +267,22 @@ test "measured iron wins over a cations line, which still splits total iron" wit
     """
 }
 
+test "a name may hold the separator or a line break, and Mn and Ti any charge" with scenarios {
+  analyses = """
+    sample,MnO2,Ti2O3,Na2O
+    "dark, soft",87,,
+    "two
+    lines",,72,31
+    """
+  minerals = "mineral oxide\noxygens 2\nsite M 2: Mn4+ Ti3+ Na+ Al3+ Mg2+ Si4+ Fe2+ Fe3+"
+  expect table_of(analyses, minerals, "--exact", "{weights_file}Mn,55") == """
+    sample,mineral,rank,tied with,misfit %,charge balance,total,warning,FeO,Fe2O3,new total,Mn4+,Ti3+,Na+,formula,left over
+    "dark, soft",oxide,1,,50,FLAGGED: needs Fe3+ = -4,87,,0,0,87,1,0,0,M(Mn4+ 1) O2,
+    two\u{fffd}lines,oxide,1,,0,solved,103,,0,0,103,0,1,1,"M(Ti3+ 1, Na+ 1) O2",
+
+    """
+}
+
 const silica = "oxygens 2\nsite T 1: Si\n"
 
 test "a cell is quoted only if it holds a comma or a quote" with scenarios {
