@@ -199,3 +199,42 @@ test "other elements may have any charge" {
   heading = oxide_of(each("Mn", "Ti", "S", "Os"), each(1..=8))
   expect mistake_with_any_element("sample,{heading}\na,50") is none
 }
+
+// What a student may type in a cell.
+table Typed       | text: Str {
+  number          | "7"
+  ditto           | "\""
+  blank           | ""
+  ditto_and_space | "\" "
+}
+
+// The rows come after a header and one plain sample.
+fn expect_no_sample_lost(rows: [[Typed; 6]], headings: [Text], separator: Str, ending: Str) {
+  typed = rows.map(row => row[..headings.size].map(cell => Text(cell.text)))
+  lines = [copy headings, headings.map(_ => Text("7"))] + typed
+  samples = read(lines.map(cells => cells.join(separator)).join(ending)) catch _ { return }
+  expect samples.size == 1 + typed.count(cells => cells.any(cell => not cell.is_empty()))
+}
+
+const six_headings: List<Text> = ["sample", "SiO2", "Al2O3", "MgO", "H2O", "F"]
+type Width = Int where 2 <= it <= 6
+
+test "a table with ditto marks is refused, or has a sample for each of its lines" (
+  rows: List<[Typed; 6]>,
+  width: Width,
+) {
+  expect_no_sample_lost(rows, six_headings[..width], each(",", ";", "\t"), each("\n", "\r\n"))
+}
+
+test "no pattern of ditto marks in two rows loses a sample" {
+  headings = six_headings[..each(2..=6)]
+  separator = each(",", ";", "\t")
+  for pattern in 0..(1 << (2 * headings.size)) {
+    var rows = [[Typed.number; 6]; 2]
+    for at in 0..2 * headings.size {
+      if (pattern >> at) & 1 == 1 { rows[at % 2][at / 2] = :ditto }
+    }
+
+    expect_no_sample_lost(rows, headings, separator, "\n")
+  }
+}
