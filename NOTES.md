@@ -2,6 +2,7 @@
 
 ## Open questions about the spec
 1. Should a nearly pure magnetite rank `spinel` first with no tie, as other spinels do? Without its measured iron it could be hematite, which the example `ilmenite` template covers. So for now a pure one ties with `ilmenite`, and one with a trace of silica and up to about 2% MgO can rank as a flagged `ilmenite`. Taking hematite out of that template would end both, but would call every hematite a perfect `spinel`.
+2. May two more patterns of ditto marks be refused? The ticket reads a cell with only a line break or only the separator as before, but these would then lose a sample, so for now rule 15 wins. One is a row with a cell of only a line break, and either too many cells or one that starts with the separator, as two lines like `",41,",51,"` make. The other is an empty row with a quoted tab in a file with tabs, as a row of only ditto marks makes.
 
 ## Rules that must always hold
 1. Every calculated atom is either assigned to a site or listed as left over.
@@ -18,6 +19,7 @@
 12. With `--measured-iron`, a sample that gives both FeO and Fe2O3 above zero keeps exactly that split under every template, and is marked `iron as measured`. Its flags are those that it has without the option.
 13. `--measured-iron` changes no answer for a sample unless it gives both FeO and Fe2O3 above zero.
 14. No accepted heading, site or ratio gives an element a charge outside README.md's list, if it's on that list. That includes a heading whose column is empty or comes first.
+15. Ditto marks never merge two samples or drop one unnoticed.
 
 ## Other rules
 - The misfit is the atoms left over plus the room left in required sites, as a share of all the sites' capacity. A flag only breaks ties.
@@ -33,6 +35,7 @@
 - Only iron changes its charge. Every other cation keeps the charge of its oxide, so mixed oxides such as Fe3O4 are refused.
 - One mistake in any file stops the run before anything is printed. That includes two lines with only a CR between them, an unknown or repeated column, a weight in an oxide's column that's negative or has an exponent, a sample with no oxides, and a sample that gives total iron beside other iron.
 - A first column is refused if its heading is an oxide. So is one that holds only numbers, unless they count 1, 2, 3 and so on, or its heading is blank or has one of these words: sample, name, label, id, number, no, nr, analysis, point, pt, spot, grain. A mistyped first column passes for names if it holds a negative number, an exponent or a word such as `tr`, unless its heading breaks rule 14.
+- A lone CR in a quoted cell counts as a line break in the rule about ditto marks. That rule doesn't apply to the header or the atomic weights.
 - Every oxide column needs its cation's atomic weight, even an empty iron column.
 - A template may list elements that have no atomic weight or aren't in the analyses.
 - The table's ratio columns are in the order that their names first appear among the templates that its rows use. A template that no row uses has no say in that order.

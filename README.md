@@ -60,6 +60,7 @@ The ones in examples/ are a place to start. Their analyses are made up, and thei
 - If the names are all numbers, head them `sample`, so that they aren't mistaken for weights.
 - Don't leave the names out. A first column of weights under a mistyped heading, such as `Si02`, is usually refused. But if it holds a negative number, an exponent or a word such as `tr`, it passes for names, and its weights are lost.
 - A heading with an [impossible charge](#charges), such as `NaO`, is refused, even if its column is empty or comes first.
+- Don't use ditto marks (`"`), since CSV takes all that's between two of them for one cell. So in a sample's row, a quoted cell that holds both a line break and the file's separator is refused, even if you meant it. A cell may hold one or the other, except in two rare patterns that ditto marks also make, which NOTES.md gives.
 - Give iron as FeO and Fe2O3, or as a total: FeOT or Fe2O3T.
 - A blank, `-`, `n.d.`, `n.a.`, `b.d.`, `bdl` or any limit such as `<0.01` counts as none.
 - Formulas are water-free. Columns headed H2O, H2O+, H2O-, F, Cl, LOI, Total or Sum are shown and not used.
@@ -169,7 +170,7 @@ Each of these steps is proved, but that the program uses it in the right place i
 
 ### Only tested
 - What the example templates call the example analyses, generated spinels and olivines, and a few oxide minerals.
-- Reading the three files, refusing mistakes, and the exit codes. That includes which columns and cells count as FeO and Fe2O3, and that total iron is never taken for a measured split.
+- Reading the three files, refusing mistakes, and the exit codes. That includes which columns and cells count as FeO and Fe2O3, that total iron is never taken for a measured split, and that ditto marks never lose a sample.
 - That each option is read and passed on, including `--measured-iron` and `--mineral`, and which working is shown.
 - All of the printed text, including that every sample, site, left-over atom, flag and warning appears in it. So are the figures that are worked out only for printing, such as oxygen moles, totals and the lowest terms of `--exact`.
 - The table's columns, quoting and totals, that measured FeO and Fe2O3 come back as given, and that its cells agree with the report.

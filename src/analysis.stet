@@ -112,7 +112,7 @@ pub fn Analyses.ions(self) -> List<Ion> {
 }
 
 pub fn parse(text: Str, weights: Weights) -> Analyses {
-  rows = input.read_rows(text)
+  rows = input.read_rows(text, has_samples: true)
   if rows.size < 2 {
     fail Mistake { message: "expected a header and at least one sample" }
   }

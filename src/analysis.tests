@@ -76,10 +76,21 @@ test "a cell that isn't used is shown as it was typed" {
   expect read("sample,SiO2,F,Cl\na,60,<0.05,n.d.")[0].unused == ["F <0.05", "Cl n.d."]
 }
 
-test "every unused cell that isn't blank is shown" (typed: Text, number: u8) {
+const ditto_message = "the quotes in this row look like ditto marks. Write out what they stand for"
+
+test "every unused cell that isn't blank is shown, unless it could be two rows" (
+  typed: Text,
+  number: u8,
+) {
   cell = each([typed, "{number}", "<{number}", "-{number}"] + not_detected)
   quoted = "\"{cell.replace("\"", "\"\"")}\""
-  shown = read("sample,SiO2,F\na,60,{quoted}")[0].unused
+  text = "sample,SiO2,F\na,60,{quoted}"
+  if cell.has(',') and (cell.has('\n') or cell.has('\r')) {
+    expect mistake_in(text) == "2: {ditto_message}"
+    return
+  }
+
+  shown = read(text)[0].unused
   trimmed = unicode.trim(cell)
   if trimmed.is_empty() { expect shown.is_empty() } else { expect shown == ["F {trimmed}"] }
 }
@@ -198,6 +209,40 @@ test "nor does total iron with a wrong charge, or a charge that isn't whole" {
 test "other elements may have any charge" {
   heading = oxide_of(each("Mn", "Ti", "S", "Os"), each(1..=8))
   expect mistake_with_any_element("sample,{heading}\na,50") is none
+}
+
+test "a cell with a line break and the separator is refused, on the line where its row starts" {
+  separator = each(",", ";", "\t")
+  line_break = each("\n", "\r\n", "\r")
+  cell = each("a{separator}b{line_break}c", "{line_break}{separator}")
+  row = each("\"{cell}\"|60|1", "\"x\ny\"|60|\"{cell}\"", "b|\"{cell}\"|1", "b|\"{cell}\"")
+  expect mistake_in("sample|SiO2|F\n\n\"a\nb\"|60|1\n{row}".replace("|", separator))
+    == "5: {ditto_message}"
+}
+
+test "the first two of three ditto marks are reported, and not the quote that's left open" {
+  expect mistake_in("sample,SiO2\na,60\n\",61\n\",62\n\",63") == "3: {ditto_message}"
+}
+
+test "ditto marks are refused even where no one cell has a line break and the separator" {
+  joined = "sample,SiO2,FeO,MgO,H2O\na,40,9,50,0.2\n\",41,\",51,\"\n\",42,\",52,\""
+  emptied = each("sample\tSiO2\na\t60\n\"\t\"", "sample,SiO2\na,60\n,\"\n\",")
+  expect mistake_in(each(joined, emptied)) == "3: {ditto_message}"
+}
+
+test "a row may have a line break in one cell, and the separator in another" {
+  separator = each(",", ";", "\t")
+  note = each("two\nlines", "\n")
+  samples = read("sample|SiO2|F\n\"a|b\"|60|\"{note}\"".replace("|", separator))
+  expect samples.map(sample => sample.name) == ["a{separator}b"]
+}
+
+test "an empty row may hold a line break" {
+  expect moles_in("sample,SiO2\n\"\n\",\na,60") == ["a: SiO2=1"]
+}
+
+test "a heading may hold a line break and the separator" {
+  expect moles_in("\"sample,\ngrain\",SiO2\na,60") == ["a: SiO2=1"]
 }
 
 // What a student may type in a cell.
