@@ -60,13 +60,15 @@ The ones in examples/ are a place to start. Their analyses are made up, and thei
 - If the names are all numbers, head them `sample`, so that they aren't mistaken for weights.
 - Don't leave the names out. A first column of weights under a mistyped heading, such as `Si02`, is usually refused. But if it holds a negative number, an exponent or a word such as `tr`, it passes for names, and its weights are lost.
 - A heading with an [impossible charge](#charges), such as `NaO`, is refused, even if its column is empty or comes first.
-- Don't use ditto marks (`"`), since CSV takes all that's between two of them for one cell. So in a sample's row, a quoted cell that holds both a line break and the file's separator is refused, even if you meant it. A cell may hold one or the other, except in two rare patterns that ditto marks also make, which NOTES.md gives.
+- Don't use ditto marks (`"`), since CSV takes all that's between two of them for one cell. So in a sample's row, a quoted cell that holds both a line break and the file's separator is refused, even if you meant it. A cell may hold one or the other, except in two rare patterns that ditto marks also make:
+  - A row is refused if it has a cell of only a line break, and also has too many cells or one that starts with the separator. Two lines like `",41,",51,"` make such a row.
+  - In a file with tabs, an empty row is refused if it has a quoted tab. A row of only ditto marks makes one.
 - Give iron as FeO and Fe2O3, or as a total: FeOT or Fe2O3T.
 - A blank, `-`, `n.d.`, `n.a.`, `b.d.`, `bdl` or any limit such as `<0.01` counts as none.
 - Formulas are water-free. Columns headed H2O, H2O+, H2O-, F, Cl, LOI, Total or Sum are shown and not used.
 - If the oxides that are used total below 80 or above 105, a warning is printed under them. The sample is still worked, since partial analyses are real.
 
-**Atomic weights** are a CSV file with rows such as `Si,28.085`. It has to have O, and the cation of every oxide column. The weights are trusted as typed, so a slip such as `Fe,5.845` gets no warning.
+**Atomic weights** are a CSV file with rows such as `Si,28.085`. It has to have O, and the cation of every oxide column, even an empty one. The weights are trusted as typed, so a slip such as `Fe,5.845` gets no warning.
 
 **Templates** give each mineral's water-free oxygen count, and its sites with their capacities and ions.
 
@@ -116,12 +118,13 @@ For measured iron, steps 1 to 3 only decide the flag.
 2. The cations are scaled to the sites' total capacity, or as the template's `cations` line says. The charge that the oxygens still need is the Fe3+, and the rest of the iron is Fe2+ (Droop, 1987).
 3. If either would be negative, the template is **flagged** with that amount. Its formula is then scaled to the oxygens, with all the iron in the other state. Optional sites may stay empty, unless a `cations` line applies. So a negative Fe3+ is worked out again with the cations scaled to just the required sites. If it's still negative, the flag shows that amount. If not, there's no flag, and Fe3+ is taken as 0.
 4. The sites are filled, and what doesn't fit is left over.
-5. The **misfit** is the atoms left over plus the room left in required sites, as a share of all the sites' capacity. The lowest ranks first.
+5. The **misfit** is the atoms left over plus the room left in required sites, as a share of all the sites' capacity. The lowest ranks first, and a flag only breaks ties. Templates that still tie share a rank, and stay in the file's order.
 
 A small flag is usually analytical error. A low misfit only says that the atoms fit: a loose template fits many things, and no analysis can tell polymorphs apart. With the example templates:
 
 - A hornblende with little or no K2O can rank as a `pyroxene`. `--mineral amphibole` gets its amphibole formula.
-- A nearly pure magnetite can tie with `ilmenite`, whose template covers hematite, or with a trace of silica rank as a flagged one. `--mineral spinel` gets its spinel formula.
+- An Mg-Fe-Al-Cr spinel ranks `spinel` first with no tie, unless it's a nearly pure magnetite whose iron isn't measured. A pure one ties with `ilmenite`, whose template covers hematite, and one with a trace of silica and up to about 2% MgO can rank as a flagged `ilmenite`. `--mineral spinel` gets its spinel formula.
+- The olivine's T site takes no Al, and the quartz takes no Ti, so a trace of either may be left over.
 
 ## What's proved and what's tested
 The calculation is proved, for every input on which it finishes. Reading the input and printing the results are only tested.
