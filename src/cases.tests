@@ -1,5 +1,5 @@
 // Generated runs of the command: what its three files hold, and its options.
-import ./ratio { Ratio, ratio }
+import ./rational { Rational, rational }
 
 // The mass is the cation's atomic weight, in thousandths.
 pub table Component | heading: Str | element: Str | charge: Int | cations: Int | mass: Int {
@@ -18,7 +18,9 @@ pub const weights_file = "O,15.999\nSi,28.085\nAl,26.982\nMg,24.305\nNa,22.99\nM
 
 pub fn Component.oxygens(self) -> Int { @cations * @charge / 2 }
 
-pub fn Component.molar_mass(self) -> Ratio { ratio(@cations * @mass + @oxygens() * 15_999, 1000) }
+pub fn Component.molar_mass(self) -> Rational {
+  rational(@cations * @mass + @oxygens() * 15_999, 1000)
+}
 
 pub fn Component.ion(self) -> Text { "{@element}{@charge}+".replace("1", "") }
 
@@ -32,15 +34,15 @@ type Weight = percent(Hundredths) | millionths(Few) | tenths_of_a_mole(Few)
 pub type Analysis { cells: [Weight?; 9], major: Component, major_weight: Weight }
 
 // Returns none for a blank cell. Total iron beside other iron is refused, so one gives way.
-pub fn Analysis.weight_percent(self, component: Component) -> Ratio? {
+pub fn Analysis.weight_percent(self, component: Component) -> Rational? {
   has_total_iron = @major is :total_iron
   if component.element == "Fe" and (component is :total_iron) != has_total_iron { return none }
 
   weight = if component == @major { @major_weight } else { try @cells[Int(component)] }
   match weight {
-    :percent(hundredths) => ratio(hundredths, 100)
-    :millionths(count) => ratio(count, 1_000_000)
-    :tenths_of_a_mole(count) => component.molar_mass().times(ratio(count, 10))
+    :percent(hundredths) => rational(hundredths, 100)
+    :millionths(count) => rational(count, 1_000_000)
+    :tenths_of_a_mole(count) => component.molar_mass().times(rational(count, 10))
   }
 }
 
@@ -66,7 +68,7 @@ fn words_of(listing: [Listed]) -> Text { listing.map(listed => listed.word()).jo
 pub data Site { halves: Few, listed: Listing, is_optional: Bool }
 type Sites = List<Site> where 1 <= it.size <= 4
 
-pub fn Site.capacity(self) -> Ratio { ratio(@halves, 2) }
+pub fn Site.capacity(self) -> Rational { rational(@halves, 2) }
 
 // A `cations` line. Its count is in quarters of the sites' capacity, and none stands for calcium.
 type CountQuarters = Int where 1 <= it <= 5
@@ -107,13 +109,13 @@ pub fn Mineral.ratios(self) -> List<RatioLine> {
   lines
 }
 
-pub fn Mineral.count_in(self, line: CationsLine) -> Ratio {
-  ratio(@sites.sum(site => site.halves) * line.quarters, 8)
+pub fn Mineral.count_in(self, line: CationsLine) -> Rational {
+  rational(@sites.sum(site => site.halves) * line.quarters, 8)
 }
 
 fn Mineral.oxygen_eighths(self) -> Int { @sites.sum(site => site.halves) * @oxygens_per_cation }
 
-pub fn Mineral.oxygens(self) -> Ratio { ratio(@oxygen_eighths(), 8) }
+pub fn Mineral.oxygens(self) -> Rational { rational(@oxygen_eighths(), 8) }
 
 pub fn Mineral.oxygens_text(self) -> Text { "{F64(@oxygen_eighths()) / 8.0}" }
 

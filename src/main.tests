@@ -2,7 +2,7 @@
 // that the working can be checked by hand.
 import server/scenarios { CommandResult, run_command, start_command, write_file }
 import ./cases { Case }
-import ./model
+import ./exact_model
 
 const command = "analyses -w weights -t templates"
 
@@ -982,7 +982,7 @@ fn printed_lines(case: Case) -> List<Text> {
 // Expects every line that's printed to be the model's, apart from blank lines and padding.
 fn expect_model_report(case: Case) {
   printed = printed_lines(case)
-  expected = model.report(case)
+  expected = exact_model.report(case)
   for at, line in printed { expect line.words().list().join(" ") == expected.get(at) }
   expect printed.size == expected.size
 }

@@ -3,7 +3,7 @@ import csv
 import server/scenarios { run_command }
 import ./cases { Case }
 import ./main as program
-import ./model
+import ./exact_model
 
 const weights_file = "O,16\nSi,28\nTi,48\nAl,27\nFe,56\nMg,24\nCa,40\nNa,23\nK,39\n"
 
@@ -332,7 +332,7 @@ test "the whole table matches an exact model" (drawn: Case) with scenarios {
   case = if drawn.top() is none { drawn } else { Case { ..drawn, choice: none } }
   printed =
     table_of(case.analyses_file(), case.templates_file(), case.options(), cases.weights_file)
-  expected = model.results(case)
+  expected = exact_model.results(case)
   lines = csv.rows(printed, ',')
   expect lines[0] == expected[0].map(((heading, _)) => heading)
   expect lines[1..] == expected.map(cells => cells.map(((_, cell)) => cell))

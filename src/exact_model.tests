@@ -1,27 +1,27 @@
 // Works out a whole report or table by the textbook recipe in README.md, slowly and exactly. It
 // shares no code with the program, and doesn't line up its tables.
 import ./cases { Analysis, Case, CationsLine, Component, Listed, Mineral, RatioLine, RatioName }
-import ./ratio { Ratio, ratio, sum }
+import ./rational { Rational, rational, sum }
 
-data Share { ion: Component, amount: Ratio }
+data Share { ion: Component, amount: Rational }
 
-fn total(shares: [Share]) -> Ratio { sum(shares.map(share => share.amount)) }
+fn total(shares: [Share]) -> Rational { sum(shares.map(share => share.amount)) }
 
-fn amount_of(shares: [Share], ion: Component) -> Ratio {
+fn amount_of(shares: [Share], ion: Component) -> Rational {
   total(shares.filter(share => share.ion == ion))
 }
 
-fn scaled(shares: [Share], factor: Ratio) -> List<Share> {
+fn scaled(shares: [Share], factor: Rational) -> List<Share> {
   shares.map(share => Share { ion: share.ion, amount: share.amount.times(factor) })
 }
 
-fn with_oxygens(shares: [Share], oxygens: Ratio) -> List<Share> {
-  found = sum(shares.map(share => share.amount.times(ratio(share.ion.charge, 2))))
+fn with_oxygens(shares: [Share], oxygens: Rational) -> List<Share> {
+  found = sum(shares.map(share => share.amount.times(rational(share.ion.charge, 2))))
   scaled(shares, oxygens.over(found))
 }
 
 // Keeps all the iron, puts it last, and makes this much of it Fe3+.
-fn with_ferric(shares: [Share], ferric: Ratio) -> List<Share> {
+fn with_ferric(shares: [Share], ferric: Rational) -> List<Share> {
   iron = total(shares.filter(share => share.ion.element == "Fe"))
   shares.filter(share => share.ion.element != "Fe")
     + [Share { ion: :ferric, amount: ferric }, Share { ion: :ferrous, amount: iron.minus(ferric) }]
@@ -30,24 +30,24 @@ fn with_ferric(shares: [Share], ferric: Ratio) -> List<Share> {
 // `asked` is the formula that charge balance asks for, in which an iron may be negative. `line` is
 // the `cations` line that it was scaled by.
 data Solution {
-  trial_cations: Ratio,
+  trial_cations: Rational,
   line: CationsLine?,
   asked: List<Share>,
   atoms: List<Share>,
   is_measured: Bool,
 }
 
-fn counted(shares: [Share], line: CationsLine) -> Ratio {
+fn counted(shares: [Share], line: CationsLine) -> Rational {
   total(shares.filter(share => not line.elements().has(share.ion.element)))
 }
 
-fn charge_of(shares: [Share]) -> Ratio {
-  sum(shares.map(share => share.amount.times(ratio(share.ion.charge))))
+fn charge_of(shares: [Share]) -> Rational {
+  sum(shares.map(share => share.amount.times(rational(share.ion.charge))))
 }
 
 fn on_named_cations(pooled: [Share], mineral: Mineral, line: CationsLine) -> List<Share> {
   at_scale = scaled(pooled, mineral.count_in(line).over(counted(pooled, line)))
-  with_ferric(at_scale, ratio(2).times(mineral.oxygens()).minus(charge_of(at_scale)))
+  with_ferric(at_scale, rational(2).times(mineral.oxygens()).minus(charge_of(at_scale)))
 }
 
 fn on_sites(trial: [Share], mineral: Mineral) -> List<Share> {
@@ -56,13 +56,13 @@ fn on_sites(trial: [Share], mineral: Mineral) -> List<Share> {
   ideal = if found.is_below(required) { required } else { least(found, capacity(mineral)) }
 
   // This is Droop's equation.
-  ferric = ratio(2).times(mineral.oxygens()).times(ratio(1).minus(ideal.over(found)))
+  ferric = rational(2).times(mineral.oxygens()).times(rational(1).minus(ideal.over(found)))
   with_ferric(scaled(trial, ideal.over(found)), ferric)
 }
 
 fn solve(moles: [Share], mineral: Mineral, is_measured: Bool) -> Solution {
   oxygens = mineral.oxygens()
-  pooled = with_ferric(moles, ratio(0))
+  pooled = with_ferric(moles, rational(0))
   trial = with_oxygens(pooled, oxygens)
   has_only_listed =
     moles.all(share => mineral.cations is some(each) and each.elements().has(share.ion.element))
@@ -86,11 +86,11 @@ fn negative_iron(asked: [Share]) -> Share? {
   asked.filter(share => share.amount.sign() < 0).first()
 }
 
-fn least(a: Ratio, b: Ratio) -> Ratio {
+fn least(a: Rational, b: Rational) -> Rational {
   if a.is_below(b) { a } else { b }
 }
 
-fn capacity(mineral: Mineral) -> Ratio { sum(mineral.sites.map(site => site.capacity())) }
+fn capacity(mineral: Mineral) -> Rational { sum(mineral.sites.map(site => site.capacity())) }
 
 data Fit {
   name: Text,
@@ -98,8 +98,8 @@ data Fit {
   solution: Solution,
   held: List<List<Share>>,
   left_over: List<Share>,
-  unfilled: Ratio,
-  misfit: Ratio,
+  unfilled: Rational,
+  misfit: Rational,
 }
 
 fn fits_of(moles: [Share], analysis: Analysis, case: Case) -> List<Fit> {
@@ -110,7 +110,7 @@ fn fits_of(moles: [Share], analysis: Analysis, case: Case) -> List<Fit> {
 }
 
 fn fit_of(solution: Solution, name: Str, mineral: Mineral) -> Fit {
-  var left_over = copy solution.atoms, held = List<List<Share>>(), unfilled = ratio(0)
+  var left_over = copy solution.atoms, held = List<List<Share>>(), unfilled = rational(0)
   by_falling_charge =
     List.filled_by(left_over.size, at => at).sorted_by(at => -left_over[at].ion.charge)
   for site in mineral.sites {
@@ -147,20 +147,20 @@ fn Fit.beats(self, other: Fit) -> Bool {
   other.is_flagged() and not @is_flagged()
 }
 
-fn Fit.atoms_listed(self, side: [Listed]) -> Ratio {
+fn Fit.atoms_listed(self, side: [Listed]) -> Rational {
   words = side.map(listed => listed.word())
   total(@solution.atoms.filter(share => words.has(share.ion.element) or words.has(share.ion.ion())))
 }
 
-fn Fit.percent_for(self, line: RatioLine) -> Ratio? {
+fn Fit.percent_for(self, line: RatioLine) -> Rational? {
   right = @atoms_listed(line.right)
-  if right.sign() == 0 { none } else { ratio(100).times(@atoms_listed(line.left)).over(right) }
+  if right.sign() == 0 { none } else { rational(100).times(@atoms_listed(line.left)).over(right) }
 }
 
 // Collects the report's lines, leaving out the blank ones.
 type Page { is_exact: Bool, lines: List<Text> = [] }
 
-fn Page.number(self, value: Ratio, places: Size = 4) -> Text {
+fn Page.number(self, value: Rational, places: Size = 4) -> Text {
   if @is_exact { value.exact() } else { value.rounded(places) }
 }
 
@@ -186,11 +186,11 @@ pub fn report(case: Case) -> List<Text> {
 // Returns the cation moles.
 fn Page.add_moles(edit self, analysis: Analysis, columns: [Component]) -> List<Share> {
   @lines.push("Oxide Weight % Molar mass Cation moles Oxygen moles")
-  var moles = List<Share>(), weights = ratio(0), all_oxygens = ratio(0)
+  var moles = List<Share>(), weights = rational(0), all_oxygens = rational(0)
   for column in columns {
     weight = analysis.weight_percent(column) else continue
-    cations = weight.over(column.molar_mass()).times(ratio(column.cations))
-    oxygens = cations.times(ratio(column.charge, 2))
+    cations = weight.over(column.molar_mass()).times(rational(column.cations))
+    oxygens = cations.times(rational(column.charge, 2))
     masses = "{@number(weight, 3)} {@number(column.molar_mass(), 3)}"
     @lines.push("{column.heading} {masses} {@number(cations, 5)} {@number(oxygens, 5)}")
     moles.push(Share { ion: column, amount: cations })
@@ -199,7 +199,7 @@ fn Page.add_moles(edit self, analysis: Analysis, columns: [Component]) -> List<S
   }
 
   @lines.push("Total {@number(weights, 3)} {@number(total(moles), 5)} {@number(all_oxygens, 5)}")
-  if weights.is_below(ratio(80)) or ratio(105).is_below(weights) {
+  if weights.is_below(rational(80)) or rational(105).is_below(weights) {
     @lines.push(
       "WARNING: the oxides total {@number(weights, 3)}, outside 80 to 105. Check the weights."
     )
@@ -216,7 +216,7 @@ fn Page.add_ranking(edit self, fits: [Fit]) -> List<Fit> {
   for place in 1..=fits.size {
     for at, fit in fits {
       if places[at] != place { continue }
-      misfit = @number(fit.misfit.times(ratio(100)), 2)
+      misfit = @number(fit.misfit.times(rational(100)), 2)
       atoms = "{@number(total(fit.left_over))} {@number(fit.unfilled)}"
       @lines.push("{place} {fit.name} {misfit}% {atoms} {@verdict(fit)}")
       ranked.push(fit)
@@ -237,7 +237,7 @@ fn Page.verdict(self, fit: Fit) -> Text {
   }
 }
 
-fn Page.add_balance(edit self, fit: Fit, moles: Ratio) {
+fn Page.add_balance(edit self, fit: Fit, moles: Rational) {
   cations = total(fit.solution.atoms)
   @lines.push("-- {fit.name} --")
   if fit.is_flagged() or not fit.solution.is_measured { @add_iron_steps(fit) }
@@ -265,16 +265,16 @@ fn Page.add_iron_steps(edit self, fit: Fit) {
 
   if negative_iron(fit.solution.asked) is some(iron) {
     direction = if iron.ion is :ferric { "high" } else { "low" }
-    gap = "{@number(iron.amount.times(ratio(-1)))} too {direction}"
+    gap = "{@number(iron.amount.times(rational(-1)))} too {direction}"
     @lines.push(
       "FLAGGED: iron can't be negative. Even with no {iron.ion.ion()}, the charge is {gap}."
     )
   }
 }
 
-fn Page.add_split(edit self, solution: Solution, oxygens: Ratio) {
+fn Page.add_split(edit self, solution: Solution, oxygens: Rational) {
   asked = solution.asked
-  pooled = with_ferric(asked, ratio(0))
+  pooled = with_ferric(asked, rational(0))
   cations = match solution.line {
     some(line) => "{@number(counted(asked, line))} cations{line.suffix()}"
     none => "the sites' {@number(total(asked))} cations"
@@ -282,7 +282,7 @@ fn Page.add_split(edit self, solution: Solution, oxygens: Ratio) {
 
   charge = @number(charge_of(pooled))
   iron = @number(amount_of(pooled, :ferrous))
-  needed = @number(oxygens.times(ratio(2)))
+  needed = @number(oxygens.times(rational(2)))
   @lines.append([
     "Scaled to {cations}, the charge is {charge} and the iron is {iron}.",
     "Fe3+ = the oxygens' charge of {needed} - {charge} = {@number(amount_of(asked, :ferric))}",
@@ -315,7 +315,7 @@ fn Page.add_sites(edit self, fit: Fit) {
   @add_row("Capacity", sites.map(site => site.capacity()))
 }
 
-fn Page.add_row(edit self, label: Str, values: [Ratio]) {
+fn Page.add_row(edit self, label: Str, values: [Rational]) {
   cells = values.map(value => if value.sign() == 0 { Text("-") } else { @number(value) })
   @lines.push("{label} {cells.join(" ")}")
 }
@@ -387,7 +387,7 @@ fn Page.cells(
     ("mineral", fit.name),
     ("rank", "{entry.place}"),
     ("tied with", entry.tied.join("; ")),
-    ("misfit %", @number(fit.misfit.times(ratio(100)), 2)),
+    ("misfit %", @number(fit.misfit.times(rational(100)), 2)),
     ("charge balance", @verdict(fit)),
   ]
   cells.append(@weight_cells(entry))
@@ -419,11 +419,11 @@ fn Page.weight_cells(self, entry: Entry) -> List<(Text, Text)> {
   moles = scaled(entry.fit.solution.atoms, total(entry.moles).over(total(entry.fit.solution.atoms)))
   weights = moles.map(share => Share {
     ion: share.ion,
-    amount: share.amount.times(share.ion.molar_mass()).over(ratio(share.ion.cations)),
+    amount: share.amount.times(share.ion.molar_mass()).over(rational(share.ion.cations)),
   })
 
   given = sum(Component.all.filter_map(column => entry.analysis.weight_percent(column)))
-  is_far = given.is_below(ratio(80)) or ratio(105).is_below(given)
+  is_far = given.is_below(rational(80)) or rational(105).is_below(given)
   [
     ("total", @number(given, 3)),
     ("warning", if is_far { "total outside 80 to 105" } else { "" }),

@@ -1,53 +1,53 @@
-// Signed fractions for the model in model.tests, which mustn't share the program's arithmetic.
+// Signed fractions for exact_model.tests, which mustn't share the program's arithmetic.
 import big { Integer }
 
 // It's always in lowest terms with a positive denominator, so `==` compares values.
-pub type Ratio { numerator: Integer, denominator: Integer }
+pub type Rational { numerator: Integer, denominator: Integer }
 
-pub fn ratio(numerator: Int, denominator: Int = 1) -> Ratio {
+pub fn rational(numerator: Int, denominator: Int = 1) -> Rational {
   reduced(Integer.from_int(numerator), Integer.from_int(denominator))
 }
 
-fn reduced(numerator: Integer, denominator: Integer) -> Ratio {
+fn reduced(numerator: Integer, denominator: Integer) -> Rational {
   common = numerator.magnitude.gcd(denominator.magnitude).to_integer().mul_int(denominator.sign())
-  Ratio { numerator: nearest(numerator, common), denominator: nearest(denominator, common) }
+  Rational { numerator: nearest(numerator, common), denominator: nearest(denominator, common) }
 }
 
 fn nearest(dividend: Integer, divisor: Integer) -> Integer {
   dividend.div_rounded(divisor, :half_up) else panic("the model divided by zero")
 }
 
-pub fn Ratio.plus(self, other: Ratio) -> Ratio {
+pub fn Rational.plus(self, other: Rational) -> Rational {
   reduced(
     @numerator.mul(other.denominator).add(other.numerator.mul(@denominator)),
     @denominator.mul(other.denominator),
   )
 }
 
-pub fn Ratio.minus(self, other: Ratio) -> Ratio { @plus(other.times(ratio(-1))) }
+pub fn Rational.minus(self, other: Rational) -> Rational { @plus(other.times(rational(-1))) }
 
-pub fn Ratio.times(self, other: Ratio) -> Ratio {
+pub fn Rational.times(self, other: Rational) -> Rational {
   reduced(@numerator.mul(other.numerator), @denominator.mul(other.denominator))
 }
 
-pub fn Ratio.over(self, other: Ratio) -> Ratio {
+pub fn Rational.over(self, other: Rational) -> Rational {
   reduced(@numerator.mul(other.denominator), @denominator.mul(other.numerator))
 }
 
-pub fn Ratio.sign(self) -> Int { @numerator.sign() }
+pub fn Rational.sign(self) -> Int { @numerator.sign() }
 
-pub fn Ratio.is_below(self, other: Ratio) -> Bool { @minus(other).sign() < 0 }
+pub fn Rational.is_below(self, other: Rational) -> Bool { @minus(other).sign() < 0 }
 
-pub fn sum(ratios: [Ratio]) -> Ratio {
-  var total = ratio(0)
-  for each in ratios { total = total.plus(each) }
+pub fn sum(terms: [Rational]) -> Rational {
+  var total = rational(0)
+  for each in terms { total = total.plus(each) }
   total
 }
 
-pub fn Ratio.exact(self) -> Text { "{@numerator}/{@denominator}".trim_suffix("/1") }
+pub fn Rational.exact(self) -> Text { "{@numerator}/{@denominator}".trim_suffix("/1") }
 
 // Rounds half up, with more places if that would hide that it isn't zero.
-pub fn Ratio.rounded(self, places: Size) -> Text {
+pub fn Rational.rounded(self, places: Size) -> Text {
   shifted = nearest(@numerator.abs().mul(Integer.from_int(10).pow(places)), @denominator)
   if shifted.is_zero() and @sign() != 0 { return @rounded(places + 1) }
 
