@@ -1,4 +1,5 @@
 // Generated runs of the command: what its three files hold, and its options.
+import ./command { Files }
 import ./rational { Rational, rational }
 
 // The mass is the cation's atomic weight, in thousandths.
@@ -138,6 +139,10 @@ pub data Case {
 
 pub fn Case.columns(self) -> List<Component> {
   Component.all.sorted_by(component => @column_order[Int(component)])
+}
+
+pub fn Case.files(self) -> Files {
+  Files { analyses: @analyses_file(), templates: @templates_file(), weights: weights_file }
 }
 
 pub fn Case.analyses_file(self) -> Text {

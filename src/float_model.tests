@@ -2,6 +2,7 @@
 // textbook recipe in floating point and shares no code with the program. It draws its own
 // cases, so it shares none with the exact model either.
 import ./analysis
+import ./fixtures { real_weights }
 import ./input
 import ./ranking
 import ./report
@@ -16,8 +17,6 @@ table FloatOxide | heading: Str | ion: Str | cations: F64 | oxygens: F64 | mass:
   ferrous        | "FeO"        | "Fe2+"   | 1.0          | 1.0          | 71.844
   ferric         | "Fe2O3"      | "Fe3+"   | 2.0          | 3.0          | 159.687
 }
-
-const weights_file = "O,15.999\nSi,28.085\nAl,26.982\nMg,24.305\nNa,22.990\nFe,55.845"
 
 type Halves = Int where 1 <= it <= 12
 type Percent = Int where 0 <= it <= 100
@@ -55,7 +54,7 @@ fn FloatCase.oxygens(self) -> F64 {
 fn FloatCase.printed(self) -> Text {
   headings = FloatOxide.all.map(oxide => oxide.heading).join(",")
   cells = @percents.map(percent => "{percent}").join(",")
-  sample = analysis.parse("sample,{headings}\na,{cells}", weights.parse(weights_file)).samples[0]
+  sample = analysis.parse("sample,{headings}\na,{cells}", weights.parse(real_weights)).samples[0]
 
   var lines = "mineral m\noxygens {@oxygens().to_fixed(2)}\n"
   for at, site in @sites {

@@ -1,42 +1,13 @@
-// These tests run the real main with --table, on a simulated machine.
+// The table that --table prints.
 import csv
-import server/scenarios { run_command }
+import server/scenarios
 import ./cases { Case }
-import ./main as program
+import ./command { Files }
 import ./exact_model
-
-const weights_file = "O,16\nSi,28\nTi,48\nAl,27\nFe,56\nMg,24\nCa,40\nNa,23\nK,39\n"
-
-// Returns all that's printed by a run that has to succeed.
-fn table_of(analyses: Str, minerals: Str, options: Str = "", masses: Str = weights_file) -> Text {
-  var printed = ""
-  scenarios.run(
-    program.main,
-    autostart: false,
-    files: [("analyses", analyses), ("weights", masses), ("templates", minerals)],
-    () => {
-      outcome = run_command("analyses -w weights -t templates --table {options}")
-      expect outcome.exit_code == 0 and outcome.stderr == ""
-      printed = outcome.stdout
-    },
-  )
-
-  printed
-}
+import ./fixtures { olivine_with_fo, pyroxene_with_wo, quartz, real_weights }
 
 test "each sample has a row from its best template, with any flag and warning" with scenarios {
-  minerals = """
-    mineral olivine
-    oxygens 4
-    ratio Fo: Mg / Mg Fe2+
-    site T 1: Si
-    site M 2: Mg Fe2+ Fe3+
-    mineral pyroxene
-    oxygens 6
-    site T 2: Si Al
-    site M1 1: Al Fe3+ Mg Fe2+
-    site M2 1: Mg Fe2+ Ca Na
-    ratio Wo: Ca / Ca Mg Fe
+  feldspar = """
     mineral feldspar
     oxygens 8
     site T 4: Si Al
@@ -50,7 +21,8 @@ test "each sample has a row from its best template, with any flag and warning" w
     "core, ""A""",42,,10.08,50.4,,,,
     slip,4200,,10.08,50.4,,,,
     """
-  expect table_of(analyses, minerals) == """
+  templates = olivine_with_fo + pyroxene_with_wo + feldspar
+  expect Files { analyses, templates }.output("--table") == """
     sample,mineral,rank,tied with,misfit %,charge balance,total,warning,FeO,Fe2O3,new total,Si4+,Al3+,Fe3+,Fe2+,Mg2+,Ca2+,Na+,K+,Fo %,An %,Ab %,formula,left over
     lath,feldspar,1,,0.00,solved,101.250,,0.000,0.000,101.250,2.5000,1.5000,0.0000,0.0000,0.0000,0.5000,0.5000,0.0000,,50.00,50.00,"T(Si4+ 2.5000, Al3+ 1.5000) A(Na+ 0.5000, Ca2+ 0.5000) O8",
     "core, ""A""",olivine,1,,0.00,solved,102.480,,10.080,0.000,102.480,1.0000,0.0000,0.0000,0.2000,1.8000,0.0000,0.0000,0.0000,90.00,,,"T(Si4+ 1.0000) M(Mg2+ 1.8000, Fe2+ 0.2000) O4",
@@ -81,7 +53,7 @@ test "iron is recalculated, ties are shown, and templates share a ratio's column
     as Fe2O3,,,,104
     ilmenite,48,28.8,4,16
     """
-  expect table_of(analyses, oxide_minerals) == """
+  expect Files { analyses, templates: oxide_minerals }.output("--table") == """
     sample,mineral,rank,tied with,misfit %,charge balance,total,warning,FeO,Fe2O3,new total,Ti4+,Fe3+,Fe2+,Mg2+,Ferric %,XMg %,Ilm %,formula,left over
     magnetite,spinel,1,ilmenite,0.00,solved,93.600,,31.200,69.333,100.533,0.0000,2.0000,1.0000,0.0000,66.67,0.00,,B(Fe3+ 2.0000) A(Fe2+ 1.0000) O4,
     as Fe2O3,spinel,1,ilmenite,0.00,solved,104.000,,31.200,69.333,100.533,0.0000,2.0000,1.0000,0.0000,66.67,0.00,,B(Fe3+ 2.0000) A(Fe2+ 1.0000) O4,
@@ -95,7 +67,7 @@ test "the new total tells hematite from magnetite" with scenarios {
     sample,FeOT
     hematite,90
     """
-  expect table_of(analyses, oxide_minerals, "--mineral ilmenite") == """
+  expect Files { analyses, templates: oxide_minerals }.output("--table --mineral ilmenite") == """
     sample,mineral,rank,tied with,misfit %,charge balance,total,warning,FeO,Fe2O3,new total,Fe3+,Fe2+,XMg %,Ilm %,formula,left over
     hematite,ilmenite,1,spinel,0.00,solved,90.000,,0.000,100.000,100.000,2.0000,0.0000,,0.00,B(Fe3+ 1.0000) A(Fe3+ 1.0000) O3,
 
@@ -103,26 +75,14 @@ test "the new total tells hematite from magnetite" with scenarios {
 }
 
 test "--mineral gives every row from one template, whatever its fit" with scenarios {
-  minerals = """
-    mineral pyroxene
-    oxygens 6
-    site T 2: Si Al
-    site M1 1: Al Fe3+ Mg Fe2+
-    site M2 1: Mg Fe2+ Ca Na
-    ratio Wo: Ca / Ca Mg Fe
-    mineral olivine
-    oxygens 4
-    ratio Fo: Mg / Mg Fe2+
-    site T 1: Si
-    site M 2: Mg Fe2+ Fe3+
-    """
+  templates = pyroxene_with_wo + olivine_with_fo
   analyses = """
     sample,SiO2,FeOT,MgO
     rich in Si,42,9,45
     poor in Si,36,7.2,52
     enstatite,60,,40
     """
-  expect table_of(analyses, minerals, "--mineral olivine --exact") == """
+  expect Files { analyses, templates }.output("--table --mineral olivine --exact") == """
     sample,mineral,rank,tied with,misfit %,charge balance,total,warning,FeO,Fe2O3,new total,Si4+,Fe3+,Fe2+,Mg2+,Fo %,formula,left over
     rich in Si,olivine,1,,300/53,FLAGGED: needs Fe3+ = -2/13,96,,9,0,96,56/53,0,10/53,90/53,90,"T(Si4+ 1) M(Mg2+ 90/53, Fe2+ 10/53) O4",Si4+ 3/53
     poor in Si,olivine,1,,1100/159,FLAGGED: needs Fe2+ = -1/20,476/5,,0,8,96,48/53,8/53,0,104/53,100,"T(Si4+ 48/53) M(Mg2+ 104/53, Fe3+ 2/53) O4",Fe3+ 6/53
@@ -132,23 +92,15 @@ test "--mineral gives every row from one template, whatever its fit" with scenar
 }
 
 test "a table with no iron needs no weight for Fe, and hides no trace" with scenarios {
-  minerals = """
-    mineral quartz
-    oxygens 2
-    site T 1: Si
-    mineral coesite
-    oxygens 2
-    site T 1: Si
-    mineral low tridymite
-    oxygens 2
-    site T 1: Si
-    """
+  templates =
+    quartz + quartz.replace("quartz", "coesite") + quartz.replace("quartz", "low tridymite")
   analyses = """
     sample,SiO2,Al2O3
     clear,100,
     cloudy,96,0.001
     """
-  expect table_of(analyses, minerals, "--mineral coesite", "O,16\nSi,28\nAl,27\n") == """
+  files = Files { analyses, templates, weights: "O,16\nSi,28\nAl,27\n" }
+  expect files.output("--table --mineral coesite") == """
     sample,mineral,rank,tied with,misfit %,charge balance,total,warning,FeO,Fe2O3,new total,Si4+,Al3+,formula,left over
     clear,coesite,1,quartz; low tridymite,0.00,solved,100.000,,0.000,0.000,100.000,1.0000,0.0000,T(Si4+ 1.0000) O2,
     cloudy,coesite,1,quartz; low tridymite,0.002,FLAGGED: needs Fe2+ = -0.00001,96.001,,0.000,0.000,96.001,1.0000,0.00001,T(Si4+ 1.0000) O2,Al3+ 0.00001
@@ -157,7 +109,7 @@ test "a table with no iron needs no weight for Fe, and hides no trace" with scen
 }
 
 test "--measured-iron applies to just the samples with both FeO and Fe2O3" with scenarios {
-  minerals = """
+  templates = """
     mineral magnetite
     oxygens 4
     site B 2: Fe3+ Fe2+
@@ -175,7 +127,7 @@ test "--measured-iron applies to just the samples with both FeO and Fe2O3" with 
     limit,<0.1,99,
     total,,,93
     """
-  expect table_of(analyses, minerals, "--measured-iron") == """
+  expect Files { analyses, templates }.output("--table --measured-iron") == """
     sample,mineral,rank,tied with,misfit %,charge balance,total,warning,FeO,Fe2O3,new total,Fe3+,Fe2+,formula,left over
     red,hematite,1,,3.13,iron as measured,87.200,,7.200,80.000,87.200,1.8750,0.1875,"M(Fe3+ 1.8750, Fe2+ 0.1250) O3",Fe2+ 0.0625
     black,magnetite,1,,0.00,iron as measured,92.800,,28.800,64.000,92.800,2.0000,1.0000,B(Fe3+ 2.0000) A(Fe2+ 1.0000) O4,
@@ -185,7 +137,7 @@ test "--measured-iron applies to just the samples with both FeO and Fe2O3" with 
     total,magnetite,1,hematite,0.00,solved,93.000,,31.000,68.889,99.889,2.0000,1.0000,B(Fe3+ 2.0000) A(Fe2+ 1.0000) O4,
 
     """
-  expect table_of(analyses, minerals) == """
+  expect Files { analyses, templates }.output("--table") == """
     sample,mineral,rank,tied with,misfit %,charge balance,total,warning,FeO,Fe2O3,new total,Fe3+,Fe2+,formula,left over
     red,magnetite,1,hematite,0.00,solved,87.200,,26.400,58.667,85.067,2.0000,1.0000,B(Fe3+ 2.0000) A(Fe2+ 1.0000) O4,
     black,magnetite,1,hematite,0.00,solved,92.800,,28.800,64.000,92.800,2.0000,1.0000,B(Fe3+ 2.0000) A(Fe2+ 1.0000) O4,
@@ -198,7 +150,7 @@ test "--measured-iron applies to just the samples with both FeO and Fe2O3" with 
 }
 
 test "measured FeO and Fe2O3 come back exactly, and so does the total" with scenarios {
-  minerals = """
+  templates = """
     mineral garnet
     oxygens 12
     site Z 3: Si Al
@@ -211,7 +163,7 @@ test "measured FeO and Fe2O3 come back exactly, and so does the total" with scen
     reduced,36,10.2,8,14.4,28
     no iron,36,20.4,,,33.6
     """
-  expect table_of(analyses, minerals, "--measured-iron --exact") == """
+  expect Files { analyses, templates }.output("--table --measured-iron --exact") == """
     sample,mineral,rank,tied with,misfit %,charge balance,total,warning,FeO,Fe2O3,new total,Si4+,Al3+,Fe3+,Fe2+,Ca2+,Fe3+/Fe %,formula,left over
     reduced,garnet,1,,650/47,iron as measured,483/5,,72/5,8,483/5,144/47,48/47,24/47,48/47,120/47,100/3,"Z(Si4+ 3) Y(Al3+ 48/47, Fe3+ 24/47) X(Ca2+ 120/47, Fe2+ 21/47) O12","Si4+ 3/47, Fe2+ 27/47"
     no iron,garnet,1,,0,solved,90,,0,0,90,3,2,0,0,3,,Z(Si4+ 3) Y(Al3+ 2) X(Ca2+ 3) O12,
@@ -220,7 +172,7 @@ test "measured FeO and Fe2O3 come back exactly, and so does the total" with scen
 }
 
 test "measured iron wins over a cations line, which still splits total iron" with scenarios {
-  minerals = """
+  templates = """
     mineral amphibole
     oxygens 23
     site T1 6: Si
@@ -240,25 +192,14 @@ test "measured iron wins over a cations line, which still splits total iron" wit
     optional A 1: Na K Ca
     ratio XMg: Mg / Mg Fe2+
     """
-  masses = """
-    O,15.999
-    Si,28.085
-    Ti,47.867
-    Al,26.982
-    Fe,55.845
-    Mn,54.938
-    Mg,24.305
-    Ca,40.078
-    Na,22.990
-    K,39.098
-    """
   analyses = """
     sample,SiO2,TiO2,Al2O3,Fe2O3,FeO,MnO,MgO,CaO,Na2O,K2O
     kaersutite,39.9,5.5,14.0,7.5,4.0,0.1,12.5,11.0,2.5,1.6
     riebeckite,51.2,0.3,0.8,16.5,19.5,0.4,1.5,0.5,6.6,0.3
     probe,51.2,0.3,0.8,,34.35,0.4,1.5,0.5,6.6,0.3
     """
-  expect table_of(analyses, minerals, "--measured-iron", masses) == """
+  files = Files { analyses, templates, weights: real_weights }
+  expect files.output("--table --measured-iron") == """
     sample,mineral,rank,tied with,misfit %,charge balance,total,warning,FeO,Fe2O3,new total,Si4+,Ti4+,Al3+,Fe3+,Fe2+,Mn2+,Mg2+,Ca2+,Na+,K+,XMg %,formula,left over
     kaersutite,amphibole,1,Ca-Na amphibole,1.33,iron as measured,98.600,,4.000,7.500,98.600,5.7868,0.6001,2.3930,0.8185,0.4852,0.0123,2.7026,1.7093,0.7030,0.2960,84.78,"T1(Si4+ 5.7868) T2(Al3+ 2.0000) C(Al3+ 0.3930, Ti4+ 0.6001, Fe3+ 0.8185, Mg2+ 2.7026, Fe2+ 0.4852, Mn2+ 0.0006) B(Mn2+ 0.0117, Ca2+ 1.7093, Na+ 0.2790) A(Na+ 0.4240, K+ 0.2960) O23",
     riebeckite,amphibole,1,Ca-Na amphibole,0.48,iron as measured,97.600,,19.500,16.500,97.600,7.9088,0.0349,0.1456,1.9179,2.5190,0.0523,0.3454,0.0828,1.9766,0.0591,12.06,"T1(Si4+ 6.0000) T2(Si4+ 1.9088, Al3+ 0.0912) C(Al3+ 0.0544, Ti4+ 0.0349, Fe3+ 1.9179, Mg2+ 0.3454, Fe2+ 2.5190, Mn2+ 0.0523) B(Ca2+ 0.0828, Na+ 1.9172) A(Na+ 0.0594, K+ 0.0591) O23",
@@ -274,16 +215,14 @@ test "a name may hold the separator or a line break, and Mn and Ti any charge" w
     "two
     lines",,72,31
     """
-  minerals = "mineral oxide\noxygens 2\nsite M 2: Mn4+ Ti3+ Na+ Al3+ Mg2+ Si4+ Fe2+ Fe3+"
-  expect table_of(analyses, minerals, "--exact", "{weights_file}Mn,55") == """
+  templates = "mineral oxide\noxygens 2\nsite M 2: Mn4+ Ti3+ Na+ Al3+ Mg2+ Si4+ Fe2+ Fe3+"
+  expect Files { analyses, templates }.output("--table --exact") == """
     sample,mineral,rank,tied with,misfit %,charge balance,total,warning,FeO,Fe2O3,new total,Mn4+,Ti3+,Na+,formula,left over
     "dark, soft",oxide,1,,50,FLAGGED: needs Fe3+ = -4,87,,0,0,87,1,0,0,M(Mn4+ 1) O2,
     two\u{fffd}lines,oxide,1,,0,solved,103,,0,0,103,0,1,1,"M(Ti3+ 1, Na+ 1) O2",
 
     """
 }
-
-const silica = "oxygens 2\nsite T 1: Si\n"
 
 test "a cell is quoted only if it holds a comma or a quote" with scenarios {
   (typed, printed) = each(
@@ -295,26 +234,27 @@ test "a cell is quoted only if it holds a comma or a quote" with scenarios {
     ("\"a\nb\u{1b}\"", "a\u{fffd}b\u{fffd}"),
     ("", "on line 2"),
   )
-  lines = table_of("sample,SiO2\n{typed},100", "mineral quartz\n{silica}").lines()
+  lines =
+    Files { analyses: "sample,SiO2\n{typed},100", templates: quartz }.output("--table").lines()
   expect lines.size == 2 and lines[1].starts_with("{printed},quartz,1,")
 }
 
 test "the names in a templates file can't break a row or a heading" with scenarios {
-  minerals = "mineral a, b\n{silica}ratio \"Q\"\u{1b}: Si / Si\nmineral c,\td\n{silica}"
-  lines = table_of("sample,SiO2\ns,100", minerals).lines()
+  silica = quartz.trim_prefix("mineral quartz\n")
+  templates = "mineral a, b\n{silica}ratio \"Q\"\u{1b}: Si / Si\nmineral c,\td\n{silica}"
+  lines = Files { analyses: "sample,SiO2\ns,100", templates }.output("--table").lines()
   expect lines[0].ends_with(",Si4+,\"\"\"Q\"\"\u{fffd} %\",formula,left over")
   expect lines[1].starts_with("s,\"a, b\",1,\"c,\u{fffd}d\",0.00,")
 }
 
 test "only the templates that the rows use order the ratios' columns" with scenarios {
-  minerals = """
+  templates = """
     mineral unused
     oxygens 1
     site A 1: Ca
     ratio C: Ca / Ca
     ratio Ca: Ca / Ca
-    mineral quartz
-    {silica}
+    {quartz}
     ratio B: Si / Si
     ratio C: Si / Si
     mineral periclase
@@ -323,15 +263,14 @@ test "only the templates that the rows use order the ratios' columns" with scena
     ratio A: Mg / Mg
     ratio B: Mg / Mg
     """
-  expect table_of("sample,SiO2,MgO\na,,100\nb,100,", minerals)
+  expect Files { analyses: "sample,SiO2,MgO\na,,100\nb,100,", templates }.output("--table")
     .contains(",Mg2+,B %,C %,A %,formula,")
 }
 
 test "the whole table matches an exact model" (drawn: Case) with scenarios {
   // --top is refused beside --table.
   case = if drawn.top() is none { drawn } else { Case { ..drawn, choice: none } }
-  printed =
-    table_of(case.analyses_file(), case.templates_file(), case.options(), cases.weights_file)
+  printed = case.files().output("--table{case.options()}")
   expected = exact_model.results(case)
   lines = csv.rows(printed, ',')
   expect lines[0] == expected[0].map(((heading, _)) => heading)
@@ -344,8 +283,7 @@ test "any template gives back a measured sample's FeO, Fe2O3 and total" (drawn: 
   number = each(0..=drawn.minerals.size)
   choice: cases.Choice? = if number < drawn.minerals.size { :mineral(u8(number)) } else { none }
   case = Case { ..drawn, choice, is_exact: true, wants_measured_iron: true }
-  printed =
-    table_of(case.analyses_file(), case.templates_file(), case.options(), cases.weights_file)
+  printed = case.files().output("--table{case.options()}")
   for at, cells in csv.rows(printed, ',')[1..] {
     [_, _, _, _, _, verdict, total, _, feo, fe2o3, new_total, ..] = cells else panic("a short row")
     expect verdict.contains("iron as measured") == case.analyses[at].has_both_irons()
