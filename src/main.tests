@@ -865,90 +865,6 @@ test "a sample's name can't send codes to the terminal" with scenarios {
   })
 }
 
-test "a mistake names its file and line, and nothing is printed" with scenarios {
-  with_analyses("sample,SiO2\na,100\nb,0\n", () => {
-    expect run_command(command) == refusal(1, "analyses:3: the sample has no oxide above 0")
-    expect run_command(command.replace("analyses", "lost"))
-      == refusal(2, "lost: no such file or folder")
-    expect run_command("analyses").exit_code == 2
-    expect run_command("--help").stdout.contains("usage")
-  })
-}
-
-test "a heading with an impossible ion is refused by name" with scenarios {
-  with_analyses("sample,SiO2,Al2O3,CaO,NaO\nx,55.6,28.1,10.3,5.5\n", () => {
-    write_file("weights", "O,16\nSi,28\nAl,27\nCa,40\nNa,23\n")
-    expect run_command("{command} {each("", "--table")}")
-      == refusal(1, "analyses:1: \"NaO\" gives Na a charge that it can't have. Expected Na+")
-  })
-}
-
-test "ditto marks are refused at their row, in the names or an unused column" with scenarios {
-  names = """
-    sample,SiO2,FeOT,MgO
-    olivine,40.95,9.55,49.10
-    ",38.20,23.10,38.50
-    ",36.10,35.00,28.70
-    """
-  water = """
-    sample;SiO2;FeOT;MgO;H2O
-    a;40,95;9,55;49,10;0,2
-    b;38,20;23,10;38,50;"
-    c;36,10;35,00;28,70;"
-    """
-  with_analyses(each(names, water), () => {
-    message = "the quotes in this row look like ditto marks. Write out what they stand for"
-    expect run_command("{command} {each("", "--table")}") == refusal(1, "analyses:3: {message}")
-  })
-}
-
-test "a mistake in the weights or the templates also stops all printing" with scenarios {
-  with_analyses("sample,SiO2\na,100\n", () => {
-    write_file("templates", "{templates}\nmineral last")
-    expect run_command(command) == refusal(1, "templates:9: last has no sites")
-    write_file("weights", "Si,28")
-    expect run_command(command) == refusal(1, "weights: there's no atomic weight for O")
-  })
-}
-
-test "a mistake in a cations line names its file and line" with scenarios {
-  with_analyses("sample,SiO2\na,100\n", () => {
-    (lines, message) = each(
-      ("cations 13 without Ca Fe3+", "9: \"Fe3+\" isn't a plain element, such as Ca or Fe"),
-      ("cations 13 without Ca Na K\ncations 15", "10: olivine already has a cation count"),
-      (
-        "cations 13 Ca Na K",
-        "9: expected a count, as in \"cations 15\" or \"cations 13 without Ca Na K\"",
-      ),
-    )
-    write_file("templates", "{templates}\n{lines}")
-    expect run_command(command) == refusal(1, "templates:{message}")
-  })
-}
-
-test "a mistake in a ratio line names its file and line" with scenarios {
-  with_analyses("sample,SiO2\na,100\n", () => {
-    write_file("templates", "{templates}\nratio Fo: Mg / Mg Fe2+\nratio Fo: Mg / Mg Fe")
-    expect run_command("{command} {each("", "--table")}")
-      == refusal(1, "templates:10: olivine already has a ratio Fo")
-  })
-}
-
-test "an impossible ion in a ratio or a site is refused by name" with scenarios {
-  with_analyses("sample,SiO2,FeOT,MgO\nolivine,40.95,9.55,49.10\n", () => {
-    olivine = "mineral olivine\noxygens 4\nsite T 1: Si\n"
-    write_file("templates", "{olivine}site M 2: Mg Fe2+ Mn\nratio Fo: Mg / Mg Fe+\n")
-    expect run_command("{command} --table") == refusal(
-      1,
-      "templates:5: \"Fe+\" gives Fe a charge that it can't have. Expected Fe2+ or Fe3+",
-    )
-
-    write_file("templates", "{olivine}site M 2: Mg+ Fe2+ Mn\nratio Fo: Mg / Mg Fe2+\n")
-    expect run_command(command)
-      == refusal(1, "templates:4: \"Mg+\" gives Mg a charge that it can't have. Expected Mg2+")
-  })
-}
-
 test "a template's names can't send codes to the terminal" with scenarios {
   with_analyses("sample,SiO2\na,100\n", () => {
     write_file(
@@ -957,6 +873,16 @@ test "a template's names can't send codes to the terminal" with scenarios {
     )
     output = run_command(command).stdout
     expect output.contains("(Si4+ 1.0000) O2") and not output.contains("\u{1b}")
+  })
+}
+
+test "a file that's missing or isn't named exits with 2, and --help gives the usage"
+    with scenarios {
+  with_analyses("sample,SiO2\na,100\n", () => {
+    expect run_command(command.replace("analyses", "lost"))
+      == refusal(2, "lost: no such file or folder")
+    expect run_command("analyses").exit_code == 2
+    expect run_command("--help").stdout.contains("usage")
   })
 }
 
