@@ -53,10 +53,12 @@ pub fn cations(text: Str) -> List<Amount> {
   })
 }
 
-// Reads a template's lines, with semicolons between them.
-pub fn mineral(name: Str, lines: Str) -> Template {
-  template.parse("mineral {name}\n{lines.replace(";", "\n")}")[0]
+// Writes a template from its lines, which have semicolons between them.
+pub fn template_text(lines: Str, name: Str = "m") -> Text {
+  "mineral {name}\n{lines.replace(";", "\n")}"
 }
+
+pub fn mineral(name: Str, lines: Str) -> Template { template.parse(template_text(lines, name))[0] }
 
 // Each element whose charges are checked, with the ones that it may have.
 pub const listed_charges: List<(Text, List<Int>)> = [
