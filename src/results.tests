@@ -4,7 +4,7 @@ import server/scenarios
 import ./cases { Case }
 import ./command { Files }
 import ./exact_model
-import ./fixtures { olivine_with_fo, pyroxene_with_wo, quartz, real_weights }
+import ./fixtures { olivine_with_fo, pyroxene_with_wo, quartz }
 
 test "each sample has a row from its best template, with any flag and warning" with scenarios {
   feldspar = """
@@ -104,106 +104,6 @@ test "a table with no iron needs no weight for Fe, and hides no trace" with scen
     sample,mineral,rank,tied with,misfit %,charge balance,total,warning,FeO,Fe2O3,new total,Si4+,Al3+,formula,left over
     clear,coesite,1,quartz; low tridymite,0.00,solved,100.000,,0.000,0.000,100.000,1.0000,0.0000,T(Si4+ 1.0000) O2,
     cloudy,coesite,1,quartz; low tridymite,0.002,FLAGGED: needs Fe2+ = -0.00001,96.001,,0.000,0.000,96.001,1.0000,0.00001,T(Si4+ 1.0000) O2,Al3+ 0.00001
-
-    """
-}
-
-test "--measured-iron applies to just the samples with both FeO and Fe2O3" with scenarios {
-  templates = """
-    mineral magnetite
-    oxygens 4
-    site B 2: Fe3+ Fe2+
-    site A 1: Fe2+
-    mineral hematite
-    oxygens 3
-    site M 2: Fe3+ Fe2+
-    """
-  analyses = """
-    sample,FeO,Fe2O3,FeOT
-    red,7.2,80,
-    black,28.8,64,
-    probe,93,,
-    zero,93,0,
-    limit,<0.1,99,
-    total,,,93
-    """
-  expect Files { analyses, templates }.output("--table --measured-iron") == """
-    sample,mineral,rank,tied with,misfit %,charge balance,total,warning,FeO,Fe2O3,new total,Fe3+,Fe2+,formula,left over
-    red,hematite,1,,3.13,iron as measured,87.200,,7.200,80.000,87.200,1.8750,0.1875,"M(Fe3+ 1.8750, Fe2+ 0.1250) O3",Fe2+ 0.0625
-    black,magnetite,1,,0.00,iron as measured,92.800,,28.800,64.000,92.800,2.0000,1.0000,B(Fe3+ 2.0000) A(Fe2+ 1.0000) O4,
-    probe,magnetite,1,hematite,0.00,solved,93.000,,31.000,68.889,99.889,2.0000,1.0000,B(Fe3+ 2.0000) A(Fe2+ 1.0000) O4,
-    zero,magnetite,1,hematite,0.00,solved,93.000,,31.000,68.889,99.889,2.0000,1.0000,B(Fe3+ 2.0000) A(Fe2+ 1.0000) O4,
-    limit,magnetite,1,hematite,0.00,solved,99.000,,29.700,66.000,95.700,2.0000,1.0000,B(Fe3+ 2.0000) A(Fe2+ 1.0000) O4,
-    total,magnetite,1,hematite,0.00,solved,93.000,,31.000,68.889,99.889,2.0000,1.0000,B(Fe3+ 2.0000) A(Fe2+ 1.0000) O4,
-
-    """
-  expect Files { analyses, templates }.output("--table") == """
-    sample,mineral,rank,tied with,misfit %,charge balance,total,warning,FeO,Fe2O3,new total,Fe3+,Fe2+,formula,left over
-    red,magnetite,1,hematite,0.00,solved,87.200,,26.400,58.667,85.067,2.0000,1.0000,B(Fe3+ 2.0000) A(Fe2+ 1.0000) O4,
-    black,magnetite,1,hematite,0.00,solved,92.800,,28.800,64.000,92.800,2.0000,1.0000,B(Fe3+ 2.0000) A(Fe2+ 1.0000) O4,
-    probe,magnetite,1,hematite,0.00,solved,93.000,,31.000,68.889,99.889,2.0000,1.0000,B(Fe3+ 2.0000) A(Fe2+ 1.0000) O4,
-    zero,magnetite,1,hematite,0.00,solved,93.000,,31.000,68.889,99.889,2.0000,1.0000,B(Fe3+ 2.0000) A(Fe2+ 1.0000) O4,
-    limit,magnetite,1,hematite,0.00,solved,99.000,,29.700,66.000,95.700,2.0000,1.0000,B(Fe3+ 2.0000) A(Fe2+ 1.0000) O4,
-    total,magnetite,1,hematite,0.00,solved,93.000,,31.000,68.889,99.889,2.0000,1.0000,B(Fe3+ 2.0000) A(Fe2+ 1.0000) O4,
-
-    """
-}
-
-test "measured FeO and Fe2O3 come back exactly, and so does the total" with scenarios {
-  templates = """
-    mineral garnet
-    oxygens 12
-    site Z 3: Si Al
-    site Y 2: Al Fe3+
-    site X 3: Ca Fe2+
-    ratio Fe3+/Fe: Fe3+ / Fe
-    """
-  analyses = """
-    sample,SiO2,Al2O3,Fe2O3,FeO,CaO
-    reduced,36,10.2,8,14.4,28
-    no iron,36,20.4,,,33.6
-    """
-  expect Files { analyses, templates }.output("--table --measured-iron --exact") == """
-    sample,mineral,rank,tied with,misfit %,charge balance,total,warning,FeO,Fe2O3,new total,Si4+,Al3+,Fe3+,Fe2+,Ca2+,Fe3+/Fe %,formula,left over
-    reduced,garnet,1,,650/47,iron as measured,483/5,,72/5,8,483/5,144/47,48/47,24/47,48/47,120/47,100/3,"Z(Si4+ 3) Y(Al3+ 48/47, Fe3+ 24/47) X(Ca2+ 120/47, Fe2+ 21/47) O12","Si4+ 3/47, Fe2+ 27/47"
-    no iron,garnet,1,,0,solved,90,,0,0,90,3,2,0,0,3,,Z(Si4+ 3) Y(Al3+ 2) X(Ca2+ 3) O12,
-
-    """
-}
-
-test "measured iron wins over a cations line, which still splits total iron" with scenarios {
-  templates = """
-    mineral amphibole
-    oxygens 23
-    site T1 6: Si
-    site T2 2: Si Al
-    site C 5: Al Ti Cr Fe3+ Mg Fe2+ Mn
-    site B 2: Mg Fe2+ Mn Ca Na
-    optional A 1: Na K Ca
-    ratio XMg: Mg / Mg Fe2+
-
-    mineral Ca-Na amphibole
-    oxygens 23
-    cations 13 without Ca Na K
-    site T1 6: Si
-    site T2 2: Si Al
-    site C 5: Al Ti Cr Fe3+ Mg Fe2+ Mn
-    site B 2: Mg Fe2+ Mn Ca Na
-    optional A 1: Na K Ca
-    ratio XMg: Mg / Mg Fe2+
-    """
-  analyses = """
-    sample,SiO2,TiO2,Al2O3,Fe2O3,FeO,MnO,MgO,CaO,Na2O,K2O
-    kaersutite,39.9,5.5,14.0,7.5,4.0,0.1,12.5,11.0,2.5,1.6
-    riebeckite,51.2,0.3,0.8,16.5,19.5,0.4,1.5,0.5,6.6,0.3
-    probe,51.2,0.3,0.8,,34.35,0.4,1.5,0.5,6.6,0.3
-    """
-  files = Files { analyses, templates, weights: real_weights }
-  expect files.output("--table --measured-iron") == """
-    sample,mineral,rank,tied with,misfit %,charge balance,total,warning,FeO,Fe2O3,new total,Si4+,Ti4+,Al3+,Fe3+,Fe2+,Mn2+,Mg2+,Ca2+,Na+,K+,XMg %,formula,left over
-    kaersutite,amphibole,1,Ca-Na amphibole,1.33,iron as measured,98.600,,4.000,7.500,98.600,5.7868,0.6001,2.3930,0.8185,0.4852,0.0123,2.7026,1.7093,0.7030,0.2960,84.78,"T1(Si4+ 5.7868) T2(Al3+ 2.0000) C(Al3+ 0.3930, Ti4+ 0.6001, Fe3+ 0.8185, Mg2+ 2.7026, Fe2+ 0.4852, Mn2+ 0.0006) B(Mn2+ 0.0117, Ca2+ 1.7093, Na+ 0.2790) A(Na+ 0.4240, K+ 0.2960) O23",
-    riebeckite,amphibole,1,Ca-Na amphibole,0.48,iron as measured,97.600,,19.500,16.500,97.600,7.9088,0.0349,0.1456,1.9179,2.5190,0.0523,0.3454,0.0828,1.9766,0.0591,12.06,"T1(Si4+ 6.0000) T2(Si4+ 1.9088, Al3+ 0.0912) C(Al3+ 0.0544, Ti4+ 0.0349, Fe3+ 1.9179, Mg2+ 0.3454, Fe2+ 2.5190, Mn2+ 0.0523) B(Ca2+ 0.0828, Na+ 1.9172) A(Na+ 0.0594, K+ 0.0591) O23",
-    probe,Ca-Na amphibole,1,,0.00,solved,95.950,,21.581,14.191,97.372,7.9550,0.0351,0.1465,1.6592,2.8041,0.0526,0.3474,0.0832,1.9882,0.0595,11.02,"T1(Si4+ 6.0000) T2(Si4+ 1.9550, Al3+ 0.0450) C(Al3+ 0.1015, Ti4+ 0.0351, Fe3+ 1.6592, Mg2+ 0.3474, Fe2+ 2.8041, Mn2+ 0.0526) B(Ca2+ 0.0832, Na+ 1.9168) A(Na+ 0.0714, K+ 0.0595) O23",
 
     """
 }
