@@ -15,7 +15,7 @@ pub table Component | heading: Str | element: Str | charge: Int | cations: Int |
   total_iron        | "Fe2O3T"     | "Fe"         | 3           | 2            | 55_845
 }
 
-pub const weights_file = "O,15.999\nSi,28.085\nAl,26.982\nMg,24.305\nNa,22.99\nMn,54.938\nFe,55.845"
+const weights_file = "O,15.999\nSi,28.085\nAl,26.982\nMg,24.305\nNa,22.99\nMn,54.938\nFe,55.845"
 
 pub fn Component.oxygens(self) -> Int { @cations * @charge / 2 }
 
@@ -145,7 +145,7 @@ pub fn Case.files(self) -> Files {
   Files { analyses: @analyses_file(), templates: @templates_file(), weights: weights_file }
 }
 
-pub fn Case.analyses_file(self) -> Text {
+fn Case.analyses_file(self) -> Text {
   var text = "sample,{@columns().map(component => component.heading).join(",")}\n"
   for at, analysis in @analyses {
     cells = @columns().map(column => analysis.weight_percent(column)?.rounded(6) else "")
@@ -155,7 +155,7 @@ pub fn Case.analyses_file(self) -> Text {
   text
 }
 
-pub fn Case.templates_file(self) -> Text {
+fn Case.templates_file(self) -> Text {
   var text = ""
   for number, mineral in @minerals {
     text.add("mineral m{number}\noxygens {mineral.oxygens_text()}\n")

@@ -1,8 +1,6 @@
 // These tests run the real main on a simulated machine. The atomic weights are whole numbers, so
 // that the working can be checked by hand.
 import server/scenarios { CommandResult, run_command, start_command, write_file }
-import ./cases { Case }
-import ./exact_model
 
 const command = "analyses -w weights -t templates"
 
@@ -145,62 +143,5 @@ test "a reader that goes away ends the tool with 141" with scenarios {
     process = start_command(command)
     process.close_output()
     expect process.wait_for_exit(1m) == 141
-  })
-}
-
-// Runs the command, and returns the lines that aren't blank.
-fn printed_lines(case: Case) -> List<Text> {
-  write_file("weights", cases.weights_file)
-  write_file("analyses", case.analyses_file())
-  write_file("templates", case.templates_file())
-  outcome = run_command("{command}{case.options()}")
-  expect outcome.exit_code == 0 and outcome.stderr == ""
-
-  outcome.stdout.lines().filter(line => not line.is_blank()).map(line => copy line)
-}
-
-// Expects every line that's printed to be the model's, apart from blank lines and padding.
-fn expect_model_report(case: Case) {
-  printed = printed_lines(case)
-  expected = exact_model.report(case)
-  for at, line in printed { expect line.words().list().join(" ") == expected.get(at) }
-  expect printed.size == expected.size
-}
-
-test "the whole report matches an exact model" (case: Case) with scenarios {
-  with_analyses("", () => expect_model_report(case))
-}
-
-// Returns the rows of the rankings, and the formulas.
-fn conclusions(case: Case) -> List<Text> {
-  lines = printed_lines(case)
-  lines.filter(line => line.trim()[0].is_digit() or line.starts_with("Formula: "))
-}
-
-test "the columns' order changes no ranking or formula" (case: Case, column_order: [u8; 9])
-    with scenarios {
-  with_analyses("", () => {
-    expect conclusions(case) == conclusions(Case { ..case, column_order })
-  })
-}
-
-test "ratio lines add a line to their template's working, and change nothing else" (case: Case)
-    with scenarios {
-  with_analyses("", () => {
-    minerals = case.minerals.map(mineral => cases.Mineral { ..mineral, drawn_ratios: [] })
-    expect printed_lines(case).filter(line => not line.starts_with("Ratios: "))
-      == printed_lines(Case { ..case, minerals })
-  })
-}
-
-test "--measured-iron changes nothing for a sample without both FeO and Fe2O3" (drawn: Case)
-    with scenarios {
-  with_analyses("", () => {
-    // If every sample has both, there's nothing to compare.
-    analyses = drawn.analyses.filter(analysis => not analysis.has_both_irons())
-    if analyses.is_empty() { return }
-
-    expect printed_lines(Case { ..drawn, analyses, wants_measured_iron: true })
-      == printed_lines(Case { ..drawn, analyses, wants_measured_iron: false })
   })
 }

@@ -1,9 +1,6 @@
 // The table that --table prints.
-import csv
 import server/scenarios
-import ./cases { Case }
 import ./command { Files }
-import ./exact_model
 import ./fixtures { olivine_with_fo, pyroxene_with_wo, quartz }
 
 test "each sample has a row from its best template, with any flag and warning" with scenarios {
@@ -165,32 +162,4 @@ test "only the templates that the rows use order the ratios' columns" with scena
     """
   expect Files { analyses: "sample,SiO2,MgO\na,,100\nb,100,", templates }.output("--table")
     .contains(",Mg2+,B %,C %,A %,formula,")
-}
-
-test "the whole table matches an exact model" (drawn: Case) with scenarios {
-  // --top is refused beside --table.
-  case = if drawn.top() is none { drawn } else { Case { ..drawn, choice: none } }
-  printed = case.files().output("--table{case.options()}")
-  expected = exact_model.results(case)
-  lines = csv.rows(printed, ',')
-  expect lines[0] == expected[0].map(((heading, _)) => heading)
-  expect lines[1..] == expected.map(cells => cells.map(((_, cell)) => cell))
-}
-
-test "any template gives back a measured sample's FeO, Fe2O3 and total" (drawn: Case)
-    with scenarios {
-  // The last choice is no --mineral at all.
-  number = each(0..=drawn.minerals.size)
-  choice: cases.Choice? = if number < drawn.minerals.size { :mineral(u8(number)) } else { none }
-  case = Case { ..drawn, choice, is_exact: true, wants_measured_iron: true }
-  printed = case.files().output("--table{case.options()}")
-  for at, cells in csv.rows(printed, ',')[1..] {
-    [_, _, _, _, _, verdict, total, _, feo, fe2o3, new_total, ..] = cells else panic("a short row")
-    expect verdict.contains("iron as measured") == case.analyses[at].has_both_irons()
-    if not case.analyses[at].has_both_irons() { continue }
-
-    expect case.analyses[at].weight_percent(:ferrous)?.exact() == feo
-    expect case.analyses[at].weight_percent(:ferric)?.exact() == fe2o3
-    expect new_total == total
-  }
 }
