@@ -1,27 +1,11 @@
 import unicode
-import ./fixtures { listed_charges }
-
-fn read(text: Str) -> List<Sample> {
-  parse(text, weights.parse("O,16\nSi,28\nAl,27\nFe,56\nMg,24")).samples
-}
-
-// Lists each sample's name, and the exact moles of each of its cations.
-fn moles_in(text: Str) -> List<Text> {
-  read(text).map(sample => {
-    moles = sample.readings.map(each => "{each.column.heading}={each.cation_moles().exact_text()}")
-    "{sample.name}: {moles.join(" ")}"
-  })
-}
-
-fn mistake_in(text: Str) -> Text {
-  _ = read(text) catch mistake { return "{mistake.line else 0}: {mistake.message}" }
-  "none"
-}
+import ./fixtures { listed_charges, whole_weights }
+import ./readers { mistake_in, moles_in, read_samples }
 
 test "weights become exact moles" {
   expect moles_in("sample,SiO2,Al2O3\na,40,20.4\n\"b, rim\",1,0\n")
     == ["a: SiO2=2/3 Al2O3=2/5", "b, rim: SiO2=1/60"]
-  expect read("sample,Al2O3\na,20.4")[0].readings[0].oxygen_moles().exact_text() == "3/5"
+  expect read_samples("sample,Al2O3\na,20.4")[0].readings[0].oxygen_moles().exact_text() == "3/5"
 }
 
 test "semicolons, decimal commas and empty rows and columns are accepted" {
@@ -34,7 +18,7 @@ test "an oxide that wasn't detected counts as none" {
 }
 
 test "water, halogens and totals are set aside" {
-  sample = read("sample,SiO2,H2O+,F,Cl,TOTAL\na,60,2.1,0.3,,62.4")[0]
+  sample = read_samples("sample,SiO2,H2O+,F,Cl,TOTAL\na,60,2.1,0.3,,62.4")[0]
   expect sample.readings.size == 1
   expect sample.unused == ["H2O+ 2.1", "F 0.3", "TOTAL 62.4"]
 }
@@ -42,12 +26,12 @@ test "water, halogens and totals are set aside" {
 test "iron is given in parts or as a total, but never as both" {
   expect moles_in("sample,FeO,Fe2O3,FeOT\na,36,40,\nb,,,72")
     == ["a: FeO=1/2 Fe2O3=1/2", "b: FeOT=1"]
-  expect mistake_in("sample,{each("FeO", "Fe2O3", "Fe2O3t")},FeO*\na,1,1")
+  expect mistake_in(read_samples, "sample,{each("FeO", "Fe2O3", "Fe2O3t")},FeO*\na,1,1")
     == "2: total iron is given beside other iron, so it would count twice"
 }
 
 test "each oxide column has its ion, even if it's empty, and iron has both at its first" {
-  atomic_weights = weights.parse("O,16\nSi,28\nFe,56\nMn,55")
+  atomic_weights = weights.parse(whole_weights)
   (text, expected) = each(
     ("sample,MnO,FeO,H2O,,SiO2,Fe2O3,FeOT,Mn2O3\na,,,1,,60,,,", "Mn2+ Fe3+ Fe2+ Si4+ Mn3+"),
     ("sample,SiO2,Fe2O3T\na,60,1", "Si4+ Fe3+ Fe2+"),
@@ -57,23 +41,26 @@ test "each oxide column has its ion, even if it's empty, and iron has both at it
 }
 
 test "a mistake in the header is refused" {
-  expect mistake_in("sample,SiO2") == "0: expected a header and at least one sample"
-  expect mistake_in("SiO2,MgO\n40,60") == "1: the first column has to hold the samples' names"
-  expect mistake_in("sample,SiO2,SiO2\na,1,1") == "1: SiO2 has two columns"
-  expect mistake_in("sample,CaO\na,1") == "1: there's no atomic weight for Ca"
+  expect mistake_in(read_samples, "sample,SiO2") == "0: expected a header and at least one sample"
+  expect mistake_in(read_samples, "SiO2,MgO\n40,60")
+    == "1: the first column has to hold the samples' names"
+  expect mistake_in(read_samples, "sample,SiO2,SiO2\na,1,1") == "1: SiO2 has two columns"
+  expect mistake_in(read_samples, "sample,NiO\na,1") == "1: there's no atomic weight for Ni"
   heading = each("Si02", "Fe3O4", "MgOT")
-  expect mistake_in("sample,{heading}\na,1").starts_with("1: \"{heading}\" isn't an oxide")
+  expect mistake_in(read_samples, "sample,{heading}\na,1")
+    .starts_with("1: \"{heading}\" isn't an oxide")
 }
 
 test "a repeated column is refused, however it's spelled and even if it isn't used" {
   (first, second) = each(("H2O", "H2O"), ("Total", "TOTAL"), ("FeOT", "FeO*"), ("MgO", "Mg2O2"))
-  expect mistake_in("sample,{first},SiO2,{second}\na,1,1,") == "1: {second} has two columns"
-  expect mistake_in("sample,H2O+,,SiO2,,H2O-\na,1,,1,,1") == "none"
+  expect mistake_in(read_samples, "sample,{first},SiO2,{second}\na,1,1,")
+    == "1: {second} has two columns"
+  expect mistake_in(read_samples, "sample,H2O+,,SiO2,,H2O-\na,1,,1,,1") == "none"
 }
 
 test "a cell that isn't used is shown as it was typed" {
-  expect read("sample,SiO2,LOI,F\na,60,-0.4,trace")[0].unused == ["LOI -0.4", "F trace"]
-  expect read("sample,SiO2,F,Cl\na,60,<0.05,n.d.")[0].unused == ["F <0.05", "Cl n.d."]
+  expect read_samples("sample,SiO2,LOI,F\na,60,-0.4,trace")[0].unused == ["LOI -0.4", "F trace"]
+  expect read_samples("sample,SiO2,F,Cl\na,60,<0.05,n.d.")[0].unused == ["F <0.05", "Cl n.d."]
 }
 
 const ditto_message = "the quotes in this row look like ditto marks. Write out what they stand for"
@@ -86,26 +73,27 @@ test "every unused cell that isn't blank is shown, unless it could be two rows" 
   quoted = "\"{cell.replace("\"", "\"\"")}\""
   text = "sample,SiO2,F\na,60,{quoted}"
   if cell.has(',') and (cell.has('\n') or cell.has('\r')) {
-    expect mistake_in(text) == "2: {ditto_message}"
+    expect mistake_in(read_samples, text) == "2: {ditto_message}"
     return
   }
 
-  shown = read(text)[0].unused
+  shown = read_samples(text)[0].unused
   trimmed = unicode.trim(cell)
   if trimmed.is_empty() { expect shown.is_empty() } else { expect shown == ["F {trimmed}"] }
 }
 
 test "a mistake in a sample is refused" {
-  expect mistake_in("sample,SiO2\na,1\nb,1,2") == "3: expected 2 cells, but found 3"
-  expect mistake_in("sample,SiO2,\na,1,2") == "2: \"2\" is in a column with no heading"
-  expect mistake_in("sample,SiO2\na,0") == "2: the sample has no oxide above 0"
-  expect mistake_in("sample,SiO2\na,-0.01")
+  expect mistake_in(read_samples, "sample,SiO2\na,1\nb,1,2") == "3: expected 2 cells, but found 3"
+  expect mistake_in(read_samples, "sample,SiO2,\na,1,2")
+    == "2: \"2\" is in a column with no heading"
+  expect mistake_in(read_samples, "sample,SiO2\na,0") == "2: the sample has no oxide above 0"
+  expect mistake_in(read_samples, "sample,SiO2\na,-0.01")
     == "2: SiO2 has to be a plain number, 0 or more, and not \"-0.01\""
 }
 
 test "a mistyped oxide isn't taken for the samples' names" {
   heading = each("Si02", "SiO₂", "SiO2 (wt%)", "Fe3O4", "FeOtot")
-  expect mistake_in("{heading},FeO\n29.5,70.5")
+  expect mistake_in(read_samples, "{heading},FeO\n29.5,70.5")
     == "1: \"{heading}\" seems to hold weights. Put the samples' names first, headed \"sample\""
 }
 
@@ -136,7 +124,7 @@ test "no column of weights is lost, however it's headed" (
     text.add(if weight is some(found) { "{F64(found) / 100.0};50\n" } else { "n.d.;50\n" })
   }
 
-  expect read(text.replace(".5", each(".5", ",5"))) fails Mistake { line: some(1), .. }
+  expect read_samples(text.replace(".5", each(".5", ",5"))) fails Mistake { line: some(1), .. }
 }
 
 test "samples may be named by numbers" {
@@ -156,20 +144,9 @@ test "a mistyped first column passes for names with a word, a negative number or
 }
 
 test "the lines inside a quoted cell don't decide the separator" {
-  expect read("sample,SiO2,F\na,60,\"\t\n\t\n\ta\"")[0].unused == ["F a"]
+  expect read_samples("sample,SiO2,F\na,60,\"\t\n\t\n\ta\"")[0].unused == ["F a"]
   name = "grain 4\ncore; dark\nrim; pale\nvein; white"
-  expect read("sample,SiO2\n\"{name}\",60")[0].name == name
-}
-
-// Returns the mistake in a table, where every element that these tests use has an atomic weight.
-fn mistake_with_any_element(text: Str) -> Text? {
-  elements = listed_charges.map(((element, _)) => element) + ["O", "Mn", "Ti", "S", "Os", "Zn"]
-  atomic_weights = weights.parse(elements.map(element => "{element},16").join("\n"))
-  _ = parse(text, atomic_weights) catch mistake {
-    return "{mistake.line else 0}: {mistake.message}"
-  }
-
-  none
+  expect read_samples("sample,SiO2\n\"{name}\",60")[0].name == name
 }
 
 // Writes the simplest oxide in which the element has this charge.
@@ -182,11 +159,11 @@ test "a listed element's heading is accepted for just its own charges, even over
   (element, charges) = each(listed_charges)
   charge = each(1..=9)
   heading = oxide_of(element, charge)
-  mistake = mistake_with_any_element("sample,ZnO,{heading}\na,50,{each("50", "")}")
+  mistake = mistake_in(read_samples, "sample,ZnO,{heading}\na,50,{each("50", "")}")
   if charges.has(charge) {
-    expect mistake is none
+    expect mistake == "none"
   } else {
-    expect mistake is some(text) and text.starts_with("1: \"{heading}\" gives {element} a charge")
+    expect mistake.starts_with("1: \"{heading}\" gives {element} a charge")
   }
 }
 
@@ -196,19 +173,19 @@ test "a heading with a wrong charge doesn't pass for names, whatever is under it
   if charges.has(charge) { return }
 
   heading = oxide_of(element, charge)
-  mistake = mistake_with_any_element("{heading},ZnO\n{each("5.5", "1", "tr", "")},50")
-  expect mistake is some(text) and text.starts_with("1: \"{heading}\" ")
+  mistake = mistake_in(read_samples, "{heading},ZnO\n{each("5.5", "1", "tr", "")},50")
+  expect mistake.starts_with("1: \"{heading}\" ")
 }
 
 test "nor does total iron with a wrong charge, or a charge that isn't whole" {
   heading = each("FeO2T", "Fe2O*", "FeO3t", "Na3O", "Al3O4", "SiO9")
-  mistake = mistake_with_any_element(each("{heading},ZnO\ntr,50", "sample,ZnO,{heading}\na,50,"))
-  expect mistake is some(text) and text.starts_with("1: \"{heading}\" gives ")
+  mistake = mistake_in(read_samples, each("{heading},ZnO\ntr,50", "sample,ZnO,{heading}\na,50,"))
+  expect mistake.starts_with("1: \"{heading}\" gives ")
 }
 
 test "other elements may have any charge" {
   heading = oxide_of(each("Mn", "Ti", "S", "Os"), each(1..=8))
-  expect mistake_with_any_element("sample,{heading}\na,50") is none
+  expect mistake_in(read_samples, "sample,{heading}\na,50") == "none"
 }
 
 test "a cell with a line break and the separator is refused, on the line where its row starts" {
@@ -216,24 +193,24 @@ test "a cell with a line break and the separator is refused, on the line where i
   line_break = each("\n", "\r\n", "\r")
   cell = each("a{separator}b{line_break}c", "{line_break}{separator}")
   row = each("\"{cell}\"|60|1", "\"x\ny\"|60|\"{cell}\"", "b|\"{cell}\"|1", "b|\"{cell}\"")
-  expect mistake_in("sample|SiO2|F\n\n\"a\nb\"|60|1\n{row}".replace("|", separator))
+  expect mistake_in(read_samples, "sample|SiO2|F\n\n\"a\nb\"|60|1\n{row}".replace("|", separator))
     == "5: {ditto_message}"
 }
 
 test "the first two of three ditto marks are reported, and not the quote that's left open" {
-  expect mistake_in("sample,SiO2\na,60\n\",61\n\",62\n\",63") == "3: {ditto_message}"
+  expect mistake_in(read_samples, "sample,SiO2\na,60\n\",61\n\",62\n\",63") == "3: {ditto_message}"
 }
 
 test "ditto marks are refused even where no one cell has a line break and the separator" {
   joined = "sample,SiO2,FeO,MgO,H2O\na,40,9,50,0.2\n\",41,\",51,\"\n\",42,\",52,\""
   emptied = each("sample\tSiO2\na\t60\n\"\t\"", "sample,SiO2\na,60\n,\"\n\",")
-  expect mistake_in(each(joined, emptied)) == "3: {ditto_message}"
+  expect mistake_in(read_samples, each(joined, emptied)) == "3: {ditto_message}"
 }
 
 test "a row may have a line break in one cell, and the separator in another" {
   separator = each(",", ";", "\t")
   note = each("two\nlines", "\n")
-  samples = read("sample|SiO2|F\n\"a|b\"|60|\"{note}\"".replace("|", separator))
+  samples = read_samples("sample|SiO2|F\n\"a|b\"|60|\"{note}\"".replace("|", separator))
   expect samples.map(sample => sample.name) == ["a{separator}b"]
 }
 
@@ -257,7 +234,7 @@ table Typed       | text: Str {
 fn expect_no_sample_lost(rows: [[Typed; 6]], headings: [Text], separator: Str, ending: Str) {
   typed = rows.map(row => row[..headings.size].map(cell => Text(cell.text)))
   lines = [copy headings, headings.map(_ => Text("7"))] + typed
-  samples = read(lines.map(cells => cells.join(separator)).join(ending)) catch _ { return }
+  samples = read_samples(lines.map(cells => cells.join(separator)).join(ending)) catch _ { return }
   expect samples.size == 1 + typed.count(cells => cells.any(cell => not cell.is_empty()))
 }
 

@@ -1,10 +1,9 @@
-import ./fixtures
+import ./fixtures { whole_weights }
 
-const with_iron = "O,16\nSi,28\nMg,24\nFe,56"
 const olivine = "oxygens 4; site T 1: Si; site M 2: Mg Fe"
 
 // Returns the exact FeO and Fe2O3 of a file's one sample, as a template with these lines.
-fn oxides_of(analyses: Str, lines: Str, weights_file: Str = with_iron) -> Text {
+fn oxides_of(analyses: Str, lines: Str, weights_file: Str = whole_weights) -> Text {
   atomic_weights = weights.parse(weights_file)
   sample = analysis.parse(analyses, atomic_weights).samples[0]
   formula = balance.solve(sample.cations(), fixtures.mineral("m", lines), :by_charge).formula
