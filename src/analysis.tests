@@ -1,6 +1,6 @@
 import unicode
 import ./fixtures { listed_charges, whole_weights }
-import ./readers { mistake_in, moles_in, read_samples }
+import ./readers { ditto_message, mistake_in, moles_in, read_samples }
 
 test "weights become exact moles" {
   expect moles_in("sample,SiO2,Al2O3\na,40,20.4\n\"b, rim\",1,0\n")
@@ -62,8 +62,6 @@ test "a cell that isn't used is shown as it was typed" {
   expect read_samples("sample,SiO2,LOI,F\na,60,-0.4,trace")[0].unused == ["LOI -0.4", "F trace"]
   expect read_samples("sample,SiO2,F,Cl\na,60,<0.05,n.d.")[0].unused == ["F <0.05", "Cl n.d."]
 }
-
-const ditto_message = "the quotes in this row look like ditto marks. Write out what they stand for"
 
 test "every unused cell that isn't blank is shown, unless it could be two rows" (
   typed: Text,

@@ -323,3 +323,28 @@ test "measured iron wins over a cations line, which still splits total iron" wit
 
     """
 }
+
+test "a magnetite with a trace of silica is a flagged ilmenite, unless its iron is measured"
+    with scenarios {
+  templates = """
+    mineral spinel
+    oxygens 4
+    site B 2: Al Ti Fe3+ Fe2+
+    site A 1: Mg Fe2+
+    mineral ilmenite
+    oxygens 3
+    site B 1: Ti Fe3+
+    site A 1: Fe2+ Mg Fe3+
+    """
+  analyses = """
+    sample,SiO2,FeOT,FeO,Fe2O3,MgO
+    probe,0.3,90,,,1
+    wet,0.3,,28.8,68,1
+    """
+  expect Files { analyses, templates }.output("--table --measured-iron") == """
+    sample,mineral,rank,tied with,misfit %,charge balance,total,warning,FeO,Fe2O3,new total,Si4+,Fe3+,Fe2+,Mg2+,formula,left over
+    probe,ilmenite,1,,0.52,FLAGGED: needs Fe2+ = -0.0313,91.300,,0.000,100.000,101.300,0.0079,1.9634,0.0000,0.0393,"B(Fe3+ 1.0000) A(Mg2+ 0.0393, Fe3+ 0.9607) O3","Si4+ 0.0079, Fe3+ 0.0026"
+    wet,spinel,1,,0.97,iron as measured,98.100,,28.800,68.000,98.100,0.0117,1.9883,0.9357,0.0585,"B(Fe3+ 1.9883, Fe2+ 0.0117) A(Mg2+ 0.0585, Fe2+ 0.9240) O4",Si4+ 0.0117
+
+    """
+}

@@ -4,6 +4,9 @@ import ./fixtures { whole_weights }
 import ./input { Mistake }
 import ./weights
 
+pub const ditto_message =
+  "the quotes in this row look like ditto marks. Write out what they stand for"
+
 // Returns the mistake that the reader finds, as "LINE: message", or else "none". The line is 0 for
 // a mistake in the file as a whole.
 pub fn mistake_in<T: Owned>(reader: fn(Str) -> T fails Mistake, text: Str) -> Text {

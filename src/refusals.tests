@@ -2,6 +2,7 @@
 import server/scenarios
 import ./command { Files, refusal }
 import ./fixtures { olivine, spinel }
+import ./readers { ditto_message }
 
 // Valid files, but for these lines, which start at line 9 of the templates.
 fn with_lines(lines: Str) -> Files {
@@ -40,8 +41,27 @@ test "ditto marks are refused at their row, in the names or an unused column" wi
     c;36,10;35,00;28,70;"
     """
   files = Files { analyses: each(names, water) }
-  message = "the quotes in this row look like ditto marks. Write out what they stand for"
-  expect files.run(each("", "--table")) == refusal(1, "analyses:3: {message}")
+  expect files.run(each("", "--table")) == refusal(1, "analyses:3: {ditto_message}")
+}
+
+test "ditto marks that join two lines, or fill a row with tabs, are refused too" with scenarios {
+  joined = "sample,SiO2,FeO,MgO,H2O\na,40,9,50,0.2\n\",41,\",51,\"\n\",42,\",52,\"\n"
+  expect Files { analyses: joined }.run("--table") == refusal(1, "analyses:3: {ditto_message}")
+
+  only_marks = "sample\tSiO2\tMgO\na\t42\t56\nb\t43\t57\n\"\t\"\t\n"
+  expect Files { analyses: only_marks }.run() == refusal(1, "analyses:4: {ditto_message}")
+}
+
+test "a first column of weights under a mistyped heading is refused" with scenarios {
+  files = Files { analyses: "Si02,FeO,MgO\n40.95,9.55,49.10\n38.2,23.1,38.5\n" }
+  message = "\"Si02\" seems to hold weights. Put the samples' names first, headed \"sample\""
+  expect files.run("--table") == refusal(1, "analyses:1: {message}")
+}
+
+test "total iron beside other iron is refused at its row" with scenarios {
+  files = Files { analyses: "sample,SiO2,FeO,FeOT,MgO\na,42,,10.08,50.4\nb,42,9,10.08,50.4\n" }
+  expect files.run()
+    == refusal(1, "analyses:3: total iron is given beside other iron, so it would count twice")
 }
 
 test "a mistake in a cations line names its file and line" with scenarios {

@@ -117,6 +117,56 @@ test "the ranking shows each flag and its mismatch" with scenarios {
     """)
 }
 
+test "templates that tie share a rank, and a flagged one comes after them" with scenarios {
+  templates = """
+    mineral flagged
+    oxygens 4
+    cations 2
+    site B 1.5: Mn
+    site A 1.5: Mn
+    mineral plain Mn
+    oxygens 4
+    site B 1.5: Mn
+    site A 1.5: Mn
+    mineral hausmannite
+    oxygens 4
+    site B 2: Mn3+
+    site A 1: Mn2+
+    """
+  files = Files { analyses: "sample,MnO,Mn2O3\nblack,28.4,63.2\n", templates }
+  expect files.output("--top 1 --exact") == """
+    == Sample black ==
+
+    Oxide  Weight %  Molar mass  Cation moles  Oxygen moles
+    MnO       142/5          71           2/5           2/5
+    Mn2O3     316/5         158           4/5           6/5
+    Total     458/5                       6/5           8/5
+
+    Rank  Template     Misfit  Left over  Unfilled  Charge balance
+       1  plain Mn         0%          0         0  solved
+       1  hausmannite      0%          0         0  solved
+       3  flagged          0%          0         0  FLAGGED: needs Fe2+ = -8/3
+
+    -- plain Mn --
+
+    With all iron as Fe2+, 4 oxygens balance 3 cations.
+    Scaled to the sites' 3 cations, the charge is 8 and the iron is 0.
+    Fe3+ = the oxygens' charge of 8 - 8 = 0
+    Fe2+ = 0 - Fe3+ = 0
+    Atoms = cation moles x 5/2
+
+    Ion       Atoms    B    A  Left over
+    Mn3+          2  3/2  1/2          -
+    Mn2+          1    -    1          -
+    Total         3  3/2  3/2          -
+    Empty              -    -
+    Capacity         3/2  3/2
+
+    Formula: B(Mn3+ 3/2) A(Mn3+ 1/2, Mn2+ 1) O4
+
+    """
+}
+
 test "the working shows the iron's split and each site" with scenarios {
   files = Files { analyses: "sample,FeOT,MgO\na,90,10\n" }
   expect files.output("--exact").contains("""

@@ -1,7 +1,7 @@
 // The table that --table prints.
 import server/scenarios
 import ./command { Files }
-import ./fixtures { olivine_with_fo, pyroxene_with_wo, quartz }
+import ./fixtures { olivine_with_fo, pyroxene_with_wo, quartz, whole_weights }
 
 test "each sample has a row from its best template, with any flag and warning" with scenarios {
   feldspar = """
@@ -162,4 +162,21 @@ test "only the templates that the rows use order the ratios' columns" with scena
     """
   expect Files { analyses: "sample,SiO2,MgO\na,,100\nb,100,", templates }.output("--table")
     .contains(",Mg2+,B %,C %,A %,formula,")
+}
+
+test "a spreadsheet's own export is read, with its semicolons, decimal commas and marks"
+    with scenarios {
+  files = Files {
+    analyses: "\u{feff}Spot;SiO2;FeO*;MnO;MgO;CaO;Total\r\n"
+      + "7;42;10,08;bdl;50,4;<0,01;102,48\r\n;;;;;;\r\n;30;72,0;-;n.a.;;102\r\n",
+    weights: "Element;Weight\r\n" + whole_weights.replace(",", ";").replace("\n", ",0\r\n"),
+    templates: "mineral olivine\noxygens 4\nsite T 1: Si\nsite M 2: Mg Fe2+ Mn Ca\nratio Fo: Mg / Mg Fe2+\n",
+  }
+
+  expect files.output("--table") == """
+    sample,mineral,rank,tied with,misfit %,charge balance,total,warning,FeO,Fe2O3,new total,Si4+,Fe3+,Fe2+,Mn2+,Mg2+,Ca2+,Fo %,formula,left over
+    7,olivine,1,,0.00,solved,102.480,,10.080,0.000,102.480,1.0000,0.0000,0.2000,0.0000,1.8000,0.0000,90.00,"T(Si4+ 1.0000) M(Mg2+ 1.8000, Fe2+ 0.2000) O4",
+    on line 4,olivine,1,,0.00,solved,102.000,,72.000,0.000,102.000,1.0000,0.0000,2.0000,0.0000,0.0000,0.0000,0.00,T(Si4+ 1.0000) M(Fe2+ 2.0000) O4,
+
+    """
 }
