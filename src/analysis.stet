@@ -1,6 +1,7 @@
 // The table of analyses, which has a row for each sample and a column for each oxide.
 import ./amounts { Amount, Moles, Proportions }
 import ./chemistry { Ion, Oxide }
+import ./ditto
 import ./fraction { Fraction, Positive }
 import ./input { Mistake, Row }
 import ./weights { Weights }
@@ -112,7 +113,7 @@ pub fn Analyses.ions(self) -> List<Ion> {
 }
 
 pub fn parse(text: Str, weights: Weights) -> Analyses {
-  rows = input.read_rows(text, has_samples: true)
+  rows = read_table(text)
   if rows.size < 2 {
     fail Mistake { message: "expected a header and at least one sample" }
   }
@@ -124,6 +125,17 @@ pub fn parse(text: Str, weights: Weights) -> Analyses {
     columns: columns.filter_map(column => if column is :oxide(found) { found } else { none }),
     samples: rows[1..].map(row => parse_sample(row, columns)),
   }
+}
+
+// Returns the header and the samples' rows.
+fn read_table(text: Str) -> List<Row> {
+  var rows = List<Row>()
+  input.each_raw_row(text, raw => {
+    if rows.first() is some(header) { ditto.check(raw, header) }
+    if raw.trimmed() is some(row) { rows.push(row) }
+  })
+
+  rows
 }
 
 // The first heading is checked too, or a slip such as NaO could pass for the heading of the names.
