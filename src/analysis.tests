@@ -51,6 +51,26 @@ test "a mistake in the header is refused" {
     .starts_with("1: \"{heading}\" isn't an oxide")
 }
 
+test "a wrong charge is reported first, then the names' column, then the others from the left" {
+  (header, start) = each(
+    ("SiO2,Si02,NiO,NaO", "\"NaO\" gives Na"),
+    ("KO,Si02,NiO,NaO", "\"KO\" gives K"),
+    ("SiO2,Si02,NiO,MgO", "the first column has to hold"),
+    ("Ti02,Si02,NiO,MgO", "\"Ti02\" seems to hold weights"),
+    ("sample,Si02,NiO,MgO", "\"Si02\" isn't an oxide"),
+    ("sample,NiO,Si02,MgO", "there's no atomic weight for Ni"),
+    ("sample,MgO,MgO,Si02", "MgO has two columns"),
+    ("sample,MgO,Si02,MgO", "\"Si02\" isn't an oxide"),
+  )
+  expect mistake_in(read_samples, "{header}\n5,5,5,5").starts_with("1: {start}")
+}
+
+test "H2O is an oxide when it comes first, though it isn't used elsewhere" {
+  expect mistake_in(read_samples, "H2O,SiO2\na,60")
+    == "1: the first column has to hold the samples' names"
+  expect moles_in("{each("H2O+", "Total")},SiO2\na,60") == ["a: SiO2=1"]
+}
+
 test "a repeated column is refused, however it's spelled and even if it isn't used" {
   (first, second) = each(("H2O", "H2O"), ("Total", "TOTAL"), ("FeOT", "FeO*"), ("MgO", "Mg2O2"))
   expect mistake_in(read_samples, "sample,{first},SiO2,{second}\na,1,1,")
