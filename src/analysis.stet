@@ -118,9 +118,7 @@ pub fn parse(text: Str, weights: Weights) -> Analyses {
     fail Mistake { message: "expected a header and at least one sample" }
   }
 
-  check_charges(rows[0])
-  check_names_column(rows[0], rows[1..])
-  columns = parse_header(rows[0], weights)
+  columns = parse_header(rows[0], rows[1..], weights)
   Analyses {
     columns: columns.filter_map(column => if column is :oxide(found) { found } else { none }),
     samples: rows[1..].map(row => parse_sample(row, columns)),
@@ -138,27 +136,62 @@ fn read_table(text: Str) -> List<Row> {
   rows
 }
 
-// The first heading is checked too, or a slip such as NaO could pass for the heading of the names.
-fn check_charges(header: Row) {
-  for heading in header.cells {
-    if chemistry.wrongly_charged_element(formula_in(heading)) is some(element) {
-      fail Mistake { line: header.line, message: chemistry.wrong_charge_message(heading, element) }
+// A heading, taken apart. Total iron is an oxide with a suffix, as in FeOT and Fe2O3*.
+data Heading { text: Text, oxide: Oxide?, is_total_iron: Bool }
+
+// Returns the columns that come after the samples' names. A wrong charge in any heading is reported
+// first, then a mistake in the names' column, and then the leftmost in the others.
+fn parse_header(header: Row, samples: [Row], weights: Weights) -> List<Column> {
+  line = header.line
+  headings = header.cells.map(cell => parse_heading(cell, line))
+  check_names_column(headings[0], samples, line)
+
+  var columns = List<Column>()
+  for heading in headings[1..] {
+    column = column_for(heading, weights, line)
+    if columns.any(earlier => column.repeats(earlier)) {
+      fail Mistake { line, message: "{heading.text} has two columns" }
+    }
+
+    columns.push(column)
+  }
+
+  columns
+}
+
+// A wrong charge is refused wherever it is, or a slip such as NaO could pass for the names'
+// heading.
+fn parse_heading(text: Str, line: Int) -> Heading {
+  formula = formula_in(text)
+  oxide = Oxide.parse(formula) catch reason {
+    match reason {
+      :wrong_charge(element) => fail Mistake {
+        line,
+        message: chemistry.wrong_charge_message(text, element),
+      }
+      :other => return Heading { text, oxide: none, is_total_iron: false }
     }
   }
+
+  Heading { text, oxide, is_total_iron: formula != text }
+}
+
+// Returns the heading without any suffix that marks total iron.
+fn formula_in(heading: Str) -> Str {
+  suffix = total_iron_suffixes.first_where(each => heading.ends_with(each)) else return heading
+  if heading.starts_with("Fe") { heading.trim_suffix(suffix) } else { heading }
 }
 
 // A table with no names would otherwise lose its first oxide to them.
-fn check_names_column(header: Row, samples: [Row]) {
-  line = header.line
-  heading = header.cells[0]
-  if parse_oxide_heading(heading) is not none {
+fn check_names_column(heading: Heading, samples: [Row], line: Int) {
+  if heading.oxide is not none {
     fail Mistake { line, message: "the first column has to hold the samples' names" }
   }
 
-  if not is_names_heading(heading) and look_like_weights(samples.map(row => row.cells[0])) {
+  if not is_names_heading(heading.text) and look_like_weights(samples.map(row => row.cells[0])) {
     fail Mistake {
       line,
-      message: "\"{heading}\" seems to hold weights. Put the samples' names first, headed \"sample\"",
+      message: "\"{heading.text}\" seems to hold weights. Put the samples' names first, headed \"sample\"",
     }
   }
 }
@@ -176,22 +209,6 @@ fn look_like_weights(cells: [Text]) -> Bool {
     and detected.all(cell => input.parse_number(cell) is not none)
 }
 
-// Returns the columns that come after the samples' names.
-fn parse_header(header: Row, weights: Weights) -> List<Column> {
-  line = header.line
-  var columns = List<Column>()
-  for heading in header.cells[1..] {
-    column = parse_column(heading, weights, line)
-    if columns.any(earlier => column.repeats(earlier)) {
-      fail Mistake { line, message: "{heading} has two columns" }
-    }
-
-    columns.push(column)
-  }
-
-  columns
-}
-
 fn Column.repeats(self, other: Column) -> Bool {
   match self {
     :oxide(a) =>
@@ -201,30 +218,19 @@ fn Column.repeats(self, other: Column) -> Bool {
   }
 }
 
-fn parse_column(heading: Str, weights: Weights, line: Int) -> Column {
-  if heading.is_empty() { return :unnamed }
-  if unused_headings.any(unused => unused.equals_no_case_ascii(heading)) { return :unused(heading) }
+fn column_for(heading: Heading, weights: Weights, line: Int) -> Column {
+  text = heading.text
+  if text.is_empty() { return :unnamed }
+  if unused_headings.any(unused => unused.equals_no_case_ascii(text)) { return :unused(text) }
 
-  (oxide, is_total_iron) = parse_oxide_heading(heading) else fail Mistake {
+  oxide = heading.oxide else fail Mistake {
     line,
-    message: "\"{heading}\" isn't an oxide with one kind of cation, such as SiO2, FeO or Fe2O3",
+    message: "\"{text}\" isn't an oxide with one kind of cation, such as SiO2, FeO or Fe2O3",
   }
 
   molar_mass = weights.molar_mass(oxide)
     else fail Mistake { line, message: "there's no atomic weight for {oxide.ion.element}" }
-  :oxide(OxideColumn { heading, oxide, is_total_iron, molar_mass })
-}
-
-// Also says whether the heading stands for all of the iron, as FeOT and Fe2O3* do.
-fn parse_oxide_heading(heading: Str) -> (Oxide, Bool)? {
-  formula = formula_in(heading)
-  (try Oxide.parse(formula), formula != heading)
-}
-
-// Returns the heading without any suffix that marks total iron.
-fn formula_in(heading: Str) -> Str {
-  suffix = total_iron_suffixes.first_where(each => heading.ends_with(each)) else return heading
-  if heading.starts_with("Fe") { heading.trim_suffix(suffix) } else { heading }
+  :oxide(OxideColumn { heading: text, oxide, is_total_iron: heading.is_total_iron, molar_mass })
 }
 
 fn parse_sample(row: Row, columns: [Column]) -> Sample {

@@ -30,10 +30,10 @@ table charge_range(element: Str) -> (Charge, Charge)? {
   else                         => none
 }
 
-// Whether this many of the element's atoms can have this charge between them.
-pub fn can_have(element: Str, charge: Int, atoms: Subscript = 1) -> Bool {
+// Whether one of the element's ions can have this charge.
+pub fn can_have(element: Str, charge: Int) -> Bool {
   (lowest, highest) = charge_range(element) else return true
-  lowest * atoms <= charge <= highest * atoms
+  lowest <= charge <= highest
 }
 
 // Words the refusal of an oxide or an ion, as it was typed, whose element can't have its charge.
@@ -63,21 +63,24 @@ pub fn cut_element(text: Str) -> (Str, Str)? {
 
 pub fn is_element(text: Str) -> Bool { cut_element(text) is some((_, "")) }
 
-// Reads a formula such as SiO2 or Al2O3. Its cations must all have one charge, so Fe3O4 is refused,
-// and one that their element can have, so NaO is too.
-pub fn Oxide.parse(text: Str) -> Oxide? {
-  (element, cations, oxygens) = try split_formula(text)
-  if element == "O" or 2 * oxygens % cations != 0 { return none }
+// Why a text isn't an oxide. A wrong charge is one that no mix of the element's ions can make up,
+// as in NaO. So Fe3O4, which is such a mix, is among the others.
+pub type NotAnOxide = wrong_charge(element: Text) | other
 
-  charge = try Charge.of(2 * oxygens / cations)
-  if not can_have(element, charge) { return none }
+// Reads a formula such as SiO2 or Al2O3, whose cations all have one charge.
+pub fn Oxide.parse(text: Str) -> Oxide {
+  (element, cations, oxygens) = split_formula(text) else fail NotAnOxide.other
+
+  // If the oxygens' charge doesn't divide evenly, some cations have one more than the rest.
+  lower = 2 * oxygens / cations
+  higher = (2 * oxygens).ceil_div(cations)
+  if not (can_have(element, lower) and can_have(element, higher)) {
+    fail NotAnOxide.wrong_charge(element)
+  }
+
+  if element == "O" or lower != higher { fail NotAnOxide.other }
+  charge = Charge.of(lower) else fail NotAnOxide.other
   Oxide { ion: Ion { element, charge }, cations, oxygens }
-}
-
-// Returns the element of a formula such as NaO, which no mix of that element's charges can balance.
-pub fn wrongly_charged_element(formula: Str) -> Str? {
-  (element, cations, oxygens) = try split_formula(formula)
-  if can_have(element, 2 * oxygens, cations) { none } else { element }
 }
 
 // Returns a formula's element, and its numbers of cations and oxygens.

@@ -48,7 +48,7 @@ pub const pyroxene_with_wo = """
 pub fn cations(text: Str) -> List<Amount> {
   text.words().map(word => {
     (formula, some(count)) = word.cut('=') else panic("expected OXIDE=COUNT")
-    oxide = Oxide.parse(formula) else panic("expected an oxide")
+    oxide = Oxide.parse(formula)
     Amount { ion: oxide.ion, parts: natural(count.to_int() else panic("expected a count")) }
   })
 }

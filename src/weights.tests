@@ -1,5 +1,5 @@
 fn mass_of(formula: Str, weights: Str) -> Text? {
-  oxide = Oxide.parse(formula) else panic("the test names an oxide")
+  oxide = Oxide.parse(formula)
   parse(weights).molar_mass(oxide)?.decimal_text(3)
 }
 
