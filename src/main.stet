@@ -8,6 +8,7 @@ import ./input { Mistake }
 import ./ranking
 import ./report
 import ./results
+import ./style { Style }
 import ./template
 import ./weights
 
@@ -84,7 +85,7 @@ fn run(options: Options) {
     fail Failure.bad_option("{options.templates.text()} has no mineral named \"{name}\"")
   }
 
-  style: report.Style = if options.exact { :exact } else { :rounded }
+  style: Style = if options.exact { :exact } else { :rounded }
 
   io.with_stdout(print => {
     if options.as_table {

@@ -8,21 +8,9 @@ import ./chemistry { Ion }
 import ./end_members
 import ./fraction { Fraction }
 import ./ranking { Fit }
+import ./style { Style }
 import ./template { Count }
-
-// How numbers are printed. Nothing is rounded before this.
-pub type Style = rounded | exact
-
-pub fn Style.number(self, value: Fraction, places: Size = 4) -> Text {
-  match self {
-    :rounded => value.decimal_text(places)
-    :exact => value.exact_text()
-  }
-}
-
-pub fn Style.percent_number(self, share: Fraction) -> Text { @number(share.times(100), 2) }
-
-fn Style.percent(self, share: Fraction) -> Text { "{@percent_number(share)}%" }
+import ./totals { usual_totals }
 
 // Which templates get their working printed.
 pub type Worked = all | best(Size) | named(Text)
@@ -83,24 +71,11 @@ fn moles_table(sample: Sample, style: Style) -> Text {
     text.add("Not used: {printable(sample.unused.join(", "))}\n")
   }
 
-  if is_far_from_100(total_weight) {
+  if totals.is_far_from_100(total_weight) {
     text.add("WARNING: the oxides total {total_text}, outside {usual_totals}. Check the weights.\n")
   }
 
   text
-}
-
-const lowest_total = 80
-const highest_total = 105
-pub const usual_totals = "{lowest_total} to {highest_total}"
-
-// Such a total is often a slip in typing. It isn't refused, since partial analyses are real.
-pub fn is_far_from_100(total: Fraction) -> Bool {
-  spec denominator = total.denominator.value()
-  claim result == not (80 * denominator <= total.numerator.value() <= 105 * denominator)
-
-  total.compare(Fraction.whole(lowest_total)) < 0
-    or total.compare(Fraction.whole(highest_total)) > 0
 }
 
 fn ranking_table(fits: [Fit], style: Style) -> Text {
@@ -228,23 +203,25 @@ fn site_table(fit: Fit, style: Style) -> Text {
     )
   )
   for ion in ions_in(formula.amounts).sorted_by(each => -each.charge) {
-    rows.push(row([ion.name()], columns.map(column => style.cell(formula.atoms_of(ion, column)))))
+    rows.push(row([ion.name()], columns.map(column => cell(formula.atoms_of(ion, column), style))))
   }
 
-  rows.push(row(["Total"], columns.map(column => style.cell(formula.atoms(amounts.total(column))))))
   rows.push(
-    row(["Empty", ""], filling.sites.map(filled => style.cell(formula.atoms(filled.empty))))
+    row(["Total"], columns.map(column => cell(formula.atoms(amounts.total(column)), style)))
   )
   rows.push(
-    row(["Capacity", ""], sites.map(site => style.cell(template.as_fraction(site.capacity))))
+    row(["Empty", ""], filling.sites.map(filled => cell(formula.atoms(filled.empty), style)))
+  )
+  rows.push(
+    row(["Capacity", ""], sites.map(site => cell(template.as_fraction(site.capacity), style)))
   )
   number_table(rows)
 }
 
 fn row(labels: List<Text>, cells: List<Text>) -> List<Text> { labels + cells }
 
-fn Style.cell(self, atoms: Fraction) -> Text {
-  if atoms.is_zero() { "-" } else { @number(atoms) }
+fn cell(atoms: Fraction, style: Style) -> Text {
+  if atoms.is_zero() { "-" } else { style.number(atoms) }
 }
 
 fn formula_line(fit: Fit, style: Style) -> Text {

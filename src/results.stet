@@ -7,8 +7,10 @@ import ./end_members
 import ./fraction { Fraction }
 import ./iron
 import ./ranking { Fit, Standing }
-import ./report { Style, printable }
+import ./report { printable }
+import ./style { Style }
 import ./template { Template }
+import ./totals { usual_totals }
 import ./weights { Weights }
 
 pub data Row { sample: Sample, standing: Standing }
@@ -80,7 +82,7 @@ fn weight_cells(sample: Sample, oxides: iron.Oxides, style: Style) -> List<Text>
     fraction.total(others.map(reading => reading.weight_percent) + [oxides.feo, oxides.fe2o3])
   [
     style.number(total, 3),
-    if report.is_far_from_100(total) { "total outside {report.usual_totals}" } else { "" },
+    if totals.is_far_from_100(total) { "total outside {usual_totals}" } else { "" },
     style.number(oxides.feo, 3),
     style.number(oxides.fe2o3, 3),
     style.number(new_total, 3),
