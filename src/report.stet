@@ -1,16 +1,16 @@
 // Lays out the working as text.
-import printf
 import unicode
 import ./amounts { Amount }
 import ./analysis { Sample }
-import ./balance { Balance, Formula, Working }
-import ./chemistry { Ion }
+import ./balance { Working }
+import ./chemistry
 import ./end_members
 import ./fraction { Fraction }
 import ./ranking { Fit }
 import ./style { Style }
-import ./template { Count }
+import ./template
 import ./totals { usual_totals }
+import ./wording { printable }
 
 // Which templates get their working printed.
 pub type Worked = all | best(Size) | named(Text)
@@ -92,28 +92,16 @@ fn ranking_table(fits: [Fit], style: Style) -> Text {
       style.percent(fit.score.misfit),
       style.number(fit.score.left_over),
       style.number(fit.score.unfilled),
-      verdict(fit.balance, style),
+      wording.verdict(fit.balance, style),
     ])
   }
 
   unicode.format_table(rows, [:right, :left, :right, :right, :right, :left])
 }
 
-pub fn verdict(balanced: Balance, style: Style) -> Text {
-  by_charge: Text = match balanced.outcome {
-    :solved => "solved"
-    :undetermined => "balanced with no Fe3+"
-    :negative_ferric(gap) => "FLAGGED: needs Fe3+ = -{style.number(gap)}"
-    :negative_ferrous(gap) => "FLAGGED: needs Fe2+ = -{style.number(gap)}"
-  }
-
-  if balanced.split is :by_charge { return by_charge }
-  if balanced.outcome.is_flagged() { "{by_charge}; iron as measured" } else { "iron as measured" }
-}
-
 fn balance_steps(fit: Fit, sample_moles: Fraction, style: Style) -> Text {
   formula = fit.balance.formula
-  oxygens = count_text(fit.template.oxygens)
+  oxygens = wording.count_text(fit.template.oxygens)
   trial_cations = style.number(fit.balance.working.cations_on_oxygens)
   cations = formula.atoms(amounts.total(formula.amounts))
 
@@ -202,7 +190,7 @@ fn site_table(fit: Fit, style: Style) -> Text {
         + ["Left over"],
     )
   )
-  for ion in ions_in(formula.amounts).sorted_by(each => -each.charge) {
+  for ion in wording.ions_in(formula.amounts).sorted_by(each => -each.charge) {
     rows.push(row([ion.name()], columns.map(column => cell(formula.atoms_of(ion, column), style))))
   }
 
@@ -225,25 +213,9 @@ fn cell(atoms: Fraction, style: Style) -> Text {
 }
 
 fn formula_line(fit: Fit, style: Style) -> Text {
-  var text = "Formula: {formula_text(fit, style)}\n"
-  if left_over_text(fit, style) is some(ions) { text.add("Left over: {ions}\n") }
+  var text = "Formula: {wording.formula_text(fit, style)}\n"
+  if wording.left_over_text(fit, style) is some(ions) { text.add("Left over: {ions}\n") }
   text
-}
-
-pub fn formula_text(fit: Fit, style: Style) -> Text {
-  formula = fit.balance.formula
-  var text = ""
-  for at, filled in fit.filling.sites {
-    text.add("{printable(fit.template.sites[at].name)}({ion_list(formula, filled.held, style)}) ")
-  }
-
-  text.add("O{count_text(fit.template.oxygens)}")
-  text
-}
-
-pub fn left_over_text(fit: Fit, style: Style) -> Text? {
-  if fit.score.left_over.is_zero() { return none }
-  ion_list(fit.balance.formula, fit.filling.left_over, style)
 }
 
 fn ratios_line(fit: Fit, style: Style) -> Text {
@@ -257,32 +229,6 @@ fn ratios_line(fit: Fit, style: Style) -> Text {
   "Ratios: {values.join(", ")}\n"
 }
 
-fn ion_list(formula: Formula, held: [Amount], style: Style) -> Text {
-  ions = ions_in(held)
-  if ions.is_empty() { return "empty" }
-  ions.map(ion => "{ion.name()} {style.number(formula.atoms_of(ion, held))}").join(", ")
-}
-
-fn ions_in(held: [Amount]) -> List<Ion> {
-  // Every row and list of ions comes from here, so none leaves an ion out or shows one twice.
-  claim every ion: Ion {
-    result.count_of(ion) == if amounts.parts_of(held, ion) > 0 { 1 } else { 0 }
-  }
-
-  var ions = List<Ion>()
-  for done, amount in held {
-    invariant every ion: Ion {
-      ions.count_of(ion) == if amounts.parts_of(held[..done], ion) > 0 { 1 } else { 0 }
-    }
-
-    if not amount.parts.is_zero() { ions.push_unique(amount.ion) }
-  }
-
-  ions
-}
-
-fn count_text(count: Count) -> Text { count.text().without_trailing_zeros() }
-
 // Lines up a table whose first column has labels, and whose others have numbers.
 fn number_table(rows: [List<Text>]) -> Text {
   alignments = List.filled_by(rows[0].size, column => {
@@ -291,6 +237,3 @@ fn number_table(rows: [List<Text>]) -> Text {
 
   unicode.format_table(rows, alignments)
 }
-
-// Keeps a cell's line breaks and escape codes from disturbing the report.
-pub fn printable(text: Str) -> Text { printf.replace_control_chars(text) }

@@ -1,5 +1,4 @@
-// Lays out the results as CSV, with a row for each sample. Its wording comes from the report, so
-// that the two agree.
+// Lays out the results as CSV, with a row for each sample.
 import ./analysis { Analyses, Sample }
 import ./balance { Split }
 import ./chemistry { Ion }
@@ -7,11 +6,11 @@ import ./end_members
 import ./fraction { Fraction }
 import ./iron
 import ./ranking { Fit, Standing }
-import ./report { printable }
 import ./style { Style }
 import ./template { Template }
 import ./totals { usual_totals }
 import ./weights { Weights }
+import ./wording { printable }
 
 pub data Row { sample: Sample, standing: Standing }
 
@@ -63,14 +62,14 @@ pub fn Columns.line(self, row: Row, atomic_weights: Weights, style: Style) -> Te
     "{row.standing.place}",
     row.standing.tied_with.join("; "),
     style.percent_number(fit.score.misfit),
-    report.verdict(fit.balance, style),
+    wording.verdict(fit.balance, style),
   ]
   cells.append(
     weight_cells(row.sample, iron.recalculate(row.sample, formula, atomic_weights), style)
   )
   cells.append(@ions.map(ion => style.number(formula.atoms_of(ion, formula.amounts))))
   cells.append(@ratio_cells(fit, style))
-  cells.append([report.formula_text(fit, style), report.left_over_text(fit, style) else ""])
+  cells.append([wording.formula_text(fit, style), wording.left_over_text(fit, style) else ""])
   csv_line(cells)
 }
 
