@@ -50,6 +50,14 @@ pub fn Sample.total_weight(self) -> Fraction {
   fraction.total(@readings.map(reading => reading.weight_percent))
 }
 
+pub fn Sample.total_cation_moles(self) -> Fraction {
+  fraction.total(@readings.map(reading => reading.cation_moles()))
+}
+
+pub fn Sample.total_oxygen_moles(self) -> Fraction {
+  fraction.total(@readings.map(reading => reading.oxygen_moles()))
+}
+
 // Returns whole numbers in the proportions of the sample's cation moles, in the columns' order.
 pub fn Sample.cations(self) -> List<Amount> {
   claim amounts.all_parts(result) > 0

@@ -27,12 +27,12 @@ fn Worked.includes(self, position: Int, fit: Fit) -> Bool {
 pub fn for_sample(sample: Sample, fits: [Fit], worked: Worked, style: Style) -> Text {
   proved require ranking.is_best_first(fits)
 
+  moles = sample.total_cation_moles()
   var sections: List<Text> = [
     "== Sample {printable(sample.name)} ==\n",
-    moles_table(sample, style),
+    moles_table(sample, moles, style),
     ranking_table(fits, style),
   ]
-  moles = fraction.total(sample.readings.map(reading => reading.cation_moles()))
   for position, fit in fits {
     if not worked.includes(position, fit) { continue }
     sections.push("-- {printable(fit.template.name)} --\n")
@@ -44,7 +44,7 @@ pub fn for_sample(sample: Sample, fits: [Fit], worked: Worked, style: Style) -> 
   sections.join("\n")
 }
 
-fn moles_table(sample: Sample, style: Style) -> Text {
+fn moles_table(sample: Sample, sample_moles: Fraction, style: Style) -> Text {
   var rows: List<List<Text>> = [["Oxide", "Weight %", "Molar mass", "Cation moles", "Oxygen moles"]]
   for reading in sample.readings {
     rows.push([
@@ -62,8 +62,8 @@ fn moles_table(sample: Sample, style: Style) -> Text {
     "Total",
     total_text,
     "",
-    style.number(fraction.total(sample.readings.map(reading => reading.cation_moles())), 5),
-    style.number(fraction.total(sample.readings.map(reading => reading.oxygen_moles())), 5),
+    style.number(sample_moles, 5),
+    style.number(sample.total_oxygen_moles(), 5),
   ])
 
   var text = number_table(rows)
