@@ -211,14 +211,14 @@ fn Page.add_moles(edit self, analysis: Analysis, columns: [Component]) -> List<S
 // Returns the fits in their ranked order.
 fn Page.add_ranking(edit self, fits: [Fit]) -> List<Fit> {
   @lines.push("Rank Template Misfit Left over Unfilled Charge balance")
-  places = fits.map(fit => place_of(fit, fits))
+  ranks = fits.map(fit => rank_of(fit, fits))
   var ranked = List<Fit>()
-  for place in 1..=fits.size {
+  for rank in 1..=fits.size {
     for at, fit in fits {
-      if places[at] != place { continue }
+      if ranks[at] != rank { continue }
       misfit = @number(fit.misfit.times(rational(100)), 2)
       atoms = "{@number(total(fit.left_over))} {@number(fit.unfilled)}"
-      @lines.push("{place} {fit.name} {misfit}% {atoms} {@verdict(fit)}")
+      @lines.push("{rank} {fit.name} {misfit}% {atoms} {@verdict(fit)}")
       ranked.push(fit)
     }
   }
@@ -346,7 +346,7 @@ fn Page.listed(self, shares: [Share]) -> Text? {
 }
 
 // A sample's row in the table.
-data Entry { analysis: Analysis, moles: List<Share>, fit: Fit, place: Int, tied: List<Text> }
+data Entry { analysis: Analysis, moles: List<Share>, fit: Fit, rank: Int, tied: List<Text> }
 
 fn entry_for(analysis: Analysis, case: Case) -> Entry {
   var unprinted = Page { is_exact: true }
@@ -354,12 +354,12 @@ fn entry_for(analysis: Analysis, case: Case) -> Entry {
   fits = fits_of(moles, analysis, case)
   name = case.mineral() else unprinted.add_ranking(fits)[0].name
   fit = fits.filter(each => each.name == name)[0]
-  place = place_of(fit, fits)
-  tied = fits.filter(each => each.name != name and place_of(each, fits) == place)
-  Entry { analysis, moles, fit, place, tied: tied.map(each => each.name) }
+  rank = rank_of(fit, fits)
+  tied = fits.filter(each => each.name != name and rank_of(each, fits) == rank)
+  Entry { analysis, moles, fit, rank, tied: tied.map(each => each.name) }
 }
 
-fn place_of(fit: Fit, fits: [Fit]) -> Int { 1 + fits.count(other => other.beats(fit)) }
+fn rank_of(fit: Fit, fits: [Fit]) -> Int { 1 + fits.count(other => other.beats(fit)) }
 
 // Returns each row's cells, beside their headings.
 pub fn results(case: Case) -> List<List<(Text, Text)>> {
@@ -385,7 +385,7 @@ fn Page.cells(
   var cells: List<(Text, Text)> = [
     ("sample", sample),
     ("mineral", fit.name),
-    ("rank", "{entry.place}"),
+    ("rank", "{entry.rank}"),
     ("tied with", entry.tied.join("; ")),
     ("misfit %", @number(fit.misfit.times(rational(100)), 2)),
     ("charge balance", @verdict(fit)),

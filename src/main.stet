@@ -66,8 +66,8 @@ type Failure = bad_input(Text) | bad_option(Text) | read_failed(Text) | write_fa
 fn load<T: Owned>(file: cli.File, parse: fn(Str) -> T fails Mistake) -> T {
   text = io.read_text(file.path()) catch e { fail Failure.read_failed("{e.unquoted()}") }
   parse(text) catch mistake {
-    place = if mistake.line is some(line) { "{file.text()}:{line}" } else { "{file.text()}" }
-    fail Failure.bad_input("{place}: {mistake.message}")
+    location = if mistake.line is some(line) { "{file.text()}:{line}" } else { "{file.text()}" }
+    fail Failure.bad_input("{location}: {mistake.message}")
   }
 }
 

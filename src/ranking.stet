@@ -129,43 +129,43 @@ proof fn count_better(fits: [Fit], fit: Fit, count: Int) {
   claim fits.count(other => other.beats(fit)) == count
 }
 
-// Numbers ranked fits from 1, giving the same place to those that tie.
-pub fn places(fits: [Fit]) -> List<Int> {
+// Numbers ranked fits from 1, giving the same rank to those that tie.
+pub fn rank_numbers(fits: [Fit]) -> List<Int> {
   proved require is_best_first(fits)
   claim result.size == fits.size
   claim every at, fit in fits { result[at] == 1 + fits.count(other => other.beats(fit)) }
 
-  var numbers = List<Int>(), place = 1
+  var numbers = List<Int>(), number = 1
   for at, fit in fits {
-    invariant numbers.size == at and 1 <= place <= max(at, 1)
+    invariant numbers.size == at and 1 <= number <= max(at, 1)
     invariant at == 0
-      or every index, other in fits { other.beats(fits[at - 1]) == (index < place - 1) }
+      or every index, other in fits { other.beats(fits[at - 1]) == (index < number - 1) }
 
-    if at > 0 and is_better(fits[at - 1], fit) { place = at + 1 }
-    proof count_better(fits, fit, place - 1)
-    numbers.push(place)
+    if at > 0 and is_better(fits[at - 1], fit) { number = at + 1 }
+    proof count_better(fits, fit, number - 1)
+    numbers.push(number)
   }
 
   numbers
 }
 
-// A fit, its place, and the names of the other templates that share that place.
-pub data Standing { fit: Fit, place: Int, tied_with: List<Text> }
+// A fit, its rank, and the names of the other templates that share that rank.
+pub data Standing { fit: Fit, rank: Int, tied_with: List<Text> }
 
-spec fn place_of(fit: Fit, fits: [Fit]) -> Int { 1 + fits.count(other => other.beats(fit)) }
+spec fn rank_of(fit: Fit, fits: [Fit]) -> Int { 1 + fits.count(other => other.beats(fit)) }
 
-spec fn others_in_place(fit: Fit, place: Int, among: [Fit], fits: [Fit]) -> [Text] {
+spec fn others_with_rank(fit: Fit, number: Int, among: [Fit], fits: [Fit]) -> [Text] {
   among
-    .filter(other => other.template.name != fit.template.name and place_of(other, fits) == place)
+    .filter(other => other.template.name != fit.template.name and rank_of(other, fits) == number)
     .map(other => other.template.name)
 }
 
-// The fit is one of these, unchanged, and its place and ties are those among them all.
+// The fit is one of these, unchanged, and its rank and ties are those among them all.
 pub spec fn Standing.is_among(self, fits: [Fit], mineral: Text?) -> Bool {
   fits.has(@fit)
     and (if mineral is some(name) { @fit.template.name == name } else { @fit == fits[0] })
-    and @place == place_of(@fit, fits)
-    and @tied_with == others_in_place(@fit, @place, fits, fits)
+    and @rank == rank_of(@fit, fits)
+    and @tied_with == others_with_rank(@fit, @rank, fits, fits)
 }
 
 // Returns the standing of the template with this name, which has to be there, or else of the first.
@@ -176,18 +176,18 @@ pub fn standing(fits: [Fit], mineral: Text?) -> Standing {
   chosen = fits.find_where(fit => mineral is none or mineral == fit.template.name)
     else panic("an unknown mineral is refused, and so is a file with no templates")
   fit = fits[chosen]
-  numbers = places(fits)
-  place = numbers[chosen]
+  numbers = rank_numbers(fits)
+  number = numbers[chosen]
   var tied_with = List<Text>()
   for at, other in fits {
-    invariant tied_with == others_in_place(fit, place, fits[..at], fits)
+    invariant tied_with == others_with_rank(fit, number, fits[..at], fits)
 
-    if other.template.name != fit.template.name and numbers[at] == place {
+    if other.template.name != fit.template.name and numbers[at] == number {
       tied_with.push(other.template.name)
     }
   }
 
-  Standing { fit, place, tied_with }
+  Standing { fit, rank: number, tied_with }
 }
 
 // A flag only breaks a tie, since analytical error is enough to flag the right mineral.

@@ -9,10 +9,10 @@ fn candidates() -> List<Template> {
   ]
 }
 
-// Lists each template's place, name and misfit.
+// Lists each template's rank, name and misfit.
 fn ranked(cations: Str, templates: [Template]) -> Text {
   fits = rank(fixtures.cations(cations), templates, :by_charge)
-  numbers = places(fits)
+  numbers = rank_numbers(fits)
   List
     .filled_by(fits.size, at => {
       "{numbers[at]} {fits[at].template.name} {fits[at].score.misfit.exact_text()}"
@@ -25,7 +25,7 @@ test "the misfit counts both left-over atoms and empty room" {
     == "1 olivine 0, 2 enstatite 3/8, 3 quartz 3/2, 3 coesite 3/2"
 }
 
-test "templates that tie share a place, whatever the size of their formulas" {
+test "templates that tie share a rank, whatever the size of their formulas" {
   expect ranked("SiO2=1", candidates()) == "1 quartz 0, 1 coesite 0, 3 enstatite 3/4, 4 olivine 1"
 }
 
@@ -50,10 +50,10 @@ test "a flag breaks a tie" {
   expect ranked("MgO=1", [flagged, balanced]) == "1 balanced 1, 2 flagged 1"
 }
 
-// Gives the chosen template's place and name, and then those that it ties with.
+// Gives the chosen template's rank and name, and then those that it ties with.
 fn standing_of(cations: Str, name: Text?, templates: [Template]) -> Text {
   found = standing(rank(fixtures.cations(cations), templates, :by_charge), name)
-  "{found.place} {found.fit.template.name} ({found.tied_with.join(" ")})"
+  "{found.rank} {found.fit.template.name} ({found.tied_with.join(" ")})"
 }
 
 test "a standing is the first template's, or the named one's among them all" {

@@ -84,10 +84,10 @@ fn ranking_table(fits: [Fit], style: Style) -> Text {
   var rows: List<List<Text>> = [
     ["Rank", "Template", "Misfit", "Left over", "Unfilled", "Charge balance"],
   ]
-  places = ranking.places(fits)
+  ranks = ranking.rank_numbers(fits)
   for at, fit in fits {
     rows.push([
-      "{places[at]}",
+      "{ranks[at]}",
       fit.template.name,
       style.percent(fit.score.misfit),
       style.number(fit.score.left_over),

@@ -59,7 +59,7 @@ pub fn Columns.line(self, row: Row, atomic_weights: Weights, style: Style) -> Te
   var cells: List<Text> = [
     row.sample.name,
     fit.template.name,
-    "{row.standing.place}",
+    "{row.standing.rank}",
     row.standing.tied_with.join("; "),
     style.percent_number(fit.score.misfit),
     wording.verdict(fit.balance, style),

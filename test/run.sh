@@ -25,7 +25,7 @@ run() {
 }
 
 expect_exit 0 run "$examples/analyses.csv"
-# The black needle fits both amphiboles exactly, so they share first place.
+# The black needle fits both amphiboles exactly, so they both rank first.
 best=$(awk -F '  +' '$2 == "1" { printf "%s, ", $3 }' out)
 if [ "$best" != "garnet, olivine, spinel, pyroxene, feldspar, amphibole, Ca-Na amphibole, biotite, " ]
 then
