@@ -7,7 +7,7 @@ import big { Nat }
 import ./amounts { Amount, all_charge, all_parts, parts_of, parts_without, total_of, total_without }
 import ./chemistry { Ion, ferric, ferrous }
 import ./fraction { Fraction, Positive, minus, natural }
-import ./template { Scheme, Site, Template }
+import ./template { CationsLine, Site, Template }
 
 // A template counts in thousandths of an atom, and `scale` is the number of parts in a thousandth.
 pub data Formula { amounts: List<Amount>, scale: Positive }
@@ -25,7 +25,7 @@ pub data Balance { working: Working, outcome: Outcome, formula: Formula, split: 
 // The steps on the way to a formula, with all the iron counted as Fe2+.
 pub data Working {
   cations_on_oxygens: Fraction,  // the cations that would balance the template's oxygens
-  scheme: Scheme?,               // the template's `cations` line, if it applies to this sample
+  cations_line: CationsLine?,    // the template's `cations` line, if it applies to this sample
   target: Fraction,              // its count, or what the sites hold, or need if there are too few
   charge: Fraction,              // the charge of all the cations at that scale
   iron: Fraction,                // and the iron among them
@@ -67,26 +67,26 @@ spec fn charge_with_iron_as(iron_charge: Int, cations: [Amount]) -> Int {
 }
 
 // A `cations` line applies unless the sample has only the elements that it lists.
-spec fn applicable_scheme(cations: [Amount], template: Template) -> Scheme? {
-  if template.scheme is some(scheme) and parts_without(scheme.without, cations) > 0 {
-    template.scheme
+spec fn applicable_cations_line(cations: [Amount], template: Template) -> CationsLine? {
+  if template.cations_line is some(line) and parts_without(line.without, cations) > 0 {
+    template.cations_line
   } else {
     none
   }
 }
 
-// The cations that are scaled to the target. With no scheme, that's all of them.
-spec fn counted_parts(scheme: Scheme?, cations: [Amount]) -> Int {
-  if scheme is some(named) { parts_without(named.without, cations) } else { all_parts(cations) }
+// The cations that are scaled to the target. With no `cations` line, that's all of them.
+spec fn counted_parts(cations_line: CationsLine?, cations: [Amount]) -> Int {
+  if cations_line is some(line) { parts_without(line.without, cations) } else { all_parts(cations) }
 }
 
-// The sites allow a range of targets if some are optional, but a scheme allows only its count.
-spec fn lowest_target(scheme: Scheme?, sites: [Site]) -> Int {
-  if scheme is some(named) { named.count.units } else { required_room(sites) }
+// The sites allow a range of targets if some are optional, but a line allows only its count.
+spec fn lowest_target(cations_line: CationsLine?, sites: [Site]) -> Int {
+  if cations_line is some(line) { line.count.units } else { required_room(sites) }
 }
 
-spec fn highest_target(scheme: Scheme?, sites: [Site]) -> Int {
-  if scheme is some(named) { named.count.units } else { all_room(sites) }
+spec fn highest_target(cations_line: CationsLine?, sites: [Site]) -> Int {
+  if cations_line is some(line) { line.count.units } else { all_room(sites) }
 }
 
 // Returns the sites' total capacity, in thousandths of an atom.
@@ -101,14 +101,14 @@ pub fn room(sites: [Site]) -> Nat {
 
 // All that `solve` promises. It's a spec function so that callers can promise it too.
 pub spec fn Balance.solves(self, cations: [Amount], template: Template, wanted: Split) -> Bool {
-  @working.scheme == applicable_scheme(cations, template)
+  @working.cations_line == applicable_cations_line(cations, template)
     and @formula.is_neutral(template)
     and @formula.keeps_shares_of(cations)
-    and @outcome.is_right_for(cations, template, @working.scheme)
+    and @outcome.is_right_for(cations, template, @working.cations_line)
     and @working.is_right_for(cations, template)
     and (@split is :as_measured) == is_measured(cations, wanted)
     and match @split {
-      :by_charge => @formula.agrees_with(@outcome, template, @working.scheme)
+      :by_charge => @formula.agrees_with(@outcome, template, @working.cations_line)
       :as_measured => @formula.keeps_split_of(cations)
     }
 }
@@ -144,12 +144,17 @@ spec fn Formula.keeps_shares_of(self, cations: [Amount]) -> Bool {
 
 // A template is flagged exactly when its lowest target would have too much charge with only Fe2+,
 // or its highest would have too little with only Fe3+. The mismatch is that difference.
-spec fn Outcome.is_right_for(self, cations: [Amount], template: Template, scheme: Scheme?) -> Bool {
-  count = counted_parts(scheme, cations)
+spec fn Outcome.is_right_for(
+  self,
+  cations: [Amount],
+  template: Template,
+  cations_line: CationsLine?,
+) -> Bool {
+  count = counted_parts(cations_line, cations)
   needed = 2 * template.oxygens.units * count
-  least = charge_with_iron_as(2, cations) * lowest_target(scheme, template.sites)
-  least_when_full = charge_with_iron_as(2, cations) * highest_target(scheme, template.sites)
-  most = charge_with_iron_as(3, cations) * highest_target(scheme, template.sites)
+  least = charge_with_iron_as(2, cations) * lowest_target(cations_line, template.sites)
+  least_when_full = charge_with_iron_as(2, cations) * highest_target(cations_line, template.sites)
+  most = charge_with_iron_as(3, cations) * highest_target(cations_line, template.sites)
   match self {
     :solved => least_when_full <= needed <= most
     :undetermined => least <= needed < least_when_full
@@ -158,13 +163,18 @@ spec fn Outcome.is_right_for(self, cations: [Amount], template: Template, scheme
   }
 }
 
-// A mismatch is never hidden: with no flag, the counted cations add up to a scheme's count, or else
-// are enough for the required sites, and not too many for all of them. Unless it's solved, all the
-// iron is in the state that comes closest.
-spec fn Formula.agrees_with(self, outcome: Outcome, template: Template, scheme: Scheme?) -> Bool {
-  count = counted_parts(scheme, @amounts)
-  lowest = lowest_target(scheme, template.sites) * @scale.value()
-  highest = highest_target(scheme, template.sites) * @scale.value()
+// A mismatch is never hidden: with no flag, the counted cations add up to a `cations` line's count,
+// or else are enough for the required sites, and not too many for all of them. Unless it's solved,
+// all the iron is in the state that comes closest.
+spec fn Formula.agrees_with(
+  self,
+  outcome: Outcome,
+  template: Template,
+  cations_line: CationsLine?,
+) -> Bool {
+  count = counted_parts(cations_line, @amounts)
+  lowest = lowest_target(cations_line, template.sites) * @scale.value()
+  highest = highest_target(cations_line, template.sites) * @scale.value()
   match outcome {
     :solved => count == highest
     :undetermined => lowest <= count < highest and parts_of(@amounts, ferric) == 0
@@ -174,14 +184,14 @@ spec fn Formula.agrees_with(self, outcome: Outcome, template: Template, scheme: 
 }
 
 spec fn Working.is_right_for(self, cations: [Amount], template: Template) -> Bool {
-  count = counted_parts(@scheme, cations)
+  count = counted_parts(@cations_line, cations)
   needed = 2 * template.oxygens.units * count
   all_ferrous = charge_with_iron_as(2, cations)
-  lowest = lowest_target(@scheme, template.sites)
+  lowest = lowest_target(@cations_line, template.sites)
   target = if needed < all_ferrous * lowest {
     lowest
   } else {
-    highest_target(@scheme, template.sites)
+    highest_target(@cations_line, template.sites)
   }
 
   @cations_on_oxygens.equals(2 * template.oxygens.units * all_parts(cations), 1000 * all_ferrous)
@@ -193,48 +203,48 @@ spec fn Working.is_right_for(self, cations: [Amount], template: Template) -> Boo
 // What a `cations` line promises, without the targets that it shares with the sites. Where it
 // applies, the flag is raised exactly if that scale needs negative iron. Otherwise the counted
 // cations add up to its count, unless the iron is as measured.
-pub proof fn keeps_to_scheme(
+pub proof fn keeps_to_cations_line(
   balance: Balance,
   cations: [Amount],
   template: Template,
-  scheme: Scheme,
+  line: CationsLine,
   wanted: Split,
 ) {
   require balance.solves(cations, template, wanted)
-  require template.scheme == scheme and parts_without(scheme.without, cations) > 0
+  require template.cations_line == line and parts_without(line.without, cations) > 0
 
-  spec count = scheme.count.units
-  spec ferric_parts = 2 * template.oxygens.units * parts_without(scheme.without, cations)
+  spec count = line.count.units
+  spec ferric_parts = 2 * template.oxygens.units * parts_without(line.without, cations)
     - charge_with_iron_as(2, cations) * count
   spec ferrous_parts = iron_parts(cations) * count - ferric_parts
   claim balance.outcome.is_flagged() == (ferric_parts < 0 or ferrous_parts < 0)
   claim balance.outcome.is_flagged() or balance.outcome is :solved
   claim if not balance.outcome.is_flagged() and not is_measured(cations, wanted) {
-    parts_without(scheme.without, balance.formula.amounts) == count * balance.formula.scale.value()
+    parts_without(line.without, balance.formula.amounts) == count * balance.formula.scale.value()
   }
 }
 
 // The parts of a sample that are counted, and the range of thousandths that they may be scaled to.
-data Basis { scheme: Scheme?, counted: Positive, lowest: Nat, highest: Nat }
+data Basis { cations_line: CationsLine?, counted: Positive, lowest: Nat, highest: Nat }
 
 fn choose_basis(cations: [Amount], template: Template) -> Basis {
   proved require all_parts(cations) > 0
-  claim result.scheme == applicable_scheme(cations, template)
-  claim result.counted.value() == counted_parts(result.scheme, cations)
-  claim result.lowest.value() == lowest_target(result.scheme, template.sites)
-  claim result.highest.value() == highest_target(result.scheme, template.sites)
+  claim result.cations_line == applicable_cations_line(cations, template)
+  claim result.counted.value() == counted_parts(result.cations_line, cations)
+  claim result.lowest.value() == lowest_target(result.cations_line, template.sites)
+  claim result.highest.value() == highest_target(result.cations_line, template.sites)
   claim result.lowest.value() <= result.highest.value()
 
-  if template.scheme is some(scheme) {
-    counted = total_without(scheme.without, cations)
-    count = natural(scheme.count.units)
+  if template.cations_line is some(line) {
+    counted = total_without(line.without, cations)
+    count = natural(line.count.units)
     if not counted.is_zero() {
-      return Basis { scheme, counted, lowest: count, highest: count }
+      return Basis { cations_line: line, counted, lowest: count, highest: count }
     }
   }
 
   Basis {
-    scheme: none,
+    cations_line: none,
     counted: amounts.total(cations),
     lowest: room(template.sites.filter(site => not site.is_optional)),
     highest: room(template.sites),
@@ -272,9 +282,9 @@ fn solve_by_charge(cations: [Amount], template: Template) -> Balance {
   claim result.solves(cations, template, :by_charge)
 
   basis = choose_basis(cations, template)
-  spec needed = 2 * template.oxygens.units * counted_parts(basis.scheme, cations)
-  spec least = charge_with_iron_as(2, cations) * lowest_target(basis.scheme, template.sites)
-  spec most = charge_with_iron_as(3, cations) * highest_target(basis.scheme, template.sites)
+  spec needed = 2 * template.oxygens.units * counted_parts(basis.cations_line, cations)
+  spec least = charge_with_iron_as(2, cations) * lowest_target(basis.cations_line, template.sites)
+  spec most = charge_with_iron_as(3, cations) * highest_target(basis.cations_line, template.sites)
 
   oxygen_charge = natural(template.oxygens.units).mul(natural(2))
   all_ferrous = charge_as_ferrous(cations)
@@ -293,7 +303,7 @@ fn solve_by_charge(cations: [Amount], template: Template) -> Balance {
 
   working = Working {
     cations_on_oxygens: as_atoms(oxygen_charge.mul(amounts.total(cations)), all_ferrous),
-    scheme: basis.scheme,
+    cations_line: basis.cations_line,
     target: as_atoms(target, natural(1)),
     charge: as_atoms(least_charge, basis.counted),
     iron: as_atoms(minus(most_charge, least_charge), basis.counted),

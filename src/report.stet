@@ -167,8 +167,8 @@ fn split_steps(fit: Fit, ferric: Str, ferrous: Str, style: Style) -> Text {
 
 fn target_text(working: Working, style: Style) -> Text {
   cations = "{style.number(working.target)} cations"
-  scheme = working.scheme else return "the sites' {cations}"
-  if scheme.without.is_empty() { cations } else { "{cations} without {scheme.without.join(" ")}" }
+  line = working.cations_line else return "the sites' {cations}"
+  if line.without.is_empty() { cations } else { "{cations} without {line.without.join(" ")}" }
 }
 
 // Has a row for each ion, whose cells add up to its atoms.

@@ -17,13 +17,13 @@ pub data Template {
   name: Text,
   oxygens: Count,
   sites: List<Site>,
-  scheme: Scheme?,
+  cations_line: CationsLine?,
   ratios: List<Ratio>,
 } where sites.size > 0
 
 // A line such as "cations 13 without Ca Na K", which names the cations to normalize on: those of
 // all other elements are scaled to add up to the count.
-pub data Scheme { count: Count, without: List<Text> }
+pub data CationsLine { count: Count, without: List<Text> }
 
 // A site takes its occupants in the order that they're listed. An optional one may be partly or
 // wholly empty in a real crystal, as an amphibole's A site may.
@@ -94,7 +94,10 @@ fn parse_template(title: Line, body: [Line]) -> Template {
   name = title.rest
   if name.is_empty() { fail title.mistake("the mineral needs a name") }
 
-  var oxygens: Count? = none, scheme: Scheme? = none, sites = List<Site>(), ratios = List<Ratio>()
+  var oxygens: Count? = none
+  var cations_line: CationsLine? = none
+  var sites = List<Site>()
+  var ratios = List<Ratio>()
   for line in body {
     match line.keyword {
       "oxygens" => {
@@ -102,8 +105,8 @@ fn parse_template(title: Line, body: [Line]) -> Template {
         oxygens = parse_count(line.rest, line)
       }
       "cations" => {
-        if scheme is not none { fail line.mistake("{name} already has a cation count") }
-        scheme = parse_scheme(line)
+        if cations_line is not none { fail line.mistake("{name} already has a cation count") }
+        cations_line = parse_cations_line(line)
       }
       "site" | "optional" => {
         site = parse_site(line)
@@ -132,19 +135,19 @@ fn parse_template(title: Line, body: [Line]) -> Template {
     name,
     oxygens: oxygens else fail title.mistake("{name} has no oxygen count"),
     sites,
-    scheme,
+    cations_line,
     ratios,
   }
 }
 
-const scheme_usage = "expected a count, as in \"cations 15\" or \"cations 13 without Ca Na K\""
+const cations_usage = "expected a count, as in \"cations 15\" or \"cations 13 without Ca Na K\""
 
-fn parse_scheme(line: Line) -> Scheme {
+fn parse_cations_line(line: Line) -> CationsLine {
   words = line.rest.words().list()
   listed = match words {
     [_] => words[1..]
     [_, "without", _, ..] => words[2..]
-    else => fail line.mistake(scheme_usage)
+    else => fail line.mistake(cations_usage)
   }
 
   count = parse_count(words[0], line)
@@ -152,7 +155,7 @@ fn parse_scheme(line: Line) -> Scheme {
     fail line.mistake("\"{word}\" isn't a plain element, such as Ca or Fe")
   }
 
-  Scheme { count, without: listed.map(word => copy word) }
+  CationsLine { count, without: listed.map(word => copy word) }
 }
 
 const site_usage = "expected a site's name, capacity and ions, as in \"site M 2: Mg Fe2+\""

@@ -60,9 +60,9 @@ test "a count can't have an exponent" {
 test "a cations line may come anywhere in its template, and belongs to it alone" {
   var lines: List<Text> = ["mineral a", "oxygens 2", "site T 1: Si"]
   lines.insert(each(1..=3), "  cations 13\twithout Na  Fe Ca # as listed")
-  expect parse("{lines.join("\n")}\n{quartz}").map(each => each.scheme)
-    == [Scheme { count: 13, without: ["Na", "Fe", "Ca"] }, none]
-  expect parse("{quartz}cations 7.125")[0].scheme == Scheme { count: 7.125, without: [] }
+  expect parse("{lines.join("\n")}\n{quartz}").map(each => each.cations_line)
+    == [CationsLine { count: 13, without: ["Na", "Fe", "Ca"] }, none]
+  expect parse("{quartz}cations 7.125")[0].cations_line == CationsLine { count: 7.125, without: [] }
   expect mistake_in(parse, "cations 13\n{quartz}") == "1: expected \"mineral\" and a name first"
 }
 
@@ -74,7 +74,7 @@ test "a second cations line is refused" {
 test "a cations line is a count, and then nothing or \"without\" and elements" {
   rest =
     each("", "without Ca Na", "13 Ca Na K", "13 except Ca", "13 Without Ca", "13 without", "13 15")
-  expect mistake_in(parse, "{quartz}cations {rest}") == "4: {scheme_usage}"
+  expect mistake_in(parse, "{quartz}cations {rest}") == "4: {cations_usage}"
 }
 
 test "a cations line's count is written like any other" {
