@@ -2,7 +2,7 @@
 //
 //     mineral olivine
 //       oxygens 4
-//       site T 1: Si Al
+//       site T 1: Si
 //       site M 2: Mg Fe2+ Mn
 //       ratio Fo: Mg / Mg Fe2+
 import ./chemistry { Charge, Ion }
