@@ -266,7 +266,7 @@ fn has_both_irons(cations: [Amount]) -> Bool {
   not total_of(ferrous, cations).is_zero() and not total_of(ferric, cations).is_zero()
 }
 
-// Scales the cations to the template's oxygens, with their iron as it was given.
+// Keeps the iron as it was given.
 fn measured_formula(cations: [Amount], template: Template) -> Formula {
   proved require parts_of(cations, ferric) > 0
   claim result.is_neutral(template) and result.keeps_shares_of(cations)
@@ -274,7 +274,7 @@ fn measured_formula(cations: [Amount], template: Template) -> Formula {
 
   oxygen_charge = natural(template.oxygens.units).mul(natural(2))
   charge = charge_as_ferrous(cations).add(total_of(ferric, cations))
-  normalize(cations, oxygen_charge, oxygen_charge, charge)
+  scale_to_oxygens(cations, oxygen_charge, charge)
 }
 
 fn solve_by_charge(cations: [Amount], template: Template) -> Balance {
@@ -311,31 +311,31 @@ fn solve_by_charge(cations: [Amount], template: Template) -> Balance {
 
   // If the iron can't balance the charge at that scale, the cations are scaled to the oxygens
   // instead.
-  if needed_charge.compare(least_charge) < 0 {
+  (outcome, formula) = if needed_charge.compare(least_charge) < 0 {
     excess = as_atoms(minus(least_charge, needed_charge), basis.counted)
-    return Balance {
-      working,
-      outcome: if has_too_few { :negative_ferric(excess) } else { :undetermined },
-      formula: normalize(cations, oxygen_charge, oxygen_charge, all_ferrous),
-      split: :by_charge,
-    }
+    (
+      if has_too_few { Outcome.negative_ferric(excess) } else { Outcome.undetermined },
+      scale_to_oxygens(cations, oxygen_charge, all_ferrous),
+    )
+  } else if needed_charge.compare(most_charge) > 0 {
+    shortfall = as_atoms(minus(needed_charge, most_charge), basis.counted)
+    (Outcome.negative_ferrous(shortfall), scale_to_oxygens(cations, oxygen_charge, all_ferric))
+  } else {
+    (Outcome.solved, normalize(cations, oxygen_charge, target, basis.counted))
   }
 
-  if needed_charge.compare(most_charge) > 0 {
-    return Balance {
-      working,
-      outcome: :negative_ferrous(as_atoms(minus(needed_charge, most_charge), basis.counted)),
-      formula: normalize(cations, oxygen_charge, oxygen_charge, all_ferric),
-      split: :by_charge,
-    }
-  }
+  Balance { working, outcome, formula, split: :by_charge }
+}
 
-  Balance {
-    working,
-    outcome: :solved,
-    formula: normalize(cations, oxygen_charge, target, basis.counted),
-    split: :by_charge,
-  }
+// Scales the cations until they balance the oxygens. `cation_charge` is their charge before that,
+// with the iron split as the formula is to have it.
+fn scale_to_oxygens(cations: [Amount], oxygen_charge: Nat, cation_charge: Positive) -> Formula {
+  proved require charge_with_iron_as(2, cations) <= cation_charge.value()
+  proved require cation_charge.value() <= charge_with_iron_as(3, cations)
+
+  // Multiplying by oxygen_charge/cation_charge gives them just the oxygens' charge, so that's both
+  // the factor and the charge to reach, and the split stays as it is.
+  normalize(cations, charge: oxygen_charge, factor: oxygen_charge, scale: cation_charge)
 }
 
 // Multiplies the cations by factor/scale, and splits their iron so that they have this charge.
