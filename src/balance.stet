@@ -16,7 +16,11 @@ pub data Formula { amounts: List<Amount>, scale: Positive }
 // undetermined if optional sites are partly empty with only Fe2+, so that no Fe3+ is needed.
 pub type Outcome = solved | undetermined | negative_ferric(Fraction) | negative_ferrous(Fraction)
 
-// How the iron is shared between Fe2+ and Fe3+.
+// What the user asks to be done with a sample's FeO and Fe2O3. Only a sample that has both can keep
+// them, so the iron of any other is pooled either way.
+pub type IronChoice = pool | keep_measured
+
+// How a formula's iron was shared between Fe2+ and Fe3+.
 pub type Split = by_charge | as_measured
 
 // The working and the outcome are always those of charge balance, and `split` is the formula's.
@@ -100,7 +104,12 @@ pub fn room(sites: [Site]) -> Nat {
 }
 
 // All that `solve` promises. It's a spec function so that callers can promise it too.
-pub spec fn Balance.solves(self, cations: [Amount], template: Template, wanted: Split) -> Bool {
+pub spec fn Balance.solves(
+  self,
+  cations: [Amount],
+  template: Template,
+  wanted: IronChoice,
+) -> Bool {
   @working.cations_line == applicable_cations_line(cations, template)
     and @formula.is_neutral(template)
     and @formula.keeps_shares_of(cations)
@@ -114,8 +123,8 @@ pub spec fn Balance.solves(self, cations: [Amount], template: Template, wanted: 
 }
 
 // Whether a measured split was asked for, and the sample has one.
-pub spec fn is_measured(cations: [Amount], wanted: Split) -> Bool {
-  wanted is :as_measured and parts_of(cations, ferrous) > 0 and parts_of(cations, ferric) > 0
+pub spec fn is_measured(cations: [Amount], wanted: IronChoice) -> Bool {
+  wanted is :keep_measured and parts_of(cations, ferrous) > 0 and parts_of(cations, ferric) > 0
 }
 
 // Fe3+ has the same share of the iron as in the sample.
@@ -208,7 +217,7 @@ pub proof fn keeps_to_cations_line(
   cations: [Amount],
   template: Template,
   line: CationsLine,
-  wanted: Split,
+  wanted: IronChoice,
 ) {
   require balance.solves(cations, template, wanted)
   require template.cations_line == line and parts_without(line.without, cations) > 0
@@ -252,12 +261,12 @@ fn choose_basis(cations: [Amount], template: Template) -> Basis {
 }
 
 // A measured split is only kept if the sample has both kinds of iron.
-pub fn solve(cations: [Amount], template: Template, wanted: Split) -> Balance {
+pub fn solve(cations: [Amount], template: Template, wanted: IronChoice) -> Balance {
   proved require all_parts(cations) > 0
   claim result.solves(cations, template, wanted)
 
   balance = solve_by_charge(cations, template)
-  if wanted is :by_charge or not has_both_irons(cations) { return balance }
+  if wanted is :pool or not has_both_irons(cations) { return balance }
 
   Balance { ..balance, formula: measured_formula(cations, template), split: :as_measured }
 }
@@ -279,7 +288,7 @@ fn measured_formula(cations: [Amount], template: Template) -> Formula {
 
 fn solve_by_charge(cations: [Amount], template: Template) -> Balance {
   proved require all_parts(cations) > 0
-  claim result.solves(cations, template, :by_charge)
+  claim result.solves(cations, template, :pool)
 
   basis = choose_basis(cations, template)
   spec needed = 2 * template.oxygens.units * counted_parts(basis.cations_line, cations)

@@ -3,7 +3,7 @@ import ./fixtures
 const olivine = "oxygens 4; site T 1: Si; site M 2: Mg Fe2+"
 const spinel = "oxygens 4; site B 2: Al Fe3+; site A 1: Mg Fe2+"
 
-fn solved(cations: Str, lines: Str, wanted: Split = :by_charge) -> Text {
+fn solved(cations: Str, lines: Str, wanted: IronChoice = :pool) -> Text {
   balance = solve(fixtures.cations(cations), fixtures.mineral("test", lines), wanted)
   atoms = balance.formula.amounts.filter(amount => not amount.parts.is_zero()).map(amount => {
     "{amount.ion.name()} {balance.formula.atoms(amount.parts).exact_text()}"
@@ -97,36 +97,36 @@ test "a cations line doesn't apply to a sample with only its listed elements" {
 }
 
 test "measured iron keeps its split, and is scaled to the oxygens" {
-  expect solved(each("FeO=1 Fe2O3=10", "Fe2O3=10 FeO=1"), spinel, :as_measured)
+  expect solved(each("FeO=1 Fe2O3=10", "Fe2O3=10 FeO=1"), spinel, :keep_measured)
     == "Fe3+ 5/2, Fe2+ 1/4; measured"
-  expect solved("SiO2=8 FeO=4 Fe2O3=1 Na2O=2", amphibole, :as_measured)
+  expect solved("SiO2=8 FeO=4 Fe2O3=1 Na2O=2", amphibole, :keep_measured)
     == "Si4+ 368/45, Na+ 92/45, Fe3+ 46/45, Fe2+ 184/45; undetermined; measured"
 }
 
 test "a split isn't measured unless the sample has both kinds of iron" {
   cations = each("MgO=1", "MgO=1 FeO=3", "MgO=1 Fe2O3=3", "FeO=3 Fe2O3=0", "FeO=1 MnO=1 Mn2O3=1")
-  expect solved(cations, spinel, :as_measured) == solved(cations, spinel)
+  expect solved(cations, spinel, :keep_measured) == solved(cations, spinel)
 }
 
 test "measured iron hides no flag" {
   lines = "{olivine}{each("", "; cations 3")}"
-  expect solved("SiO2=2 FeO=1 Fe2O3=1", lines, :as_measured)
+  expect solved("SiO2=2 FeO=1 Fe2O3=1", lines, :keep_measured)
     == "Si4+ 16/13, Fe3+ 8/13, Fe2+ 8/13; needs Fe3+ -1; measured"
-  expect solved("MgO=4 FeO=1 Fe2O3=1", lines, :as_measured)
+  expect solved("MgO=4 FeO=1 Fe2O3=1", lines, :keep_measured)
     == "Mg2+ 32/13, Fe3+ 8/13, Fe2+ 8/13; needs Fe2+ -1; measured"
 }
 
 test "an unflagged cations line keeps a measured split, whether or not that meets its count" {
   lines = "{amphibole}; cations 13 without Ca Na K"
-  expect solved("SiO2=8 FeO=3 Fe2O3=2 Na2O=2", lines, :as_measured)
+  expect solved("SiO2=8 FeO=3 Fe2O3=2 Na2O=2", lines, :keep_measured)
     == "Si4+ 8, Na+ 2, Fe3+ 2, Fe2+ 3; measured"
-  expect solved("SiO2=8 FeO=4 Fe2O3=1 Na2O=2", lines, :as_measured)
+  expect solved("SiO2=8 FeO=4 Fe2O3=1 Na2O=2", lines, :keep_measured)
     == "Si4+ 368/45, Na+ 92/45, Fe3+ 46/45, Fe2+ 184/45; measured"
-  expect solved("SiO2=8 FeO=1 Fe2O3=4 Na2O=2", lines, :as_measured)
+  expect solved("SiO2=8 FeO=1 Fe2O3=4 Na2O=2", lines, :keep_measured)
     == "Si4+ 23/3, Na+ 23/12, Fe3+ 23/6, Fe2+ 23/24; measured"
 }
 
 test "a cations line that doesn't apply leaves measured iron alone" {
-  expect solved("FeO=1 Fe2O3=10", "{spinel}; cations 3 without Fe", :as_measured)
+  expect solved("FeO=1 Fe2O3=10", "{spinel}; cations 3 without Fe", :keep_measured)
     == "Fe3+ 5/2, Fe2+ 1/4; measured"
 }

@@ -3,7 +3,7 @@ import ./fixtures
 // Works out a ratio for magnetite with some Mg and Mn, most of which has no site.
 fn share_of(sides: Str) -> Text? {
   spinel = fixtures.mineral("spinel", "oxygens 4; site B 3: Fe3+; ratio R: {sides}")
-  formula = balance.solve(fixtures.cations("FeO=10 MgO=1 MnO=1"), spinel, :by_charge).formula
+  formula = balance.solve(fixtures.cations("FeO=10 MgO=1 MnO=1"), spinel, :pool).formula
   share(spinel.ratios[0], formula)?.exact_text()
 }
 

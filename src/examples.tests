@@ -1,6 +1,6 @@
 // Checks what the example templates call minerals whose names are known.
 import ./analysis
-import ./balance { Split }
+import ./balance { IronChoice }
 import ./fraction { Fraction }
 import ./ranking { Fit }
 import ./template
@@ -9,14 +9,14 @@ import ./weights
 const weights_file: Str = embed "../examples/weights.csv"
 const templates_file: Str = embed "../examples/templates.txt"
 
-fn rankings(analyses: Str, wanted: Split = :by_charge) -> List<List<Fit>> {
+fn rankings(analyses: Str, wanted: IronChoice = :pool) -> List<List<Fit>> {
   templates = template.parse(templates_file)
   samples = analysis.parse(analyses, weights.parse(weights_file)).samples
   samples.map(sample => ranking.rank(sample.cations(), templates, wanted))
 }
 
 // Returns each sample's first mineral, and any that tie with it.
-fn names_for(analyses: Str, wanted: Split = :by_charge) -> List<Text> {
+fn names_for(analyses: Str, wanted: IronChoice = :pool) -> List<Text> {
   rankings(analyses, wanted).map(fits => {
     best = ranking.standing(fits, none)
     ([best.fit.template.name] + best.tied_with).join(" or ")
@@ -51,13 +51,13 @@ test "any (Mg,Fe)(Al,Cr,Fe)2O4 is a spinel, with no tie" (
   ferric: Tenths,
   silica: Trace,
   titania: Trace,
-  wanted: Split,
+  wanted: IronChoice,
 ) {
   // With no trivalent ions, there's no such formula.
   if al + cr + ferric == 0 { return }
 
   // Only its measured iron tells a nearly pure magnetite from a hematite.
-  split = if al + cr == 0 and mg <= 1 { Split.as_measured } else { wanted }
+  choice = if al + cr == 0 and mg <= 1 { IronChoice.keep_measured } else { wanted }
 
   trivalent = F64(al + cr + ferric)
   grams: List<(Str, F64)> = [
@@ -67,7 +67,7 @@ test "any (Mg,Fe)(Al,Cr,Fe)2O4 is a spinel, with no tie" (
     ("Cr2O3", 151.989 * F64(cr) / trivalent),
     ("Fe2O3", 159.687 * F64(ferric) / trivalent),
   ]
-  expect names_for(analysis_of(grams, [("SiO2", silica), ("TiO2", titania)]), split) == ["spinel"]
+  expect names_for(analysis_of(grams, [("SiO2", silica), ("TiO2", titania)]), choice) == ["spinel"]
 }
 
 test "a nearly pure magnetite fits hematite's template too, unless its iron is measured" {
@@ -78,7 +78,7 @@ test "a nearly pure magnetite fits hematite's template too, unless its iron is m
     """
   expect names_for(magnetites) == ["spinel or ilmenite", "ilmenite"]
   expect rankings(magnetites)[1][0].balance.outcome.is_flagged()
-  expect names_for(magnetites, :as_measured) == ["spinel", "spinel"]
+  expect names_for(magnetites, :keep_measured) == ["spinel", "spinel"]
 }
 
 test "any (Mg,Fe)2SiO4 is an olivine, even with traces of Al" (

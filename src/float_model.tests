@@ -72,7 +72,7 @@ fn FloatCase.printed(self) -> Text {
 
   report.for_sample(
     sample,
-    ranking.rank(sample.cations(), template.parse(lines), :by_charge),
+    ranking.rank(sample.cations(), template.parse(lines), :pool),
     :all,
     :exact,
   )

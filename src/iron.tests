@@ -6,7 +6,7 @@ const olivine = "oxygens 4; site T 1: Si; site M 2: Mg Fe"
 fn oxides_of(analyses: Str, lines: Str, weights_file: Str = whole_weights) -> Text {
   atomic_weights = weights.parse(weights_file)
   sample = analysis.parse(analyses, atomic_weights).samples[0]
-  formula = balance.solve(sample.cations(), fixtures.mineral("m", lines), :by_charge).formula
+  formula = balance.solve(sample.cations(), fixtures.mineral("m", lines), :pool).formula
   oxides = recalculate(sample, formula, atomic_weights)
   "{oxides.feo.exact_text()} {oxides.fe2o3.exact_text()}"
 }

@@ -3,7 +3,7 @@ import cli
 import io
 import system
 import ./analysis
-import ./balance { Split }
+import ./balance { IronChoice }
 import ./input { Mistake }
 import ./ranking
 import ./report
@@ -15,7 +15,7 @@ import ./weights
 // A sample is only reported with its own ranking, against all the templates that were read.
 claim before report.for_sample(sample, fits, _, _) {
   any template.parse(_) returned templates {
-    any Options.split(_) returned wanted {
+    any Options.iron_choice(_) returned wanted {
       ranking.is_ranking(fits, sample.cations(), templates, wanted)
     }
   }
@@ -25,7 +25,7 @@ claim before report.for_sample(sample, fits, _, _) {
 claim before results.rows(samples, templates, _, wanted) {
   (any analysis.parse(_, _) returned analyses { analyses.samples == samples })
     and (any template.parse(_) returned all_templates { all_templates == templates })
-    and (any Options.split(_) returned chosen { chosen == wanted })
+    and (any Options.iron_choice(_) returned chosen { chosen == wanted })
 }
 
 // Turns oxide analyses into atoms per formula, and ranks mineral templates by how well they fit.
@@ -56,8 +56,8 @@ fn Options.worked(self) -> report.Worked {
   if @top is some(count) { :best(count) } else { :all }
 }
 
-fn Options.split(self) -> Split {
-  if @measured_iron { :as_measured } else { :by_charge }
+fn Options.iron_choice(self) -> IronChoice {
+  if @measured_iron { :keep_measured } else { :pool }
 }
 
 // The ways that a run can fail. Each one holds the message for the user.
@@ -90,14 +90,14 @@ fn run(options: Options) {
   io.with_stdout(print => {
     if options.as_table {
       // The heading depends on which templates the rows use, so they're all found first.
-      rows = results.rows(analyses.samples, templates, options.mineral, options.split())
+      rows = results.rows(analyses.samples, templates, options.mineral, options.iron_choice())
       columns = results.Columns(analyses, templates, rows)
       print(columns.heading())
       for row in rows { print(columns.line(row, atomic_weights, style)) }
     } else {
       for index, sample in analyses.samples {
         if index > 0 { print("\n") }
-        fits = ranking.rank(sample.cations(), templates, options.split())
+        fits = ranking.rank(sample.cations(), templates, options.iron_choice())
         print(report.for_sample(sample, fits, options.worked(), style))
       }
     }

@@ -1,7 +1,7 @@
 // Tries every template on a sample, and ranks them.
 import big { Nat }
 import ./amounts { Amount, all_parts }
-import ./balance { Balance, Formula, Split }
+import ./balance { Balance, Formula, IronChoice }
 import ./fraction { Fraction }
 import ./sites { Filling }
 import ./template { Ratio, Template }
@@ -14,7 +14,7 @@ pub data Score { left_over: Fraction, unfilled: Fraction, misfit: Fraction }
 
 // The formula and flag come from these cations and the fit's template, the sites hold that formula,
 // and the score is that of those sites.
-pub spec fn Fit.is_right_for(self, cations: [Amount], wanted: Split) -> Bool {
+pub spec fn Fit.is_right_for(self, cations: [Amount], wanted: IronChoice) -> Bool {
   @balance.solves(cations, @template, wanted)
     and @filling.shares_out(@balance.formula, @template.sites)
     and @score.measures(@template, @balance.formula, @filling)
@@ -64,7 +64,7 @@ pub spec fn is_ranking(
   fits: [Fit],
   cations: [Amount],
   templates: [Template],
-  wanted: Split,
+  wanted: IronChoice,
 ) -> Bool {
   fits.size == templates.size
     and is_permutation(fits.map(fit => fit.template), templates)
@@ -74,7 +74,7 @@ pub spec fn is_ranking(
 }
 
 // Returns the best fit first. Templates that tie stay in the order that they were given.
-pub fn rank(cations: [Amount], templates: [Template], wanted: Split) -> List<Fit> {
+pub fn rank(cations: [Amount], templates: [Template], wanted: IronChoice) -> List<Fit> {
   proved require all_parts(cations) > 0
   claim is_ranking(result, cations, templates, wanted)
 
@@ -199,7 +199,7 @@ fn is_better(a: Fit, b: Fit) -> Bool {
     or (order == 0 and b.balance.outcome.is_flagged() and not a.balance.outcome.is_flagged())
 }
 
-fn try_template(cations: [Amount], template: Template, wanted: Split) -> Fit {
+fn try_template(cations: [Amount], template: Template, wanted: IronChoice) -> Fit {
   proved require all_parts(cations) > 0
   claim result.template == template and result.is_right_for(cations, wanted)
 
@@ -241,7 +241,7 @@ pub proof fn ratios_change_no_fit(
   cations: [Amount],
   template: Template,
   ratios: List<Ratio>,
-  wanted: Split,
+  wanted: IronChoice,
 ) {
   require all_parts(cations) > 0
 
@@ -252,6 +252,6 @@ pub proof fn ratios_change_no_fit(
 
 // Asking for measured iron changes nothing for a sample that lacks either kind of iron.
 pub proof fn one_iron_changes_no_fit(cations: [Amount], template: Template) {
-  require all_parts(cations) > 0 and not balance.is_measured(cations, :as_measured)
-  claim try_template(cations, template, :as_measured) == try_template(cations, template, :by_charge)
+  require all_parts(cations) > 0 and not balance.is_measured(cations, :keep_measured)
+  claim try_template(cations, template, :keep_measured) == try_template(cations, template, :pool)
 }

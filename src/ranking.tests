@@ -11,7 +11,7 @@ fn candidates() -> List<Template> {
 
 // Lists each template's rank, name and misfit.
 fn ranked(cations: Str, templates: [Template]) -> Text {
-  fits = rank(fixtures.cations(cations), templates, :by_charge)
+  fits = rank(fixtures.cations(cations), templates, :pool)
   numbers = rank_numbers(fits)
   List
     .filled_by(fits.size, at => {
@@ -33,7 +33,7 @@ test "a flagged template still beats one that fits worse" {
   ilmenite = mineral("ilmenite", "oxygens 3; site B 1: Ti; site A 1: Fe")
   unflagged = mineral("unflagged", "oxygens 5; site M 3: Fe")
   expect ranked("TiO2=2 FeO=1", [unflagged, ilmenite]) == "1 ilmenite 3/10, 2 unflagged 4/3"
-  expect rank(fixtures.cations("TiO2=2 FeO=1"), [unflagged, ilmenite], :by_charge)
+  expect rank(fixtures.cations("TiO2=2 FeO=1"), [unflagged, ilmenite], :pool)
       .map(fit => fit.balance.outcome.is_flagged())
     == [true, false]
 }
@@ -52,7 +52,7 @@ test "a flag breaks a tie" {
 
 // Gives the chosen template's rank and name, and then those that it ties with.
 fn standing_of(cations: Str, name: Text?, templates: [Template]) -> Text {
-  found = standing(rank(fixtures.cations(cations), templates, :by_charge), name)
+  found = standing(rank(fixtures.cations(cations), templates, :pool), name)
   "{found.rank} {found.fit.template.name} ({found.tied_with.join(" ")})"
 }
 

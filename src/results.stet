@@ -1,6 +1,6 @@
 // Lays out the results as CSV, with a row for each sample.
 import ./analysis { Analyses, Sample }
-import ./balance { Split }
+import ./balance { IronChoice }
 import ./chemistry { Ion }
 import ./end_members
 import ./fraction { Fraction }
@@ -15,7 +15,12 @@ import ./wording { printable }
 pub data Row { sample: Sample, standing: Standing }
 
 // Each row is from the template with this name, which has to be there, or else from the best.
-pub fn rows(samples: [Sample], templates: [Template], mineral: Text?, wanted: Split) -> List<Row> {
+pub fn rows(
+  samples: [Sample],
+  templates: [Template],
+  mineral: Text?,
+  wanted: IronChoice,
+) -> List<Row> {
   // Each sample has one row, which is taken from its own ranking against all the templates.
   claim result.size == samples.size
   claim every at, sample in samples {
