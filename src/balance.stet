@@ -38,13 +38,13 @@ pub data Working {
 pub fn Formula.atoms(self, parts: Nat) -> Fraction { as_atoms(parts, @scale) }
 
 fn as_atoms(parts: Nat, scale: Positive) -> Fraction {
-  claim result.equals(parts.value(), 1000 * scale.value())
+  claim result.equals_thousandths(parts.value(), scale.value())
 
-  Fraction { numerator: parts, denominator: scale.mul(natural(1000)) }
+  Fraction { numerator: parts, denominator: scale.mul(natural(template.units_per_atom)) }
 }
 
 pub fn Formula.atoms_of(self, ion: Ion, among: [Amount]) -> Fraction {
-  claim result.equals(parts_of(among, ion), 1000 * @scale.value())
+  claim result.equals_thousandths(parts_of(among, ion), @scale.value())
 
   @atoms(total_of(ion, among))
 }
@@ -167,8 +167,8 @@ spec fn Outcome.is_right_for(
   match self {
     :solved => least_when_full <= needed <= most
     :undetermined => least <= needed < least_when_full
-    :negative_ferric(gap) => needed < least and gap.equals(least - needed, 1000 * count)
-    :negative_ferrous(gap) => needed > most and gap.equals(needed - most, 1000 * count)
+    :negative_ferric(gap) => needed < least and gap.equals_thousandths(least - needed, count)
+    :negative_ferrous(gap) => needed > most and gap.equals_thousandths(needed - most, count)
   }
 }
 
@@ -203,10 +203,13 @@ spec fn Working.is_right_for(self, cations: [Amount], template: Template) -> Boo
     highest_target(@cations_line, template.sites)
   }
 
-  @cations_on_oxygens.equals(2 * template.oxygens.units * all_parts(cations), 1000 * all_ferrous)
-    and @target.equals(target, 1000)
-    and @charge.equals(all_ferrous * target, 1000 * count)
-    and @iron.equals(iron_parts(cations) * target, 1000 * count)
+  @cations_on_oxygens.equals_thousandths(
+    2 * template.oxygens.units * all_parts(cations),
+    all_ferrous,
+  )
+    and @target.equals_thousandths(target, 1)
+    and @charge.equals_thousandths(all_ferrous * target, count)
+    and @iron.equals_thousandths(iron_parts(cations) * target, count)
 }
 
 // What a `cations` line promises, without the targets that it shares with the sites. Where it

@@ -11,6 +11,12 @@ pub spec fn Fraction.equals(self, numerator: Int, denominator: Int) -> Bool {
   @numerator.value() * denominator == numerator * @denominator.value()
 }
 
+// Whether this is numerator/denominator thousandths, which is what templates count in. Claims don't
+// use the program's own constant for that, so that they would notice a slip in it.
+pub spec fn Fraction.equals_thousandths(self, numerator: Int, denominator: Int) -> Bool {
+  @equals(numerator, 1000 * denominator)
+}
+
 pub spec fn Fraction.is_below(self, other: Fraction) -> Bool {
   @numerator.value() * other.denominator.value() < other.numerator.value() * @denominator.value()
 }

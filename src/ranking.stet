@@ -26,8 +26,8 @@ spec fn Score.measures(self, template: Template, formula: Formula, filling: Fill
   left_over = all_parts(filling.left_over)
   unfilled = unfilled_parts(template, filling, filling.sites.size)
   scale = formula.scale.value()
-  @left_over.equals(left_over, 1000 * scale)
-    and @unfilled.equals(unfilled, 1000 * scale)
+  @left_over.equals_thousandths(left_over, scale)
+    and @unfilled.equals_thousandths(unfilled, scale)
     and @misfit.equals(left_over + unfilled, balance.all_room(template.sites) * scale)
 }
 

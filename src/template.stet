@@ -13,6 +13,9 @@ import ./input { Mistake }
 pub type Atoms = Decimal(3)
 pub type Count = Atoms where it > 0
 
+// A count's `units` are thousandths of an atom.
+pub const units_per_atom = Atoms(1).units
+
 pub data Template {
   name: Text,
   oxygens: Count,
@@ -41,7 +44,7 @@ pub fn Occupant.matches(self, ion: Ion) -> Bool {
 }
 
 pub fn as_fraction(count: Count) -> Fraction {
-  Fraction.whole(count.units).over(Fraction.whole(1000))
+  Fraction.whole(count.units).over(Fraction.whole(units_per_atom))
 }
 
 // A line that isn't blank or a comment, split after its first word.
