@@ -321,19 +321,26 @@ fn solve_by_charge(cations: [Amount], template: Template) -> Balance {
     iron: as_atoms(minus(most_charge, least_charge), basis.counted),
   }
 
+  prove working.is_right_for(cations, template)
+
+  outcome: Outcome = if has_too_few {
+    :negative_ferric(as_atoms(minus(least_charge, needed_charge), basis.counted))
+  } else if needed_charge.compare(least_charge) < 0 {
+    :undetermined
+  } else if needed_charge.compare(most_charge) > 0 {
+    :negative_ferrous(as_atoms(minus(needed_charge, most_charge), basis.counted))
+  } else {
+    :solved
+  }
+
+  prove outcome.is_right_for(cations, template, working.cations_line)
+
   // If the iron can't balance the charge at that scale, the cations are scaled to the oxygens
   // instead.
-  (outcome, formula) = if needed_charge.compare(least_charge) < 0 {
-    excess = as_atoms(minus(least_charge, needed_charge), basis.counted)
-    (
-      if has_too_few { Outcome.negative_ferric(excess) } else { Outcome.undetermined },
-      scale_to_oxygens(cations, oxygen_charge, all_ferrous),
-    )
-  } else if needed_charge.compare(most_charge) > 0 {
-    shortfall = as_atoms(minus(needed_charge, most_charge), basis.counted)
-    (Outcome.negative_ferrous(shortfall), scale_to_oxygens(cations, oxygen_charge, all_ferric))
-  } else {
-    (Outcome.solved, normalize(cations, oxygen_charge, target, basis.counted))
+  formula = match outcome {
+    :solved => normalize(cations, oxygen_charge, target, basis.counted)
+    :undetermined | :negative_ferric(_) => scale_to_oxygens(cations, oxygen_charge, all_ferrous)
+    :negative_ferrous(_) => scale_to_oxygens(cations, oxygen_charge, all_ferric)
   }
 
   Balance { working, outcome, formula, split: :by_charge }
@@ -342,8 +349,16 @@ fn solve_by_charge(cations: [Amount], template: Template) -> Balance {
 // Scales the cations until they balance the oxygens. `cation_charge` is their charge before that,
 // with the iron split as the formula is to have it.
 fn scale_to_oxygens(cations: [Amount], oxygen_charge: Nat, cation_charge: Positive) -> Formula {
-  proved require charge_with_iron_as(2, cations) <= cation_charge.value()
-  proved require cation_charge.value() <= charge_with_iron_as(3, cations)
+  spec all_ferrous = charge_with_iron_as(2, cations)
+  spec all_ferric = charge_with_iron_as(3, cations)
+  proved require all_ferrous <= cation_charge.value() <= all_ferric
+  claim result.scale == cation_charge and result.keeps_shares_of(cations)
+  claim all_charge(result.amounts) == oxygen_charge.value() * cation_charge.value()
+  claim if cation_charge.value() == all_ferrous { parts_of(result.amounts, ferric) == 0 }
+  claim if cation_charge.value() == all_ferric { parts_of(result.amounts, ferrous) == 0 }
+  claim every line: CationsLine? {
+    counted_parts(line, result.amounts) == counted_parts(line, cations) * oxygen_charge.value()
+  }
 
   // Multiplying by oxygen_charge/cation_charge gives them just the oxygens' charge, so that's both
   // the factor and the charge to reach, and the split stays as it is.
