@@ -288,25 +288,22 @@ test "measured FeO and Fe2O3 come back exactly, and so does the total" with scen
 }
 
 test "measured iron wins over a cations line, which still splits total iron" with scenarios {
+  sites = """
+    site T1 6: Si
+    site T2 2: Si Al
+    site C 5: Al Ti Cr Fe3+ Mg Fe2+ Mn
+    site B 2: Mg Fe2+ Mn Ca Na
+    optional A 1: Na K Ca
+    ratio XMg: Mg / Mg Fe2+
+    """
   templates = """
     mineral amphibole
     oxygens 23
-    site T1 6: Si
-    site T2 2: Si Al
-    site C 5: Al Ti Cr Fe3+ Mg Fe2+ Mn
-    site B 2: Mg Fe2+ Mn Ca Na
-    optional A 1: Na K Ca
-    ratio XMg: Mg / Mg Fe2+
-
+    {sites}
     mineral Ca-Na amphibole
     oxygens 23
     cations 13 without Ca Na K
-    site T1 6: Si
-    site T2 2: Si Al
-    site C 5: Al Ti Cr Fe3+ Mg Fe2+ Mn
-    site B 2: Mg Fe2+ Mn Ca Na
-    optional A 1: Na K Ca
-    ratio XMg: Mg / Mg Fe2+
+    {sites}
     """
   analyses = """
     sample,SiO2,TiO2,Al2O3,Fe2O3,FeO,MnO,MgO,CaO,Na2O,K2O
