@@ -1,58 +1,47 @@
 # mineral-formula
 
-Turns oxide analyses into atoms per formula. For each sample and each mineral template, it normalizes in exact fractions, solves charge balance for Fe2+ and Fe3+, and fills the sites. It prints the working, and ranks the templates by fit, or prints a table of results for a spreadsheet.
+This command works out which mineral a chemical analysis comes from, and gives that mineral's formula. It's for geology students who get back analyses that list oxides by weight, and who want to see the working as well as the answer.
+
+You give it your analyses, a table of atomic weights, and a template for each mineral that you might have. For each sample and each template, it finds the atoms per formula in exact fractions, splits the iron into Fe2+ and Fe3+ by charge balance, and fills the mineral's sites. It then ranks the templates by how well they fit. The calculation is proved, while reading the files and printing the results are only tested, as [the last section](#whats-proved-and-whats-tested) explains.
+
+## A first run
+Run these commands from the top of the project. They build the program, save one analysis, and try it on the example templates.
 
     stet build -o tmp/mineral-formula
-    tmp/mineral-formula examples/analyses.csv --weights examples/weights.csv --templates examples/templates.txt --top 1
+    cat > tmp/grain.csv <<END
+    sample,SiO2,TiO2,Al2O3,FeOT,MnO,MgO,CaO
+    red grain,37.60,0.05,21.10,32.40,1.20,4.60,3.10
+    END
+    tmp/mineral-formula tmp/grain.csv --weights examples/weights.csv --templates examples/templates.txt --top 1
 
-Among the working for the first sample, that prints:
+The report starts with the moles of each oxide. Then it ranks all eleven templates, of which these are the first three:
 
     Rank  Template          Misfit  Left over  Unfilled  Charge balance
        1  garnet             0.32%     0.0128    0.0128  solved
        2  amphibole          2.47%     0.1280    0.2678  balanced with no Fe3+
        3  biotite            8.94%     0.1070    0.6078  FLAGGED: needs Fe3+ = -0.6010
 
-`--top N` prints the working for only the best N templates, and still ranks them all. `--mineral NAME` prints the working for only the template with exactly that name, whatever its fit. `--exact` prints fractions in place of rounded decimals. `--measured-iron` keeps a sample's own FeO and Fe2O3. `--top` can't be used with `--mineral` or `--table`.
+The best fit comes first, so this grain is a garnet.
 
-It exits with 0 even if a template is flagged, with 1 for a mistake in a file, with 2 for a wrong option, an unknown mineral or a file that can't be read, and with 3 if output was lost. If its reader stops early, as `head` does, it ends quietly with 141.
+- `Left over` is the atoms per formula that no site could take, and `Unfilled` is the room left in sites that should be full.
+- `Misfit` is those two together, as a share of all the sites' capacity. A perfect fit has 0%.
+- `Charge balance` says how the iron was split. It's `solved` if a mix of Fe2+ and Fe3+ balances the oxygens. It's `balanced with no Fe3+` if optional sites have room, so that the Fe3+ can't be found and is taken as 0. It's `FLAGGED` if the balance would need a negative amount of iron, and that amount is shown.
 
-## The results table
-`--table` prints CSV in place of the report, with a row for each sample. With the example weights and templates, these analyses
+A small flag is usually analytical error, and a low misfit doesn't always name the right mineral, so read [the limits of a ranking](#the-limits-of-a-ranking) too.
 
-    sample,SiO2,FeOT,MgO
-    green grain,40.95,9.55,49.10
-    black cube,,92.10,0.20
+Since the command has `--top 1`, the report goes on with the working for just the best template. That shows how its iron was split and its sites were filled, and ends with the formula:
 
-give this table:
+    Formula: Z(Si4+ 2.9842, Al3+ 0.0158) Y(Al3+ 1.9579, Ti4+ 0.0030, Fe3+ 0.0391) X(Ca2+ 0.2636, Mn2+ 0.0807, Mg2+ 0.5443, Fe2+ 2.0987) O12
+    Left over: Fe3+ 0.0128
+    Ratios: Alm 70.26%, Prp 18.22%, Sps 2.70%
 
-    sample,mineral,rank,tied with,misfit %,charge balance,total,warning,FeO,Fe2O3,new total,Si4+,Fe3+,Fe2+,Mg2+,Fo %,formula,left over
-    green grain,olivine,1,,0.44,FLAGGED: needs Fe3+ = -0.0118,99.600,,9.550,0.000,99.600,1.0044,0.0000,0.1959,1.7953,90.16,"T(Si4+ 1.0000) M(Mg2+ 1.7953, Fe2+ 0.1959) O4",Si4+ 0.0044
-    black cube,spinel,1,,0.00,solved,92.300,,30.462,68.501,99.163,0.0000,2.0000,0.9884,0.0116,,"B(Fe3+ 2.0000) A(Mg2+ 0.0116, Fe2+ 0.9884) O4",
-
-- A row comes from the first template in the sample's ranking, or from the one that `--mineral` names. Either way, `rank` and `tied with` are among all the templates.
-- `FeO` and `Fe2O3` are the sample's iron, however it was given, split as the formula splits it. **In a flagged row, that puts all the iron in one of them,** which moves ratios such as Fo too. But a row that says `iron as measured` has them as they were given.
-- `new total` is those two plus the other oxides that are used. It tells hematite from magnetite: pure iron oxide fits both the `ilmenite` and the `spinel` template, so try each with `--mineral`, and see which totals about 100.
-- The atoms, left-overs included, have a column for each oxide column. Iron has two, `Fe3+` and `Fe2+`.
-- Each ratio of the templates that the rows use has a column. Its cell is empty if it has no value, or if the row's template lacks it.
-
-Cells are printed as in the report. A spreadsheet may take a name that starts with `=` for a formula, or an exact `1/2` for a date, so import such columns as text.
-
-## Measured iron
-Textbook and wet-chemical analyses give FeO and Fe2O3 separately. They're normally pooled, and `--measured-iron` keeps them apart in each sample that gives both above zero. Its FeO becomes Fe2+, its Fe2O3 becomes Fe3+, and the formula is scaled to the template's oxygens. The sites, misfit, rank and ratios follow from that formula, so the ranking can tell a hematite from a magnetite.
-
-The ranking and the table then say `iron as measured`, and the table's `new total` equals its `total`. In the working, one line replaces those that split the iron:
-
-    With iron as measured, 11 oxygens balance 7.7596 cations.
-
-A sample with total iron, only one of the two oxides or no iron is worked as without the option, even in the same file. For a measured one:
-
-- **A flag stays.** If charge balance would need negative iron, you get both, as in `FLAGGED: needs Fe3+ = -0.0089; iron as measured`. The formula is the measured one, and the working also shows the steps that lead to the flag.
-- **A `cations` line only decides the flag.** Measured iron wins over it, so the counted cations needn't add up to its count.
+Z, Y and X are garnet's sites, and each lists the atoms that it holds for every 12 oxygens. The ratios say that this garnet is about 70% almandine. To try seven samples at once, use examples/analyses.csv in place of tmp/grain.csv.
 
 ## The three files
-The ones in examples/ are a place to start. Their analyses are made up, and their templates are simplified.
+The files in examples/ are a place to start. Their analyses are made up, and their templates are simplified.
 
-**Analyses** are a CSV file in UTF-8, with the samples' names in the first column and weight percents in the rest. Semicolons, tabs and decimal commas work too.
+### Analyses
+The analyses are a CSV file in UTF-8, with the samples' names in the first column and weight percents in the rest. Semicolons, tabs and decimal commas work too.
 
     sample,SiO2,FeOT,MgO
     green grain,40.95,9.55,49.10
@@ -68,9 +57,11 @@ The ones in examples/ are a place to start. Their analyses are made up, and thei
 - Formulas are water-free. Columns headed H2O, H2O+, H2O-, F, Cl, LOI, Total or Sum are shown and not used.
 - If the oxides that are used total below 80 or above 105, a warning is printed under them. The sample is still worked, since partial analyses are real.
 
-**Atomic weights** are a CSV file with rows such as `Si,28.085`. It has to have O, and the cation of every oxide column, even an empty one. The weights are trusted as typed, so a slip such as `Fe,5.845` gets no warning.
+### Atomic weights
+The atomic weights are a CSV file with rows such as `Si,28.085`. It has to have O, and the cation of every oxide column, even an empty one. The weights are trusted as typed, so a slip such as `Fe,5.845` gets no warning.
 
-**Templates** give each mineral's water-free oxygen count, and its sites with their capacities and ions.
+### Templates
+The templates are a text file that gives each mineral's water-free oxygen count, and its sites with their capacities and ions.
 
     mineral amphibole
       oxygens 23
@@ -111,8 +102,60 @@ These elements may have only these charges. A heading, site or ratio that gives 
 
 Other elements aren't checked, so MnO2 and Ti2O3 work, and so does a slip such as `TiO` for `TiO2`, or `Mn+` for `Mn2+`. A plain element has no charge to check.
 
+## Options and exit codes
+The command always needs the analyses, `--weights` (or `-w`) and `--templates` (or `-t`). With no other option, it prints the working for every template.
+
+| Option | What it does |
+|-|-|
+| `--top N` | It prints the working for only the best N templates, and still ranks them all. It can't be used with `--mineral` or `--table`. |
+| `--mineral NAME` | It prints the working for only the template with exactly that name, whatever its fit. |
+| `--table` | It prints [a table for a spreadsheet](#the-results-table) in place of the report. |
+| `--measured-iron` | It keeps a sample's [own FeO and Fe2O3](#measured-iron). |
+| `--exact` | It prints fractions in place of rounded decimals. |
+
+| Exit code | What it means |
+|-|-|
+| 0 | The results were printed, even if a template is flagged. |
+| 1 | A file has a mistake in it. |
+| 2 | An option is wrong, the mineral is unknown, or a file can't be read. |
+| 3 | Some output was lost. |
+| 141 | The reader stopped early, as `head` does, so the command ended quietly. |
+
+## The results table
+`--table` prints CSV in place of the report, with a row for each sample. With the example weights and templates, these analyses
+
+    sample,SiO2,FeOT,MgO
+    green grain,40.95,9.55,49.10
+    black cube,,92.10,0.20
+
+give this table:
+
+    sample,mineral,rank,tied with,misfit %,charge balance,total,warning,FeO,Fe2O3,new total,Si4+,Fe3+,Fe2+,Mg2+,Fo %,formula,left over
+    green grain,olivine,1,,0.44,FLAGGED: needs Fe3+ = -0.0118,99.600,,9.550,0.000,99.600,1.0044,0.0000,0.1959,1.7953,90.16,"T(Si4+ 1.0000) M(Mg2+ 1.7953, Fe2+ 0.1959) O4",Si4+ 0.0044
+    black cube,spinel,1,,0.00,solved,92.300,,30.462,68.501,99.163,0.0000,2.0000,0.9884,0.0116,,"B(Fe3+ 2.0000) A(Mg2+ 0.0116, Fe2+ 0.9884) O4",
+
+- A row comes from the first template in the sample's ranking, or from the one that `--mineral` names. Either way, `rank` and `tied with` are among all the templates.
+- `FeO` and `Fe2O3` are the sample's iron, however it was given, split as the formula splits it. **In a flagged row, that puts all the iron in one of them,** which moves ratios such as Fo too. But a row that says `iron as measured` has them as they were given.
+- `new total` is those two plus the other oxides that are used. It tells hematite from magnetite: pure iron oxide fits both the `ilmenite` and the `spinel` template, so try each with `--mineral`, and see which totals about 100.
+- The atoms, left-overs included, have a column for each oxide column. Iron has two, `Fe3+` and `Fe2+`.
+- Each ratio of the templates that the rows use has a column. Its cell is empty if it has no value, or if the row's template lacks it.
+
+Cells are printed as in the report. A spreadsheet may take a name that starts with `=` for a formula, or an exact `1/2` for a date, so import such columns as text.
+
+## Measured iron
+Textbook and wet-chemical analyses give FeO and Fe2O3 separately. They're normally pooled, and `--measured-iron` keeps them apart in each sample that gives both above zero. Its FeO becomes Fe2+, its Fe2O3 becomes Fe3+, and the formula is scaled to the template's oxygens. The sites, misfit, rank and ratios follow from that formula, so the ranking can tell a hematite from a magnetite.
+
+The ranking and the table then say `iron as measured`, and the table's `new total` equals its `total`. In the working, one line replaces those that split the iron:
+
+    With iron as measured, 11 oxygens balance 7.7596 cations.
+
+A sample with total iron, only one of the two oxides or no iron is worked as without the option, even in the same file. For a measured one:
+
+- **A flag stays.** If charge balance would need negative iron, you get both, as in `FLAGGED: needs Fe3+ = -0.0089; iron as measured`. The formula is the measured one, and the working also shows the steps that lead to the flag.
+- **A `cations` line only decides the flag.** Measured iron wins over it, so the counted cations needn't add up to its count.
+
 ## The method
-For measured iron, steps 1 to 3 only decide the flag.
+Each sample goes through these steps for each template. For measured iron, steps 1 to 3 only decide the flag.
 
 1. Each weight percent becomes moles of cations, and all the iron is pooled as Fe2+.
 2. The cations are scaled to the sites' total capacity, or as the template's `cations` line says. The charge that the oxygens still need is the Fe3+, and the rest of the iron is Fe2+ (Droop, 1987).
@@ -120,7 +163,8 @@ For measured iron, steps 1 to 3 only decide the flag.
 4. The sites are filled, and what doesn't fit is left over.
 5. The **misfit** is the atoms left over plus the room left in required sites, as a share of all the sites' capacity. The lowest ranks first, and a flag only breaks ties. Templates that still tie share a rank, and stay in the file's order.
 
-A small flag is usually analytical error. A low misfit only says that the atoms fit: a loose template fits many things, and no analysis can tell polymorphs apart. With the example templates:
+### The limits of a ranking
+A low misfit only says that the atoms fit: a loose template fits many things, and no analysis can tell polymorphs apart. With the example templates:
 
 - A hornblende with little or no K2O can rank as a `pyroxene`. `--mineral amphibole` gets its amphibole formula.
 - An Mg-Fe-Al-Cr spinel ranks `spinel` first with no tie, unless it's a nearly pure magnetite whose iron isn't measured. A pure one ties with `ilmenite`, whose template covers hematite, and one with a trace of silica and up to about 2% MgO can rank as a flagged `ilmenite`. `--mineral spinel` gets its spinel formula.
@@ -172,11 +216,11 @@ Each of these steps is proved, but that the program uses it in the right place i
 - A ratio is exactly the atoms on its left over those on its right, with each ion counted once on a side. It has no value exactly when the right is zero.
 
 ### Only tested
-- What the example templates call the example analyses, generated spinels and olivines, and a few oxide minerals.
-- Reading the three files, refusing mistakes, and the exit codes. That includes which columns and cells count as FeO and Fe2O3, that total iron is never taken for a measured split, and that ditto marks never lose a sample.
-- That each option is read and passed on, including `--measured-iron` and `--mineral`, and which working is shown.
-- All of the printed text, including that every sample, site, left-over atom, flag and warning appears in it. So are the figures that are worked out only for printing, such as oxygen moles, totals and the lowest terms of `--exact`.
-- The table's columns, quoting and totals, that measured FeO and Fe2O3 come back as given, and that its cells agree with the report.
+- Tests check what the example templates call the example analyses, generated spinels and olivines, and a few oxide minerals.
+- Reading the three files, refusing mistakes and the exit codes are tested. That includes which columns and cells count as FeO and Fe2O3, that total iron is never taken for a measured split, and that ditto marks never lose a sample.
+- Tests check that each option is read and passed on, including `--measured-iron` and `--mineral`, and which working is shown.
+- All of the printed text is tested, including that every sample, site, left-over atom, flag and warning appears in it. So are the figures that are worked out only for printing, such as oxygen moles, totals and the lowest terms of `--exact`.
+- The table's columns, quoting and totals are tested. Tests also check that measured FeO and Fe2O3 come back as given, and that the table's cells agree with the report.
 
 On generated files with several samples and templates, every line of the report and every cell of the table is compared with a separate exact model, rounded and with `--exact`, with and without `--measured-iron`. A floating-point model also checks the atoms, sites, mismatches and misfits without that option. Both follow the method above, so they don't show that it suits a given mineral.
 

@@ -33,6 +33,23 @@ then
   exit 1
 fi
 
+# This is the first run in README.md.
+cat > grain.csv <<END
+sample,SiO2,TiO2,Al2O3,FeOT,MnO,MgO,CaO
+red grain,37.60,0.05,21.10,32.40,1.20,4.60,3.10
+END
+expect_exit 0 run grain.csv --top 1
+grep -E '^(Rank|   [123] |Formula:|Left over:|Ratios:)' out > shown
+diff - shown <<'END'
+Rank  Template          Misfit  Left over  Unfilled  Charge balance
+   1  garnet             0.32%     0.0128    0.0128  solved
+   2  amphibole          2.47%     0.1280    0.2678  balanced with no Fe3+
+   3  biotite            8.94%     0.1070    0.6078  FLAGGED: needs Fe3+ = -0.6010
+Formula: Z(Si4+ 2.9842, Al3+ 0.0158) Y(Al3+ 1.9579, Ti4+ 0.0030, Fe3+ 0.0391) X(Ca2+ 0.2636, Mn2+ 0.0807, Mg2+ 0.5443, Fe2+ 2.0987) O12
+Left over: Fe3+ 0.0128
+Ratios: Alm 70.26%, Prp 18.22%, Sps 2.70%
+END
+
 # Each sample's ratios come after its 22 other cells, and no earlier cell has a comma.
 expect_exit 0 run "$examples/analyses.csv" --table
 cut -d , -f 2,23-33 out > ratios
